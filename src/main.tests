@@ -1,0 +1,63 @@
+// These tests run the real main on a simulated network, disk and clock. The clock starts just after
+// 09:00 UTC on 2027-03-01.
+import json
+import tasks
+import server/scenarios { power_loss, start, wait, write_bytes }
+
+with scenarios
+
+fn with_server(scenario: fn()) {
+  scenarios.run(main, settings: ["--listen", "127.0.0.1:8090"], scenario)
+}
+
+// Sends a line on the named connection, which stays open. The reply is empty if there wasn't one.
+fn send(connection: Str, line: Str) -> Text {
+  write_bytes(connection, "{line}\n", 10s).bytes().utf8_lossy().trim_end()
+}
+
+fn request(report: Str) -> Text { json.object().put("report", report).finish() }
+
+fn file(connection: Str, report: Str) -> Text { send(connection, request(report)) }
+
+fn field(reply: Str, name: Str) -> Text { json.parse(reply).at(name).text() }
+
+test "an older report doesn't replace a newer one, even after a power failure" {
+  with_server(() => {
+    expect field(file("a", "KORD 010851Z"), "observed") == "2027-03-01T08:51:00.000Z"
+    expect field(file("b", "KORD 010751Z"), "observed") == "2027-03-01T08:51:00.000Z"
+    expect field(file("b", "KJFK 010751Z"), "observed") == "2027-03-01T07:51:00.000Z"
+
+    power_loss()
+    start([])
+    expect field(file("c", "KORD 282351Z"), "observed") == "2027-03-01T08:51:00.000Z"
+  })
+}
+
+test "a bad request is refused, and the stream goes on" {
+  with_server(() => {
+    expect field(send("a", `{"report":`), "error") == "bad_request"
+    expect field(send("a", `{"reprot":"KORD 010851Z"}`), "error") == "bad_request"
+    expect field(file("a", "KORD"), "error") == "bad_report"
+    expect field(file("a", "KORD 011851Z"), "error") == "future"
+    expect field(send("a", "\r\n{request("KORD 010851Z")}\r"), "observed")
+      == "2027-03-01T08:51:00.000Z"
+  })
+}
+
+test "a line that isn't JSON, or is too long, closes the connection" {
+  with_server(() => {
+    (line, error) = each(("HELLO", "not_json"), ("x".repeat(4_097), "too_long"))
+    reply = write_bytes("stranger", "{line}\n{request("KORD 010851Z")}\n", 1s)
+    expect field(reply.bytes().utf8_lossy(), "error") == error
+    expect reply.is_closed()
+    expect field(file("a", "KORD 010751Z"), "observed") == "2027-03-01T07:51:00.000Z"
+  })
+}
+
+test "a connection stays open from one hour's reports to the next" {
+  with_server(() => {
+    _ = file("a", "KORD 010851Z")
+    wait(2h, jumps: 10)
+    expect not write_bytes("a", "", 1s).is_closed()
+  })
+}

@@ -1,0 +1,54 @@
+// Reads the heading of a METAR or SPECI report, which says where and when it was made.
+import time
+import ./refusal { refusal }
+
+// Some stations send a report a few minutes before the time on it. Any more than this is refused,
+// since a report from the future would shut out the real ones until its time came.
+const max_early = 15m
+
+// A day and time that will come within this long is taken for a mistake, and not for last month's.
+const lookahead = 24h
+
+// An ICAO code, such as KORD or K1G4.
+pub type Station = Text where is_station(it)
+
+pub data Report {
+  observed: Moment,
+  body: Text,  // The groups after the heading, with one space between them.
+}
+
+fn is_station(code: Str) -> Bool {
+  code.size == 4 and code[0] is 'A'..='Z' and code.bytes.all(c => c is 'A'..='Z' | '0'..='9')
+}
+
+pub fn parse(text: Str, now: Moment) -> (Station, Report) {
+  capitals = text.upper_ascii()
+  groups = capitals.words().list()
+  start = groups.find_where(group => group is not "METAR" | "SPECI") else groups.size
+  station = Station.of(groups.get(start) else "")
+    else fail refusal(:bad_report, "a report begins with a station's code, such as KORD")
+  observed = read_time(groups.get(start + 1) else "", now)
+    else fail refusal(:bad_report, "a day and time, such as 061751Z, must follow the station")
+  if observed > now + max_early {
+    fail refusal(:future, "the report is dated {observed}, which hasn't come yet")
+  }
+
+  (station, Report { observed, body: groups[start + 2..].join(" ") })
+}
+
+// Reads DDHHMMZ. It has no month, so this finds the latest one that has had such a day and time.
+fn read_time(group: Str, now: Moment) -> Moment? {
+  digits = try group.strip_suffix("Z")
+  if digits.size != 6 { return none }
+  number = try digits.parse_digits(10)
+  time_of_day = try time.TimeOfDay.of(number / 100 % 100, number % 100, 0)
+
+  horizon = now + lookahead
+  for months_back in 0..=2 {  // Early in March, the last 31st was two months back.
+    month = try time.date(horizon).year_month().plus_months(-months_back)
+    date = time.Date.of(month.year, month.month, number / 10_000) else continue
+    if date.at(time_of_day) <= horizon { return date.at(time_of_day) }
+  }
+
+  none
+}
