@@ -2,7 +2,7 @@
 // 09:00 UTC on 2027-03-01.
 import json
 import tasks
-import server/scenarios { power_loss, start, wait, write_bytes }
+import server/scenarios { power_loss, set_disk_fault, start, wait, write_bytes }
 
 with scenarios
 
@@ -59,5 +59,36 @@ test "a connection stays open from one hour's reports to the next" {
     _ = file("a", "KORD 010851Z")
     wait(2h, jumps: 10)
     expect not write_bytes("a", "", 1s).is_closed()
+  })
+}
+
+test "clients that send at once leave the newest report in place, and only one of them files it" {
+  with_server(() => {
+    times = ["0751", "0851", "0651", "0851"]
+    replies =
+      simulate(only: [], () => tasks.map_index(4, i => file("client-{i}", "KORD 01{times[i]}Z")))
+    expect [field(replies[1], "status"), field(replies[3], "status")].sorted() == ["new", "repeat"]
+    expect field(file("a", "KORD 010851Z"), "status") == "repeat"
+  })
+}
+
+test "a report that can't be saved is refused, and can be sent again" {
+  with_server(() => {
+    _ = file("a", "KORD 010751Z")
+    set_disk_fault(:full)
+    expect field(file("a", "KORD 010851Z"), "error") == "unavailable"
+    expect field(file("a", "KORD 010751Z"), "status") == "repeat"
+    set_disk_fault(:ok)
+    expect field(file("a", "KORD 010851Z"), "status") == "new"
+  })
+}
+
+test "whatever fails, a report that was answered is never replaced by an older one" {
+  with_server(() => {
+    _ = file("a", "KORD 010651Z")
+    reply = simulate(() => file("a", "KORD 010851Z"))
+    status = field(file("b", "KORD 010751Z"), "status")
+    was_answered = reply.contains(`"status":"new"`)
+    expect status == "older" or (status == "new" and not was_answered)
   })
 }

@@ -1,11 +1,12 @@
 // Requests and replies, each of which is one line of JSON.
 import json { Json }
+import ./history { Filing, History }
 import ./refusal { refusal }
 import ./report { Report, Station }
 
 pub data Request is Json { report: Text }
 
-pub data Reply is Json { station: Station, observed: Moment }
+pub data Reply is Json { station: Station, status: Filing, observed: Moment }
 
 pub fn parse_request(line: [u8]) -> Request {
   if not line.trim_start().starts_with("\{") {
@@ -15,6 +16,6 @@ pub fn parse_request(line: [u8]) -> Request {
   json.decode_strict<Request>(line) catch e { fail refusal(:bad_request, "{e}") }
 }
 
-pub fn reply(station: Station, latest: Report) -> Reply {
-  Reply { station, observed: latest.observed }
+pub fn reply(station: Station, status: Filing, history: History) -> Reply {
+  Reply { station, status, observed: history.latest.observed }
 }

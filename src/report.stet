@@ -14,7 +14,12 @@ pub type Station = Text where is_station(it)
 
 pub data Report {
   observed: Moment,
-  body: Text,  // The groups after the heading, with one space between them.
+  revision: Int,  // Orders the reports that have the same time. See `revision_of`.
+  body: Text,     // The groups after the heading, with one space between them.
+}
+
+pub fn Report.is_newer_than(self, other: Report) -> Bool {
+  (@observed, @revision) > (other.observed, other.revision)
 }
 
 fn is_station(code: Str) -> Bool {
@@ -23,8 +28,8 @@ fn is_station(code: Str) -> Bool {
 
 pub fn parse(text: Str, now: Moment) -> (Station, Report) {
   capitals = text.upper_ascii()
-  groups = capitals.words().list()
-  start = groups.find_where(group => group is not "METAR" | "SPECI") else groups.size
+  groups = capitals.trim().trim_suffix("=").words().list()  // A bulletin ends each report with "=".
+  start = groups.find_where(group => group is not "METAR" | "SPECI" | "COR") else groups.size
   station = Station.of(groups.get(start) else "")
     else fail refusal(:bad_report, "a report begins with a station's code, such as KORD")
   observed = read_time(groups.get(start + 1) else "", now)
@@ -33,7 +38,28 @@ pub fn parse(text: Str, now: Moment) -> (Station, Report) {
     fail refusal(:future, "the report is dated {observed}, which hasn't come yet")
   }
 
-  (station, Report { observed, body: groups[start + 2..].join(" ") })
+  rest = groups[start + 2..]
+  end = start + 2 + (rest.find_where(group => not is_modifier(group)) else rest.size)
+  modifiers = groups[..start] + groups[start + 2..end]
+  (station, Report { observed, revision: revision_of(modifiers), body: groups[end..].join(" ") })
+}
+
+fn is_modifier(group: Str) -> Bool {
+  group is "AUTO" | "RTD" | "NIL" or correction_number(group) is not none
+}
+
+// Most countries mark any correction COR. Some count them as CCA, CCB and so on.
+fn correction_number(group: Str) -> Int? {
+  if group == "COR" { return 1 }
+  ['C', 'C', letter] = group.bytes else return none
+  if letter is 'A'..='Z' { Int(letter - 'A') + 1 } else { none }
+}
+
+// An original is 0, and its corrections count up from there. NIL only stands in for a report that
+// hasn't come, so it's -1.
+fn revision_of(modifiers: [Str]) -> Int {
+  modifiers.filter_map(group => correction_number(group)).max()
+    else if modifiers.has("NIL") { -1 } else { 0 }
 }
 
 // Reads DDHHMMZ. It has no month, so this finds the latest one that has had such a day and time.

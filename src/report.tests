@@ -63,3 +63,16 @@ test "a report from the last 26 days gets its true time" (
   group = "{day.zero_pad(2)}{time_of_day.hour.zero_pad(2)}{time_of_day.minute.zero_pad(2)}Z"
   expect parse("KORD {group}", now).1.observed == made
 }
+
+test "corrections are numbered, and their marks aren't part of the body" {
+  (text, revision, body) = each(
+    ("KORD 061751Z AUTO 10SM=", 0, "10SM"),
+    ("KORD 061751Z NIL=", -1, ""),
+    ("METAR COR EGLL 061750Z 9999", 1, "9999"),
+    ("KORD 061751Z AUTO COR 10SM", 1, "10SM"),
+    ("CYYZ 061800Z CCB 15SM", 2, "15SM"),
+    ("KORD 061751Z 10SM RMK COR", 0, "10SM RMK COR"),
+  )
+  (_, report) = parse(text, at("2027-01-06T18:00:00Z"))
+  expect (report.revision, report.body) == (revision, body)
+}

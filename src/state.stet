@@ -1,13 +1,14 @@
 // The saved reports, which all connections share.
 import server/saved_state
 import server/store
+import ./history { Filing, History }
 import ./refusal { refusal }
 import ./report { Report, Station }
 
 // Several times as many as there are airports that report.
 const max_stations = 50_000
 
-pub type State { stations: store.Table<Station, Report> = store.Table(max_rows: max_stations) }
+pub type State { stations: store.Table<Station, History> = store.Table(max_rows: max_stations) }
 
 pub State is store.Tables
 
@@ -15,26 +16,28 @@ pub const database = saved_state.Database<State>.new()
 
 pub State is saved_state.Stored {
   fn rules(before: State, after: State, edit tx: saved_state.Tx) {
-    never_goes_back = after.stations.all_changes(
-      before.stations,
-      (_, was, now) => match (was, now) {
-        (some(earlier), some(later)) => later.observed >= earlier.observed
-        (some(_), none) => false
-        (none, _) => true
-      },
-    )
+    never_goes_back = after.stations.all_changes(before.stations, (_, was, now) => {
+      earlier = was else return true
+      now is some(later)
+        and (later.latest == earlier.latest or later.latest.is_newer_than(earlier.latest))
+    })
+
     tx.guard_rule("an older report never replaces a newer one", never_goes_back)
   }
 }
 
-// Returns the station's newest report, which may not be this one.
-pub fn State.file(edit self, station: Station, report: Report) -> Report {
-  if @stations.get(station) is some(latest) {
-    if latest.observed >= report.observed { return latest }
-  } else if @stations.size() >= max_stations {
-    fail refusal(:full, "there's no room for another station")
-  }
+// Returns what became of the report, and the station's history after that.
+pub fn State.file(edit self, station: Station, report: Report) -> (Filing, History) {
+  var history = @stations.get(station) else return (:new, @add_station(station, report))
+  before = copy history
+  filing = history.file(report)
+  if history != before { @stations.put(station, history) }  // A repeat needn't wait for the disk.
+  (filing, history)
+}
 
-  @stations.put(station, report)
-  report
+fn State.add_station(edit self, station: Station, report: Report) -> History {
+  if @stations.size() >= max_stations { fail refusal(:full, "there's no room for another station") }
+  history = History(report)
+  @stations.insert(station, history)
+  history
 }

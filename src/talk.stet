@@ -38,7 +38,7 @@ pub fn handle_connection(edit connection: listener.Connection) {
 fn respond(line: [u8]) -> Reply fails Refusal {
   request = protocol.parse_request(line)
   (station, sent) = report.parse(request.report, Clock.now())
-  latest = database.change(
+  (filing, history) = database.change(
     rules.no_caller(),
     (state, _) => state.file(station, sent),
   ) catch error.Error(failure) {
@@ -46,7 +46,7 @@ fn respond(line: [u8]) -> Reply fails Refusal {
     fail refusal(:unavailable, "the report couldn't be saved, so send it again")
   }
 
-  protocol.reply(station, latest)
+  protocol.reply(station, filing, history)
 }
 
 pub fn send_goodbye(socket: net.Conn, reason: listener.EndReason) {

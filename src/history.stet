@@ -1,0 +1,45 @@
+// One station's two newest reports, whatever order they arrived in.
+import server/store
+import ./report { Report }
+
+// What became of a report.
+pub type Filing =
+  | new        // It's the newest so far.
+  | corrected  // It replaced the newest, which had the same time.
+  | repeat     // It's the newest, and had been sent before.
+  | conflict   // It differs from the newest, but nothing says which came later, so that one stays.
+  | older      // A newer one is known.
+
+pub type History { pub readonly latest: Report, pub readonly previous: Report? }
+
+pub History is store.Row
+
+pub fn History.new(first: Report) -> History { History { latest: first, previous: none } }
+
+pub fn History.file(edit self, report: Report) -> Filing {
+  if report.observed > @latest.observed {
+    @previous = @latest
+    @latest = report
+    return :new
+  }
+
+  if report.observed < @latest.observed {
+    // A late report can still be the best one to compare the newest with.
+    if @previous is some(previous) and not report.is_newer_than(previous) { return :older }
+    @previous = report
+    return :older
+  }
+
+  if report.revision > @latest.revision {
+    @latest = report
+    return :corrected
+  }
+
+  if report.revision < @latest.revision {
+    :older
+  } else if report == @latest {
+    :repeat
+  } else {
+    :conflict
+  }
+}
