@@ -19,61 +19,184 @@ pub data Caption {
 
 // Facts of the same interest stay in the order given. An empty name is left out.
 pub fn write(name: Str, facts: [Fact], length: Length) -> Caption {
-  var ranked = facts.sorted_by(fact => (not fact.topic.is_warning, -fact.interest))
-  heading = heading_for(name, ranked, length)
-  var (phrases, omitted) = choose(heading, ranked, length)
+  // **Length.** A caption is never longer than was asked for.
+  claim result.text.char_count() <= length
+
+  // **Whole words.** It's the whole name or none of it, and then a whole wording of each fact.
+  claim result.heading == "" or result.heading == name + ": "
+  claim every phrase in result.phrases {
+    facts.has(phrase.fact) and phrase.fact.wordings.has(phrase.text)
+  }
+
+  claim result.text.bytes == spelled(result.heading, result.phrases)
+
+  // Each fact is either shown or listed as left out.
+  claim every fact in facts { is_shown(result.phrases, fact) or result.omitted.has(fact) }
+
+  // **Warnings.** If one is left out, no room went to the name or to anything but other warnings.
+  claim if has_warning(result.omitted) {
+    result.heading == "" and every phrase in result.phrases { phrase.fact.topic.is_warning }
+  }
+
+  // **Shorter wordings first.** What's left out wouldn't fit with everything at its shortest.
+  claim every fact in result.omitted {
+    if fact.topic.is_warning or not has_warning(result.omitted) {
+      tightest(result.heading, result.phrases) + fact.shortest().char_count() > length
+    }
+  }
+
+  ranked = facts.sorted_by(fact => -fact.interest)
+  warnings = ranked.filter(fact => fact.topic.is_warning)
+  routine = ranked.filter(fact => not fact.topic.is_warning)
+
+  // The name has to leave room for every warning, or if there are none, for the leading fact.
+  heading = heading_for(
+    name,
+    if warnings.is_empty() { routine.first_items(1) } else { warnings[..] },
+    length,
+  )
+  var phrases = List<Phrase>()
+  var omitted = add_what_fits(heading, edit phrases, warnings, length)
+  if omitted.is_empty() {
+    omitted = add_what_fits(heading, edit phrases, routine, length)
+    prove not has_warning(omitted)
+  } else {
+    prove omitted[0].topic.is_warning
+    prove heading == ""
+    prove every phrase in phrases { phrase.fact.topic.is_warning }
+    omitted.extend(routine)
+    prove has_warning(omitted)
+  }
+
   lengthen(heading, edit phrases, length)
-  Caption { heading, phrases, omitted, text: join(heading, phrases) }
+  prove if has_warning(omitted) {
+    every at in 0..phrases.size { phrases[at].fact.topic.is_warning }
+  }
+
+  text = join(heading, phrases)
+  Caption { heading, phrases, omitted, text }
 }
 
-// The name is shown if that leaves room for every warning, and for the leading fact in any case.
-fn heading_for(name: Str, ranked: [Fact], length: Length) -> Text {
-  if name.is_empty() or ranked.is_empty() { return "" }
-  essential = ranked.first_items(max(ranked.count(fact => fact.topic.is_warning), 1))
-  heading = "{name}: "
-  if width(heading, essential.map(fact => tersely(fact))) <= length { heading } else { "" }
+spec fn is_shown(phrases: [Phrase], fact: Fact) -> Bool {
+  any phrase in phrases { phrase.fact == fact }
 }
 
-// Takes each fact that still fits. Once a warning has been left out, only warnings may follow.
-fn choose(heading: Str, ranked: [Fact], length: Length) -> (List<Phrase>, List<Fact>) {
-  var phrases = List<Phrase>(), omitted = List<Fact>()
-  for fact in ranked {
-    is_allowed = fact.topic.is_warning or not omitted.any(other => other.topic.is_warning)
-    if is_allowed and width(heading, phrases + [tersely(fact)]) <= length {
-      phrases.push(tersely(fact))
+spec fn has_warning(facts: [Fact]) -> Bool {
+  any fact in facts { fact.topic.is_warning }
+}
+
+// The room that these take at their shortest, with a comma and a space after each.
+spec fn tightest(heading: Str, phrases: [Phrase]) -> Int {
+  heading.char_count() + phrases.sum(phrase => phrase.fact.shortest().char_count() + 2)
+}
+
+spec fn spelled(heading: Str, phrases: [Phrase]) -> [u8] {
+  last = phrases.last() else return heading.bytes
+  if phrases.size == 1 { return heading.bytes + with_capital(last.text.bytes) }
+  spelled(heading, phrases[..phrases.size - 1]) + ", ".bytes + last.text.bytes
+}
+
+spec fn with_capital(text: [u8]) -> [u8] {
+  if text.size > 0 and 'a' <= text[0] <= 'z' { [text[0] - 32] + text[1..] } else { text }
+}
+
+spec fn least_room(facts: [Fact]) -> Int { facts.sum(fact => fact.shortest().char_count() + 2) }
+
+fn heading_for(name: Str, essential: [Fact], length: Length) -> Text {
+  claim result == "" or result == name + ": "
+  claim result == ""
+    or (not essential.is_empty() and result.char_count() + least_room(essential) - 2 <= length)
+
+  if name.is_empty() or essential.is_empty() { return "" }
+  heading = name + ": "
+  needed =
+    heading.char_count() + essential.sum(fact => fact.shortest().char_count() + separator_width)
+  if needed - separator_width <= length { heading } else { "" }
+}
+
+// Adds each fact that still fits, in its shortest wording. Returns the others.
+fn add_what_fits(
+  heading: Str,
+  edit phrases: List<Phrase>,
+  facts: [Fact],
+  length: Length,
+) -> List<Fact> {
+  require every phrase in phrases { phrase.text == phrase.fact.shortest() }
+  claim every phrase in phrases { phrase.text == phrase.fact.shortest() }
+  claim every phrase in phrases { (old phrases).has(phrase) or facts.has(phrase.fact) }
+  claim every phrase in old phrases { phrases.has(phrase) }
+  claim every fact in facts { is_shown(phrases, fact) or result.has(fact) }
+  claim every fact in result {
+    facts.has(fact) and tightest(heading, phrases) + fact.shortest().char_count() > length
+  }
+
+  claim phrases == old phrases or taken(heading, phrases) - 2 <= length
+  claim if tightest(heading, old phrases) + least_room(facts) - 2 <= length { result.is_empty() }
+
+  var omitted = List<Fact>()
+  for at, fact in facts {
+    invariant tightest(heading, phrases) <= tightest(heading, old phrases) + least_room(facts[..at])
+    invariant if tightest(heading, old phrases) + least_room(facts[..at]) - 2 <= length {
+      omitted.is_empty()
+    }
+
+    text = fact.shortest()
+    prove taken(heading, phrases) == tightest(heading, phrases)
+    prove least_room(facts[..at + 1]) == least_room(facts[..at]) + text.char_count() + 2
+    if room_taken(heading, phrases) + text.char_count() <= length {
+      phrases.push(Phrase { fact, text })
     } else {
       omitted.push(fact)
     }
   }
 
-  (phrases, omitted)
+  omitted
 }
 
 // Every fact is offered its short wordings before any is offered its fullest, so that the caption
 // reads evenly. The leading facts get the first offer.
 fn lengthen(heading: Str, edit phrases: List<Phrase>, length: Length) {
+  claim phrases.size == old phrases.size
+  claim every at in 0..phrases.size { phrases[at].fact == (old phrases)[at].fact }
+  claim every at in 0..phrases.size {
+    phrases[at].text == (old phrases)[at].text or phrases[at].fact.wordings.has(phrases[at].text)
+  }
+
+  claim taken(heading, phrases) <= max(taken(heading, old phrases), length + 2)
+  claim tightest(heading, phrases) == tightest(heading, old phrases)
+
   most_wordings = phrases.map(phrase => phrase.fact.wordings.size).max() else return
   for level in reverse 0..most_wordings {
     for at in 0..phrases.size {
       fuller = phrases[at].fact.wordings.get(level) else continue
       growth = fuller.char_count() - phrases[at].text.char_count()
-      if width(heading, phrases) + growth <= length { phrases[at].text = fuller }
+      if room_taken(heading, phrases) - separator_width + growth <= length {
+        phrases[at].text = fuller
+      }
     }
   }
 }
 
-fn tersely(fact: Fact) -> Phrase { Phrase { fact, text: fact.shortest() } }
+spec fn taken(heading: Str, phrases: [Phrase]) -> Int {
+  heading.char_count() + phrases.sum(phrase => phrase.text.char_count() + 2)
+}
 
-// The length of a caption that has at least one phrase.
-fn width(heading: Str, phrases: [Phrase]) -> Int {
-  heading.char_count()
-    + phrases.sum(phrase => phrase.text.char_count() + separator_width)
-    - separator_width
+// This counts a separator after every phrase, though the last has none.
+fn room_taken(heading: Str, phrases: [Phrase]) -> Int {
+  claim result == taken(heading, phrases)
+
+  heading.char_count() + phrases.sum(phrase => phrase.text.char_count() + separator_width)
 }
 
 fn join(heading: Str, phrases: [Phrase]) -> Text {
+  claim result.bytes == spelled(heading, phrases)
+  claim result.char_count() == taken(heading, phrases) - if phrases.is_empty() { 0 } else { 2 }
+
   var text: Text = heading
   for at, phrase in phrases {
+    invariant text.bytes == spelled(heading, phrases[..at])
+    invariant text.char_count() == taken(heading, phrases[..at]) - if at == 0 { 0 } else { 2 }
+
     if at == 0 { text.add(capitalized(phrase.text)) } else { text.add(separator + phrase.text) }
   }
 
@@ -81,5 +204,13 @@ fn join(heading: Str, phrases: [Phrase]) -> Text {
 }
 
 fn capitalized(text: Str) -> Text {
-  if text.get(0) is some('a'..='z') { text[..1].upper_ascii() + text[1..] } else { text }
+  claim result.bytes == with_capital(text.bytes)
+  claim result.char_count() == text.char_count()
+
+  if text.get(0) is not some('a'..='z') { return text }
+  capital = text[..1].upper_ascii()
+  prove text.bytes == text[..1].bytes + text[1..].bytes
+  prove capital.char_count() == 1 and text[..1].char_count() == 1
+  prove text.char_count() == text[..1].char_count() + text[1..].char_count()
+  capital + text[1..]
 }
