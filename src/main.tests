@@ -15,7 +15,14 @@ fn send(connection: Str, line: Str) -> Text {
   write_bytes(connection, "{line}\n", 10s).bytes().utf8_lossy().trim_end()
 }
 
-fn request(report: Str) -> Text { json.object().put("report", report).finish() }
+fn request(report: Str, name: Str = "", units: Str = "us", length: Int = 80) -> Text {
+  json.object()
+    .put("report", report)
+    .put("name", name)
+    .put("units", units)
+    .put("length", length)
+    .finish()
+}
 
 fn file(connection: Str, report: Str) -> Text { send(connection, request(report)) }
 
@@ -90,5 +97,29 @@ test "whatever fails, a report that was answered is never replaced by an older o
     status = field(file("b", "KORD 010751Z"), "status")
     was_answered = reply.contains(`"status":"new"`)
     expect status == "older" or (status == "new" and not was_answered)
+  })
+}
+
+test "an older report is answered with the newest one's caption, as this client wants it" {
+  with_server(() => {
+    expect field(send("a", request("KORD 010851Z 22/10", "Chicago")), "caption") == "Chicago: 72°F"
+    reply = send("b", request("KORD 010451Z 05/01", " O'Hare ", "metric"))
+    expect (field(reply, "status"), field(reply, "caption")) == ("older", "O'Hare: 22°C")
+  })
+}
+
+test "a request with a bad name, units or length is refused, and its report isn't kept" {
+  with_server(() => {
+    report = "KORD 010851Z 22/10"
+    for line in [
+      request(report, name: "two\nlines"),
+      request(report, units: "kelvin"),
+      request(report, length: 0),
+      `{"report":"KORD 010851Z 22/10","units":"us"}`,
+    ] {
+      expect field(send("a", line), "error") == "bad_request"
+    }
+
+    expect field(send("a", request(report, length: Int.max_value())), "status") == "new"
   })
 }

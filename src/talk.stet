@@ -46,7 +46,7 @@ fn respond(line: [u8]) -> Reply fails Refusal {
     fail refusal(:unavailable, "the report couldn't be saved, so send it again")
   }
 
-  protocol.reply(station, filing, history)
+  protocol.reply(request, station, filing, history)
 }
 
 pub fn send_goodbye(socket: net.Conn, reason: listener.EndReason) {

@@ -1,0 +1,17 @@
+// Lists everything that a caption could say about an observation.
+import ./fact { Fact }
+import ./observation { Observation }
+import ./temperature
+import ./units { Units }
+
+const no_readings = Fact {
+  topic: :no_readings,
+  interest: 0,
+  wordings: ["no readings available", "no readings", "no data"],
+}
+
+pub fn facts(now: Observation, units: Units) -> List<Fact> {
+  var found = List<Fact>()
+  if now.temperature is some(reading) { found.append(temperature.facts(reading, units)) }
+  if found.is_empty() { [no_readings] } else { found }
+}

@@ -1,0 +1,59 @@
+// Decodes the body of a report. A reading that wasn't given, or couldn't be read, is none.
+import ./fact { Topic }
+import ./temperature { Temperature }
+
+pub data Observation { temperature: Temperature? = none, unread: List<Text> = [] }
+
+pub fn decode(body: Str) -> Observation {
+  // Whatever follows an "=" belongs to another report, which may be another station's.
+  (own, stray) = body.cut('=')
+  groups = own.words().list()
+  observed = groups[..groups.find_where(group => ends_observation(group)) else groups.size]
+  remarks = groups[groups.find("RMK") else groups.size..]
+
+  var observation = Observation {}
+  for group in observed {
+    if not observation.read(group) { observation.unread.push(group) }
+  }
+
+  for group in (stray else "").words() { observation.unread.push(group) }
+  observation.temperature =
+    observation.temperature.map(rounded => temperature.refine(rounded, remarks))
+  observation
+}
+
+// Remarks and forecasts use the same codes, but not for the weather that's there now.
+fn ends_observation(group: Str) -> Bool {
+  group is "RMK" | "RMKS" | "NOSIG" | "TEMPO" | "BECMG" | "INTER" | "PROB30" | "PROB40"
+    or has_number_after("FM", group)
+}
+
+// Returns false if the group wasn't understood. That includes a second group for the same reading.
+fn Observation.read(edit self, group: Str) -> Bool {
+  if @temperature is none and temperature.read(group) is some(reading) {
+    @temperature = reading
+    return true
+  }
+
+  temperature.is_placeholder(group) or is_only_for_pilots(group)
+}
+
+// Pressure, conditions on a runway and the maintenance mark.
+fn is_only_for_pilots(group: Str) -> Bool {
+  is_pressure =
+    group is "A////" | "Q////" or has_number_after("A", group) or has_number_after("Q", group)
+  is_runway = group.bytes is ['R', '0'..='9', '0'..='9', ..] and group.has('/')
+  is_pressure or is_runway or group == "$"
+}
+
+fn has_number_after(prefix: Str, group: Str) -> Bool {
+  group.strip_prefix(prefix) is some(digits)
+    and digits.size == 4
+    and digits.parse_digits(10) is not none
+}
+
+pub fn Observation.missing(self) -> List<Topic> {
+  var topics = List<Topic>()
+  if @temperature is none { topics.push(:temperature) }
+  topics
+}

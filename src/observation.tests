@@ -1,0 +1,17 @@
+test "groups that are only for pilots aren't called unread" {
+  expect decode("R28L/2400V4000FT 22/10 A2992 Q1013 Q//// $").unread == []
+}
+
+test "an unread group doesn't spoil the others, and a second reading doesn't replace the first" {
+  observation = decode("X9 22/10 A29 05/01")
+  expect observation.temperature == 220
+  expect observation.unread == ["X9", "A29", "05/01"]
+}
+
+test "remarks and forecasts aren't taken for observations" {
+  expect decode("{each("RMK", "TEMPO", "BECMG", "NOSIG", "FM1200")} 22/10 XYZ") == Observation {}
+}
+
+test "a second report on the same line is unread" {
+  expect decode("A2992= KJFK 061751Z 22/10") == Observation { unread: ["KJFK", "061751Z", "22/10"] }
+}

@@ -1,0 +1,65 @@
+// The temperature group, such as 05/M03, whose second half is the dew point.
+import ./fact { Fact }
+import ./units { nearest, Units }
+
+// In tenths of a degree Celsius. The range is a little wider than the world's records.
+pub type Temperature = Int where -950 <= it <= 600
+
+const bitter_cold = -180  // About 0°F.
+const extreme_heat = 350  // 95°F.
+
+pub fn read(group: Str) -> Temperature? {
+  (air, dew_point) = group.cut('/')
+  if not is_dew_point(try dew_point) { return none }
+  Temperature.of(10 * try read_degrees(air))
+}
+
+// Whether the group says that the temperature wasn't measured.
+pub fn is_placeholder(group: Str) -> Bool {
+  ["///", "M/", "XX/"].any(start => {
+    group.strip_prefix(start) is some(rest) and is_dew_point(rest)
+  })
+}
+
+fn is_dew_point(text: Str) -> Bool {
+  text is "" | "//" | "M" | "XX" or read_degrees(text) is not none
+}
+
+fn read_degrees(text: Str) -> Int? {
+  digits = text.trim_prefix("M")
+  if digits.size != 2 { return none }
+  degrees = try digits.parse_digits(10)
+  if text.starts_with("M") { -degrees } else { degrees }
+}
+
+// North American remarks give tenths, as in T10061017 for -0.6. Whole degrees Celsius can put the
+// Fahrenheit figure off by one, so this is used when it agrees with the main group.
+pub fn refine(rounded: Temperature, remarks: [Str]) -> Temperature {
+  for remark in remarks {
+    if read_tenths(remark) is some(exact) and (exact - rounded).abs() <= 5 { return exact }
+  }
+
+  rounded
+}
+
+fn read_tenths(remark: Str) -> Temperature? {
+  digits = try remark.strip_prefix("T")
+  if digits.size is not 4 | 8 { return none }
+  number = try digits.parse_digits(10)
+  air = if digits.size == 8 { number / 10_000 } else { number }
+  match air / 1_000 {
+    0 => Temperature.of(air)
+    1 => Temperature.of(1_000 - air)
+    else => none
+  }
+}
+
+fn degrees(temperature: Temperature, units: Units) -> Int {
+  if units.uses_fahrenheit { 32 + nearest(temperature * 9, 50) } else { nearest(temperature, 10) }
+}
+
+pub fn facts(temperature: Temperature, units: Units) -> List<Fact> {
+  interest = if temperature <= bitter_cold or temperature >= extreme_heat { 72 } else { 50 }
+  scale = if units.uses_fahrenheit { "F" } else { "C" }
+  [Fact { topic: :temperature, interest, wordings: ["{degrees(temperature, units)}°{scale}"] }]
+}
