@@ -3,6 +3,7 @@ import ./fact { Fact }
 import ./observation { Observation }
 import ./temperature
 import ./units { Units }
+import ./wind
 
 const no_readings = Fact {
   topic: :no_readings,
@@ -13,5 +14,6 @@ const no_readings = Fact {
 pub fn facts(now: Observation, units: Units) -> List<Fact> {
   var found = List<Fact>()
   if now.temperature is some(reading) { found.append(temperature.facts(reading, units)) }
+  if now.wind is some(reading) { found.append(wind.facts(reading, units)) }
   if found.is_empty() { [no_readings] } else { found }
 }

@@ -1,8 +1,13 @@
 // Decodes the body of a report. A reading that wasn't given, or couldn't be read, is none.
 import ./fact { Topic }
 import ./temperature { Temperature }
+import ./wind { Wind }
 
-pub data Observation { temperature: Temperature? = none, unread: List<Text> = [] }
+pub data Observation {
+  wind: Wind? = none,
+  temperature: Temperature? = none,
+  unread: List<Text> = [],
+}
 
 pub fn decode(body: Str) -> Observation {
   // Whatever follows an "=" belongs to another report, which may be another station's.
@@ -30,20 +35,27 @@ fn ends_observation(group: Str) -> Bool {
 
 // Returns false if the group wasn't understood. That includes a second group for the same reading.
 fn Observation.read(edit self, group: Str) -> Bool {
-  if @temperature is none and temperature.read(group) is some(reading) {
+  if @wind is none and wind.read(group) is some(reading) {
+    @wind = reading
+  } else if @temperature is none and temperature.read(group) is some(reading) {
     @temperature = reading
-    return true
+  } else {
+    return is_placeholder(group) or is_only_for_pilots(group)
   }
 
-  temperature.is_placeholder(group) or is_only_for_pilots(group)
+  true
 }
 
-// Pressure, conditions on a runway and the maintenance mark.
+fn is_placeholder(group: Str) -> Bool {
+  wind.is_placeholder(group) or temperature.is_placeholder(group)
+}
+
+// Pressure, conditions on a runway, shifts in the wind and the maintenance mark.
 fn is_only_for_pilots(group: Str) -> Bool {
   is_pressure =
     group is "A////" | "Q////" or has_number_after("A", group) or has_number_after("Q", group)
   is_runway = group.bytes is ['R', '0'..='9', '0'..='9', ..] and group.has('/')
-  is_pressure or is_runway or group == "$"
+  is_pressure or is_runway or wind.is_variation(group) or group == "$"
 }
 
 fn has_number_after(prefix: Str, group: Str) -> Bool {
@@ -54,6 +66,7 @@ fn has_number_after(prefix: Str, group: Str) -> Bool {
 
 pub fn Observation.missing(self) -> List<Topic> {
   var topics = List<Topic>()
+  if @wind is none { topics.push(:wind) }
   if @temperature is none { topics.push(:temperature) }
   topics
 }

@@ -1,0 +1,117 @@
+// The wind group, such as 27015G25KT: from 270 degrees at 15 knots, with gusts to 25.
+import ./fact { Fact, Wordings }
+import ./units { nearest, Units }
+
+// Speeds are in meters per hour, which holds each of the reported units exactly.
+const knot = 1_852
+const speed_units: [(Str, Int); 3] = [("KT", knot), ("MPS", 3_600), ("KMH", 1_000)]
+
+// The strongest gust on record was 220 knots.
+type Speed = Int where 0 <= it <= 250 * knot
+
+table Point | word: Str   | letters: Str {
+  north     | "north"     | "N"
+  northeast | "northeast" | "NE"
+  east      | "east"      | "E"
+  southeast | "southeast" | "SE"
+  south     | "south"     | "S"
+  southwest | "southwest" | "SW"
+  west      | "west"      | "W"
+  northwest | "northwest" | "NW"
+}
+
+type Direction = from(Point) | variable | unknown
+
+pub type Wind { direction: Direction, speed: Speed, gust: Speed? }
+
+pub fn read(group: Str) -> Wind? {
+  (digits, unit) = try without_unit(group)
+  direction = try read_direction(try digits.slice(0, 3))
+  (steady, peak) = digits[3..].cut('G')
+  speed = try read_speed(steady, unit)
+  gust = try read_speed(peak else steady, unit)
+  if gust < speed { return none }
+  Wind { direction, speed, gust: if gust > speed { gust } else { none } }
+}
+
+// Whether the group says that the speed wasn't measured.
+pub fn is_placeholder(group: Str) -> Bool {
+  (digits, _) = without_unit(group) else return false
+  digits.strip_suffix("//") is some(direction) and read_direction(direction) is not none
+}
+
+// A range of directions, such as 240V300.
+pub fn is_variation(group: Str) -> Bool {
+  (first, last) = group.cut('V')
+  read_direction(first) is not none and read_direction(last else "") is not none
+}
+
+fn without_unit(group: Str) -> (Str, Int)? {
+  for (suffix, unit) in speed_units {
+    if group.strip_suffix(suffix) is some(digits) { return (digits, unit) }
+  }
+
+  none
+}
+
+fn read_direction(text: Str) -> Direction? {
+  if text == "VRB" { return :variable }
+  if text is "///" | "000" { return :unknown }  // North is 360, and 000 goes with a calm.
+  degrees = try text.parse_digits(10)
+  if text.size != 3 or degrees > 360 { return none }
+  :from(Point.all[nearest(degrees, 45) % 8])
+}
+
+fn read_speed(digits: Str, unit: Int) -> Speed? {
+  if digits.size is not 2 | 3 { return none }
+  Speed.of(unit * try digits.parse_digits(10))
+}
+
+fn spoken(speed: Speed, units: Units) -> Text {
+  if units.uses_miles {
+    "{nearest(speed * 1_000, 1_609_344)} mph"
+  } else {
+    "{nearest(speed, 1_000)} km/h"
+  }
+}
+
+// 34 knots is a gale, and 50 is the threshold for a severe storm.
+table interest(knots: Int) -> Int {
+  0..=14  => 25
+  15..=24 => 45
+  25..=33 => 60
+  34..=49 => 76
+  else    => 84
+}
+
+pub fn facts(wind: Wind, units: Units) -> List<Fact> {
+  var found = List<Fact>()
+  if wind.gust is some(gust) {
+    speed = spoken(gust, units)
+    found.push(Fact {
+      topic: :gusts,
+      interest: interest(gust / knot),
+      wordings: ["gusts to {speed}", "gusts {speed}"],
+    })
+
+    if wind.speed == 0 { return found }  // It would be odd to call that calm.
+  }
+
+  found.push(Fact {
+    topic: :wind,
+    interest: interest(wind.speed / knot),
+    wordings: wordings(wind, units),
+  })
+
+  found
+}
+
+fn wordings(wind: Wind, units: Units) -> Wordings {
+  if wind.speed == 0 { return ["calm winds", "calm"] }
+  speed = spoken(wind.speed, units)
+  match wind.direction {
+    :from(point) => ["{point.word} wind at {speed}", "wind {point.letters} {speed}", "wind {speed}"]
+    :variable => ["variable wind at {speed}", "wind {speed}"]
+    :unknown => ["wind at {speed}", "wind {speed}"]
+  }
+}
