@@ -3,6 +3,7 @@ import ./fact { Fact }
 import ./observation { Observation }
 import ./temperature
 import ./units { Units }
+import ./visibility
 import ./wind
 
 const no_readings = Fact {
@@ -15,5 +16,6 @@ pub fn facts(now: Observation, units: Units) -> List<Fact> {
   var found = List<Fact>()
   if now.temperature is some(reading) { found.append(temperature.facts(reading, units)) }
   if now.wind is some(reading) { found.append(wind.facts(reading, units)) }
+  if now.visibility is some(reading) { found.append(visibility.facts(reading, units)) }
   if found.is_empty() { [no_readings] } else { found }
 }

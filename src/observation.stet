@@ -1,10 +1,12 @@
 // Decodes the body of a report. A reading that wasn't given, or couldn't be read, is none.
 import ./fact { Topic }
 import ./temperature { Temperature }
+import ./visibility { Visibility }
 import ./wind { Wind }
 
 pub data Observation {
   wind: Wind? = none,
+  visibility: Visibility? = none,
   temperature: Temperature? = none,
   unread: List<Text> = [],
 }
@@ -17,7 +19,7 @@ pub fn decode(body: Str) -> Observation {
   remarks = groups[groups.find("RMK") else groups.size..]
 
   var observation = Observation {}
-  for group in observed {
+  for group in rejoined(observed) {
     if not observation.read(group) { observation.unread.push(group) }
   }
 
@@ -33,10 +35,25 @@ fn ends_observation(group: Str) -> Bool {
     or has_number_after("FM", group)
 }
 
+fn rejoined(words: [Str]) -> List<Text> {
+  var groups = List<Text>()
+  for at, word in words {
+    if at > 0 and visibility.is_split(words[at - 1], word) {
+      groups[groups.size - 1].add(" {word}")
+    } else {
+      groups.push(word)
+    }
+  }
+
+  groups
+}
+
 // Returns false if the group wasn't understood. That includes a second group for the same reading.
 fn Observation.read(edit self, group: Str) -> Bool {
   if @wind is none and wind.read(group) is some(reading) {
     @wind = reading
+  } else if @visibility is none and visibility.read(group) is some(reading) {
+    @visibility = reading
   } else if @temperature is none and temperature.read(group) is some(reading) {
     @temperature = reading
   } else {
@@ -47,15 +64,22 @@ fn Observation.read(edit self, group: Str) -> Bool {
 }
 
 fn is_placeholder(group: Str) -> Bool {
-  wind.is_placeholder(group) or temperature.is_placeholder(group)
+  wind.is_placeholder(group)
+    or visibility.is_placeholder(group)
+    or temperature.is_placeholder(group)
 }
 
-// Pressure, conditions on a runway, shifts in the wind and the maintenance mark.
+// Pressure, conditions on a runway or in one direction, shifts in the wind and the maintenance
+// mark.
 fn is_only_for_pilots(group: Str) -> Bool {
   is_pressure =
     group is "A////" | "Q////" or has_number_after("A", group) or has_number_after("Q", group)
   is_runway = group.bytes is ['R', '0'..='9', '0'..='9', ..] and group.has('/')
-  is_pressure or is_runway or wind.is_variation(group) or group == "$"
+  is_pressure
+    or is_runway
+    or visibility.is_directional(group)
+    or wind.is_variation(group)
+    or group == "$"
 }
 
 fn has_number_after(prefix: Str, group: Str) -> Bool {
@@ -67,6 +91,7 @@ fn has_number_after(prefix: Str, group: Str) -> Bool {
 pub fn Observation.missing(self) -> List<Topic> {
   var topics = List<Topic>()
   if @wind is none { topics.push(:wind) }
+  if @visibility is none { topics.push(:visibility) }
   if @temperature is none { topics.push(:temperature) }
   topics
 }

@@ -1,0 +1,141 @@
+// The visibility group: meters as in 0800, or statute miles as in 10SM, 1 1/2SM and M1/4SM.
+import ./fact { Fact }
+import ./units { nearest, Units }
+
+// Distances are in millimeters, which holds a sixteenth of a mile exactly.
+const meter = 1_000
+const kilometer = 1_000_000
+const mile = 1_609_344
+const quarter_mile = mile / 4
+
+// It's never zero. A reported zero means less than the smallest step that can be reported.
+type Distance = Int where 0 < it <= 100 * mile
+type Bound = about | under | at_least
+
+pub type Visibility { bound: Bound, distance: Distance }
+
+// What 9999 and CAVOK mean.
+pub const unrestricted = Visibility { bound: :at_least, distance: 10 * kilometer }
+
+pub fn read(group: Str) -> Visibility? {
+  if group.strip_suffix("SM") is some(miles) {
+    read_miles(miles)
+  } else {
+    read_meters(group.trim_suffix("NDV"))
+  }
+}
+
+pub fn is_placeholder(group: Str) -> Bool { group is "////" | "////SM" | "////NDV" }
+
+// The visibility in the worst direction, such as 1500SW.
+pub fn is_directional(group: Str) -> Bool {
+  digits = group.slice(0, 4) else return false
+  read_meters(digits) is not none
+    and group[4..] is "N" | "NE" | "E" | "SE" | "S" | "SW" | "W" | "NW"
+}
+
+// Whether these two are one group that has a space in it, such as 1 1/2SM.
+pub fn is_split(first: Str, second: Str) -> Bool {
+  first.bytes is ['1'..='9'] and second.has('/') and read(second) is not none
+}
+
+fn read_meters(digits: Str) -> Visibility? {
+  if digits.size != 4 { return none }
+  meters = try digits.parse_digits(10)
+  if meters == 9_999 { return unrestricted }
+  if meters < 50 { return Visibility { bound: :under, distance: 50 * meter } }
+  if meters % 50 != 0 { return none }  // It's more likely a piece of some other group.
+  Visibility { bound: :about, distance: try Distance.of(meters * meter) }
+}
+
+fn read_miles(text: Str) -> Visibility? {
+  if text.strip_prefix("P") is some(whole) {
+    return Visibility { bound: :at_least, distance: try Distance.of(mile * try read_number(whole)) }
+  }
+
+  distance = try read_mixed_number(text.trim_prefix("M"))
+  if distance == 0 { return Visibility { bound: :under, distance: mile / 16 } }
+  Visibility {
+    bound: if text.starts_with("M") { :under } else { :about },
+    distance: try Distance.of(distance),
+  }
+}
+
+fn read_mixed_number(text: Str) -> Int? {
+  if not text.has('/') { return mile * try read_number(text) }
+  (first, second) = text.cut(' ')
+  whole = if second is none { 0 } else { try read_number(first) }
+  (top, bottom) = (second else first).cut('/')
+  (numerator, denominator) = (try read_number(top), try read_number(try bottom))
+  if denominator is not 2 | 4 | 8 | 16 or not (0 < numerator < denominator) { return none }
+  mile * whole + mile * numerator / denominator
+}
+
+fn read_number(digits: Str) -> Int? {
+  if digits.size <= 2 { digits.parse_digits(10) } else { none }
+}
+
+// Rounds in whichever direction keeps the bound true.
+fn Visibility.in_steps(self, step: Distance) -> Int {
+  match @bound {
+    :about => nearest(@distance, step)
+    :under => @distance.ceil_div(step)
+    :at_least => @distance / step
+  }
+}
+
+// These return the number, and its unit in full and in short.
+fn in_miles(visibility: Visibility) -> (Text, Text, Text) {
+  if visibility.distance >= 3 * mile { return ("{visibility.in_steps(mile)}", "miles", "mi") }
+  quarters = visibility.in_steps(quarter_mile)
+  whole: Text = if quarters >= 4 { "{quarters / 4}" } else { "" }
+  fraction = ["", "1/4", "1/2", "3/4"][quarters % 4]
+  ("{whole} {fraction}".trim(), if quarters <= 4 { "mile" } else { "miles" }, "mi")
+}
+
+fn in_meters(visibility: Visibility) -> (Text, Text, Text) {
+  if visibility.distance < kilometer {
+    return ("{50 * visibility.in_steps(50 * meter)}", "meters", "m")
+  }
+
+  if visibility.distance >= 5 * kilometer {
+    return ("{visibility.in_steps(kilometer)}", "km", "km")
+  }
+
+  tenths = visibility.in_steps(100 * meter)
+  ("{tenths / 10}.{tenths % 10}".trim_suffix(".0"), "km", "km")
+}
+
+table interest(meters: Int) -> Int {
+  0..=450       => 74
+  451..=1_650   => 58
+  1_651..=5_000 => 40
+  else          => 10
+}
+
+pub fn facts(visibility: Visibility, units: Units) -> List<Fact> {
+  shown = if units.uses_miles and visibility.distance < quarter_mile {
+    Visibility { bound: :under, distance: quarter_mile }
+  } else {
+    visibility
+  }
+
+  (number, unit, short_unit) = if units.uses_miles { in_miles(shown) } else { in_meters(shown) }
+  amount = match shown.bound {
+    :about => number
+    :under => "under {number}"
+    :at_least => "{number}+"
+  }
+
+  [
+    Fact {
+      topic: :visibility,
+      interest: interest(visibility.distance / meter),
+      wordings: [
+        "visibility {amount} {unit}",
+        "visibility {amount} {short_unit}",
+        "vis {amount} {short_unit}",
+      ],
+    },
+  ]
+}
