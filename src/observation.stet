@@ -1,5 +1,6 @@
 // Decodes the body of a report. A reading that wasn't given, or couldn't be read, is none.
 import ./fact { Topic }
+import ./sky { Cover }
 import ./temperature { Temperature }
 import ./visibility { Visibility }
 import ./wind { Wind }
@@ -7,6 +8,7 @@ import ./wind { Wind }
 pub data Observation {
   wind: Wind? = none,
   visibility: Visibility? = none,
+  sky: Cover? = none,
   temperature: Temperature? = none,
   unread: List<Text> = [],
 }
@@ -24,6 +26,10 @@ pub fn decode(body: Str) -> Observation {
   }
 
   for group in (stray else "").words() { observation.unread.push(group) }
+  if observed.any(group => sky.hides_a_layer(group)) and observation.sky?.is_total() == false {
+    observation.sky = none
+  }
+
   observation.temperature =
     observation.temperature.map(rounded => temperature.refine(rounded, remarks))
   observation
@@ -54,6 +60,11 @@ fn Observation.read(edit self, group: Str) -> Bool {
     @wind = reading
   } else if @visibility is none and visibility.read(group) is some(reading) {
     @visibility = reading
+  } else if @visibility is none and group == "CAVOK" {
+    @visibility = visibility.unrestricted
+    @sky = sky.fuller(:nothing_low, @sky)
+  } else if sky.read(group) is some(layer) {
+    @sky = sky.fuller(layer, @sky)
   } else if @temperature is none and temperature.read(group) is some(reading) {
     @temperature = reading
   } else {
@@ -66,6 +77,7 @@ fn Observation.read(edit self, group: Str) -> Bool {
 fn is_placeholder(group: Str) -> Bool {
   wind.is_placeholder(group)
     or visibility.is_placeholder(group)
+    or sky.is_placeholder(group)
     or temperature.is_placeholder(group)
 }
 
@@ -92,6 +104,7 @@ pub fn Observation.missing(self) -> List<Topic> {
   var topics = List<Topic>()
   if @wind is none { topics.push(:wind) }
   if @visibility is none { topics.push(:visibility) }
+  if @sky is none { topics.push(:sky) }
   if @temperature is none { topics.push(:temperature) }
   topics
 }

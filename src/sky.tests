@@ -1,0 +1,28 @@
+import ./helpers { said, unread }
+
+test "the fullest layer describes the sky" {
+  (body, caption) = each(
+    ("CLR", "Clear skies"),
+    ("NSC", "No low clouds"),
+    ("FEW250", "Mostly clear"),
+    ("FEW020TCU SCT100///", "Partly cloudy"),
+    ("BKN/// FEW030CB", "Mostly cloudy"),
+    ("SCT010 OVC020 //////CB", "Overcast"),
+    ("VV001", "Sky obscured"),
+    ("CAVOK", "No low clouds, visibility 6+ miles"),
+  )
+  expect said(body) == caption
+  expect unread(body) == []
+}
+
+test "a missing sky isn't clear" {
+  body = each("//////", "/////////", "///015", "FEW010 ///030")
+  expect said(body) == "No readings available"
+  expect unread(body) == []
+}
+
+test "a garbled layer is unread, and the layers under it don't stand for the whole sky" {
+  group = each("OVC", "OVC02", "BKN0X0", "BKN020XX", "OVC02é")
+  expect said("FEW010 {group}") == "No readings available"
+  expect unread("FEW010 {group}") == [group]
+}
