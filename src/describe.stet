@@ -5,6 +5,7 @@ import ./sky
 import ./temperature
 import ./units { Units }
 import ./visibility
+import ./weather
 import ./wind
 
 const no_readings = Fact {
@@ -14,7 +15,7 @@ const no_readings = Fact {
 }
 
 pub fn facts(now: Observation, units: Units) -> List<Fact> {
-  var found = List<Fact>()
+  var found = weather.facts(now.weather)
   if now.temperature is some(reading) { found.append(temperature.facts(reading, units)) }
   if now.wind is some(reading) { found.append(wind.facts(reading, units)) }
   if now.visibility is some(reading) { found.append(visibility.facts(reading, units)) }

@@ -11,9 +11,12 @@ pub table Topic      | is_warning: Bool {
   snow               | false
   rain               | false
   precipitation      | false
+  blowing_snow       | false
   squalls            | false
   fog                | false
   haze               | false
+  smoke              | false
+  volcanic_ash       | false
   dust               | false
   weather_change     | false
   wind               | false

@@ -3,11 +3,13 @@ import ./fact { Topic }
 import ./sky { Cover }
 import ./temperature { Temperature }
 import ./visibility { Visibility }
+import ./weather { Condition }
 import ./wind { Wind }
 
 pub data Observation {
   wind: Wind? = none,
   visibility: Visibility? = none,
+  weather: List<Condition> = [],
   sky: Cover? = none,
   temperature: Temperature? = none,
   unread: List<Text> = [],
@@ -63,6 +65,8 @@ fn Observation.read(edit self, group: Str) -> Bool {
   } else if @visibility is none and group == "CAVOK" {
     @visibility = visibility.unrestricted
     @sky = sky.fuller(:nothing_low, @sky)
+  } else if weather.read(group) is some(conditions) {
+    @weather.extend(conditions)
   } else if sky.read(group) is some(layer) {
     @sky = sky.fuller(layer, @sky)
   } else if @temperature is none and temperature.read(group) is some(reading) {
@@ -77,12 +81,13 @@ fn Observation.read(edit self, group: Str) -> Bool {
 fn is_placeholder(group: Str) -> Bool {
   wind.is_placeholder(group)
     or visibility.is_placeholder(group)
+    or weather.is_placeholder(group)
     or sky.is_placeholder(group)
     or temperature.is_placeholder(group)
 }
 
-// Pressure, conditions on a runway or in one direction, shifts in the wind and the maintenance
-// mark.
+// Pressure, conditions on a runway or in one direction, shifts in the wind, recent weather and the
+// maintenance mark.
 fn is_only_for_pilots(group: Str) -> Bool {
   is_pressure =
     group is "A////" | "Q////" or has_number_after("A", group) or has_number_after("Q", group)
@@ -91,6 +96,7 @@ fn is_only_for_pilots(group: Str) -> Bool {
     or is_runway
     or visibility.is_directional(group)
     or wind.is_variation(group)
+    or weather.is_recent(group)
     or group == "$"
 }
 

@@ -1,0 +1,181 @@
+// Present weather, such as +TSRA or -FZRASN: a strength, and then a run of two-letter codes.
+import ./fact { Fact, Topic, Wordings }
+
+pub table Kind     | topic: Topic   | interest: Int | full: Str                | short: Str {
+  tornado          | :tornado       | 130           | "tornado"                | "tornado"
+  funnel_cloud     | :tornado       | 120           | "funnel cloud"           | "funnel"
+  thunderstorm     | :thunderstorm  | 110           | "thunderstorms"          | "T-storms"
+  freezing_rain    | :freezing_rain | 100           | "freezing rain"          | "icy rain"
+  freezing_drizzle | :freezing_rain | 86            | "freezing drizzle"       | "icy drizzle"
+  freezing_unknown | :freezing_rain | 84            | "freezing precipitation" | "icing"
+  hail             | :hail          | 88            | "hail"                   | "hail"
+  small_hail       | :hail          | 68            | "small hail"             | "small hail"
+  sleet            | :sleet         | 75            | "sleet"                  | "sleet"
+  snow             | :snow          | 70            | "snow"                   | "snow"
+  snow_showers     | :snow          | 69            | "snow showers"           | "snow"
+  snow_grains      | :snow          | 56            | "snow grains"            | "snow"
+  ice_crystals     | :snow          | 38            | "ice crystals"           | "ice crystals"
+  rain             | :rain          | 65            | "rain"                   | "rain"
+  showers          | :rain          | 64            | "showers"                | "rain"
+  drizzle          | :rain          | 56            | "drizzle"                | "drizzle"
+  unknown          | :precipitation | 56            | "precipitation"          | "precip"
+  blowing_snow     | :blowing_snow  | 66            | "blowing snow"           | "blowing snow"
+  drifting_snow    | :blowing_snow  | 42            | "drifting snow"          | "drifting snow"
+  squalls          | :squalls       | 80            | "squalls"                | "squalls"
+  freezing_fog     | :fog           | 78            | "freezing fog"           | "icy fog"
+  fog              | :fog           | 63            | "fog"                    | "fog"
+  patchy_fog       | :fog           | 42            | "patchy fog"             | "some fog"
+  mist             | :fog           | 35            | "mist"                   | "mist"
+  spray            | :fog           | 20            | "spray"                  | "spray"
+  haze             | :haze          | 35            | "haze"                   | "haze"
+  smoke            | :smoke         | 56            | "smoke"                  | "smoke"
+  volcanic_ash     | :volcanic_ash  | 83            | "volcanic ash"           | "ash"
+  dust_storm       | :dust          | 82            | "dust storm"             | "dust storm"
+  sandstorm        | :dust          | 82            | "sandstorm"              | "sandstorm"
+  dust             | :dust          | 52            | "dust in the air"        | "dust"
+  sand             | :dust          | 52            | "sand in the air"        | "sand"
+  dust_devils      | :dust          | 44            | "dust devils"            | "dust devils"
+}
+
+pub table Strength | interest: Int {
+  nearby           | -18
+  light            | -4
+  moderate         | 0
+  heavy            | 8
+}
+
+pub data Condition { kind: Kind, strength: Strength }
+
+// These describe the codes that follow them, so FZDZRA is freezing drizzle and freezing rain.
+type Descriptor = plain | freezing | showery | blowing | drifting | patchy
+
+table descriptor_named(code: Str) -> Descriptor? {
+  "FZ"                 => :freezing
+  "SH"                 => :showery
+  "BL"                 => :blowing
+  "DR"                 => :drifting
+  "BC" or "MI" or "PR" => :patchy
+  else                 => none
+}
+
+table kind_named(code: Str, descriptor: Descriptor) -> Kind? {
+  "TS"         | _         => :thunderstorm
+  "RA"         | :freezing => :freezing_rain
+  "RA"         | :showery  => :showers
+  "RA"         | _         => :rain
+  "DZ"         | :freezing => :freezing_drizzle
+  "DZ"         | _         => :drizzle
+  "UP"         | :freezing => :freezing_unknown
+  "UP"         | _         => :unknown
+  "SN"         | :showery  => :snow_showers
+  "SN"         | :blowing  => :blowing_snow
+  "SN"         | :drifting => :drifting_snow
+  "SN"         | _         => :snow
+  "FG"         | :freezing => :freezing_fog
+  "FG"         | :patchy   => :patchy_fog
+  "FG"         | _         => :fog
+  "GR"         | _         => :hail
+  "GS"         | _         => :small_hail
+  "PL" or "PE" | _         => :sleet
+  "SG"         | _         => :snow_grains
+  "IC"         | _         => :ice_crystals
+  "BR"         | _         => :mist
+  "PY"         | _         => :spray
+  "HZ"         | _         => :haze
+  "FU"         | _         => :smoke
+  "VA"         | _         => :volcanic_ash
+  "DU"         | _         => :dust
+  "SA"         | _         => :sand
+  "PO"         | _         => :dust_devils
+  "DS"         | _         => :dust_storm
+  "SS"         | _         => :sandstorm
+  "SQ"         | _         => :squalls
+  "FC"         | _         => :funnel_cloud
+  _            | _         => none
+}
+
+pub fn read(group: Str) -> List<Condition>? {
+  (sign, unsigned) = match group.get(0) {
+    some('-') => (Strength.light, group[1..])
+    some('+') => (Strength.heavy, group[1..])
+    else => (Strength.moderate, group)
+  }
+
+  is_nearby = unsigned.starts_with("VC")
+  kinds = try read_kinds(unsigned.trim_prefix("VC"))
+
+  // In a thunderstorm's group, VC is about the storm, and the sign is about what falls from it.
+  // Heavy is only said of the first of those, which is the main one.
+  has_thunder = kinds.has(:thunderstorm)
+  main = kinds.first_where(kind => kind is not :thunderstorm)
+  kinds.map(kind => {
+    strength: Strength = if kind is :thunderstorm | :funnel_cloud {
+      if is_nearby { :nearby } else { :moderate }
+    } else if is_nearby and not has_thunder {
+      :nearby
+    } else if sign is :heavy and main != kind {
+      :moderate
+    } else {
+      sign
+    }
+
+    Condition {
+      kind: if kind is :funnel_cloud and sign is :heavy { :tornado } else { kind },
+      strength,
+    }
+  })
+}
+
+fn read_kinds(codes: Str) -> List<Kind>? {
+  if codes == "SH" { return [:showers] }
+  if codes.size % 2 != 0 or codes.ends_with("FZ") { return none }
+  var kinds = List<Kind>(), descriptor = Descriptor.plain
+  for at in 0..codes.size by 2 {
+    code = try codes.slice(at, at + 2)
+    if descriptor_named(code) is some(next) {
+      if descriptor is not :freezing { descriptor = next }  // FZSHRA still freezes.
+    } else {
+      kinds.push(try kind_named(code, descriptor))
+    }
+  }
+
+  if kinds.is_empty() { none } else { kinds }
+}
+
+pub fn is_placeholder(group: Str) -> Bool { group == "//" }
+
+// Weather that has ended since the last report, such as RETSRA.
+pub fn is_recent(group: Str) -> Bool {
+  group.strip_prefix("RE") is some(rest) and (is_placeholder(rest) or read(rest) is not none)
+}
+
+fn Condition.interest(self) -> Int { @kind.interest + @strength.interest }
+
+fn Condition.wordings(self) -> Wordings {
+  (full, short) = (@kind.full, @kind.short)
+  var wordings: List<Text> = match @strength {
+    :nearby => ["{full} nearby", "{short} nearby"]
+    :light => ["light {full}", full, short]
+    :moderate => [full, short]
+    :heavy => ["heavy {full}", "heavy {short}"]
+  }
+
+  // A warning would rather lose its strength than its place.
+  if @kind.topic.is_warning {
+    wordings.push(if @kind is :thunderstorm { "thunder" } else { short })
+  }
+
+  wordings
+}
+
+// There's one fact for each topic, so rain with drizzle is just rain.
+pub fn facts(conditions: [Condition]) -> List<Fact> {
+  var found = List<Fact>()
+  for condition in conditions.sorted_by(condition => -condition.interest()) {
+    topic = condition.kind.topic
+    if found.any(fact => fact.topic == topic) { continue }
+    found.push(Fact { topic, interest: condition.interest(), wordings: condition.wordings() })
+  }
+
+  found
+}
