@@ -45,3 +45,9 @@ pub fn Fact.shortest(self) -> Text {
 
   @wordings.min_by(wording => wording.char_count()) else panic("a fact has a wording")
 }
+
+// A change since the last report makes a fact more interesting, and is said if there's room.
+pub fn Fact.note_change(edit self, wording: Str) {
+  @interest += 12
+  @wordings.insert(0, wording)
+}

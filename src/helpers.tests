@@ -5,7 +5,19 @@ import ./units { Units }
 
 // The caption for a report's body.
 pub fn said(body: Str, units: Units = :us, length: caption.Length = 500) -> Text {
-  caption.write("", describe.facts(observation.decode(body), units), length).text
+  said_after("", body, units, length)
+}
+
+// The same, when the station's previous report had the body `before`.
+pub fn said_after(
+  before: Str,
+  body: Str,
+  units: Units = :us,
+  length: caption.Length = 500,
+  gap: Duration = 1h,
+) -> Text {
+  facts = describe.facts(observation.decode(body), observation.decode(before), gap, units)
+  caption.write("", facts, length).text
 }
 
 pub fn unread(body: Str) -> List<Text> { observation.decode(body).unread }

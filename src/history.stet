@@ -2,6 +2,9 @@
 import server/store
 import ./report { Report }
 
+// Some stations report every three hours. After a longer gap, a difference isn't news.
+const max_gap = 3h
+
 // What became of a report.
 pub type Filing =
   | new        // It's the newest so far.
@@ -42,4 +45,10 @@ pub fn History.file(edit self, report: Report) -> Filing {
   } else {
     :conflict
   }
+}
+
+// The report to compare the newest with.
+pub fn History.recent_previous(self) -> Report? {
+  previous = try @previous
+  if @latest.observed - previous.observed <= max_gap { previous } else { none }
 }

@@ -123,3 +123,18 @@ test "a request with a bad name, units or length is refused, and its report isn'
     expect field(send("a", request(report, length: Int.max_value())), "status") == "new"
   })
 }
+
+fn caption_for(report: Str) -> Text { field(file("a", report), "caption") }
+
+test "each station is compared with its own previous report, if that's recent" {
+  with_server(() => {
+    expect caption_for("KORD 010351Z 20/05") == "68°F"
+    expect caption_for("KJFK 010651Z 30/05") == "86°F"
+    expect caption_for("KORD 010751Z 10/05") == "50°F"
+    expect caption_for("KORD 010851Z 05/05") == "41°F, down 9° in an hour"
+
+    // Neither a repeat nor a correction is compared with the report that it stands for.
+    expect caption_for("KORD 010851Z 05/05") == "41°F, down 9° in an hour"
+    expect caption_for("KORD 010851Z COR 15/05") == "59°F, up 9° in an hour"
+  })
+}

@@ -5,7 +5,7 @@ import ./caption { Length }
 import ./describe
 import ./fact { Topic }
 import ./history { Filing, History }
-import ./observation
+import ./observation { Observation }
 import ./refusal { refusal }
 import ./report { Station }
 import ./units { Units }
@@ -38,7 +38,13 @@ pub fn reply(request: Request, station: Station, status: Filing, history: Histor
   claim result.caption.char_count() <= request.length
 
   now = observation.decode(history.latest.body)
-  facts = describe.facts(now, request.units)
+  (before, gap) = match history.recent_previous() {
+    some(previous) =>
+      (observation.decode(previous.body), history.latest.observed - previous.observed)
+    none => (Observation {}, 0s)
+  }
+
+  facts = describe.facts(now, before, gap, request.units)
   written = caption.write(unicode.trim(request.name), facts, request.length)
   Reply {
     station,

@@ -7,6 +7,8 @@ pub type Temperature = Int where -950 <= it <= 600
 
 const bitter_cold = -180  // About 0°F.
 const extreme_heat = 350  // 95°F.
+const notable_change = 30
+const sharp_change = 60
 
 pub fn read(group: Str) -> Temperature? {
   (air, dew_point) = group.cut('/')
@@ -58,8 +60,28 @@ fn degrees(temperature: Temperature, units: Units) -> Int {
   if units.uses_fahrenheit { 32 + nearest(temperature * 9, 50) } else { nearest(temperature, 10) }
 }
 
-pub fn facts(temperature: Temperature, units: Units) -> List<Fact> {
-  interest = if temperature <= bitter_cold or temperature >= extreme_heat { 72 } else { 50 }
+// `before` is the reading from `gap` earlier.
+pub fn facts(now: Temperature, before: Temperature?, gap: Duration, units: Units) -> List<Fact> {
+  is_sharp = before is some(earlier) and (now - earlier).abs() >= sharp_change
+  interest = if is_sharp or now <= bitter_cold or now >= extreme_heat { 72 } else { 50 }
   scale = if units.uses_fahrenheit { "F" } else { "C" }
-  [Fact { topic: :temperature, interest, wordings: ["{degrees(temperature, units)}°{scale}"] }]
+  reading = Fact { topic: :temperature, interest, wordings: ["{degrees(now, units)}°{scale}"] }
+
+  earlier = before else return [reading]
+  if (now - earlier).abs() < notable_change { return [reading] }
+
+  // This subtracts the rounded figures, so it agrees with what viewers saw last time.
+  rise = degrees(now, units) - degrees(earlier, units)
+  change = "{if rise > 0 { "up" } else { "down" }} {rise.abs()}°"
+  [
+    reading,
+    Fact { topic: :temperature_change, interest, wordings: ["{change} in {spoken(gap)}", change] },
+  ]
+}
+
+fn spoken(gap: Duration) -> Text {
+  minutes = gap.seconds() / 60
+  if minutes < 50 { return minutes.with_noun("minute", "minutes") }
+  if minutes <= 70 { return "an hour" }
+  if minutes < 110 { "{minutes} minutes" } else { "{nearest(minutes, 60)} hours" }
 }

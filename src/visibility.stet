@@ -113,7 +113,15 @@ table interest(meters: Int) -> Int {
   else          => 10
 }
 
-pub fn facts(visibility: Visibility, units: Units) -> List<Fact> {
+// Whether it's poor, and surely no more than half of the other.
+fn Visibility.is_far_below(self, other: Visibility) -> Bool {
+  is_comparable = @bound is not :at_least and other.bound is not :under
+  is_comparable
+    and @distance <= 5 * kilometer
+    and other.distance - @distance >= max(@distance, 400 * meter)
+}
+
+pub fn facts(visibility: Visibility, before: Visibility?, units: Units) -> List<Fact> {
   shown = if units.uses_miles and visibility.distance < quarter_mile {
     Visibility { bound: :under, distance: quarter_mile }
   } else {
@@ -127,15 +135,22 @@ pub fn facts(visibility: Visibility, units: Units) -> List<Fact> {
     :at_least => "{number}+"
   }
 
-  [
-    Fact {
-      topic: :visibility,
-      interest: interest(visibility.distance / meter),
-      wordings: [
-        "visibility {amount} {unit}",
-        "visibility {amount} {short_unit}",
-        "vis {amount} {short_unit}",
-      ],
-    },
-  ]
+  var fact = Fact {
+    topic: :visibility,
+    interest: interest(visibility.distance / meter),
+    wordings: [
+      "visibility {amount} {unit}",
+      "visibility {amount} {short_unit}",
+      "vis {amount} {short_unit}",
+    ],
+  }
+
+  if before is some(earlier) {
+    if visibility.is_far_below(earlier) { fact.note_change("visibility down to {amount} {unit}") }
+    if earlier.is_far_below(visibility) {
+      fact.note_change("visibility improving to {amount} {unit}")
+    }
+  }
+
+  [fact]
 }

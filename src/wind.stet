@@ -6,6 +6,8 @@ import ./units { nearest, Units }
 const knot = 1_852
 const speed_units: [(Str, Int); 3] = [("KT", knot), ("MPS", 3_600), ("KMH", 1_000)]
 
+const notable_change = 10 * knot
+
 // The strongest gust on record was 220 knots.
 type Speed = Int where 0 <= it <= 250 * knot
 
@@ -84,7 +86,7 @@ table interest(knots: Int) -> Int {
   else    => 84
 }
 
-pub fn facts(wind: Wind, units: Units) -> List<Fact> {
+pub fn facts(wind: Wind, before: Wind?, units: Units) -> List<Fact> {
   var found = List<Fact>()
   if wind.gust is some(gust) {
     speed = spoken(gust, units)
@@ -97,21 +99,40 @@ pub fn facts(wind: Wind, units: Units) -> List<Fact> {
     if wind.speed == 0 { return found }  // It would be odd to call that calm.
   }
 
-  found.push(Fact {
+  var steady = Fact {
     topic: :wind,
     interest: interest(wind.speed / knot),
     wordings: wordings(wind, units),
-  })
+  }
 
-  found
+  if before is some(earlier) and (wind.speed - earlier.speed).abs() >= notable_change {
+    steady.note_change(wording_of_change(wind, earlier, units))
+  }
+
+  found + [steady]
 }
 
 fn wordings(wind: Wind, units: Units) -> Wordings {
   if wind.speed == 0 { return ["calm winds", "calm"] }
   speed = spoken(wind.speed, units)
-  match wind.direction {
-    :from(point) => ["{point.word} wind at {speed}", "wind {point.letters} {speed}", "wind {speed}"]
-    :variable => ["variable wind at {speed}", "wind {speed}"]
-    :unknown => ["wind at {speed}", "wind {speed}"]
+  full = "{subject(wind.direction)} at {speed}"
+  if wind.direction is :from(point) {
+    return [full, "wind {point.letters} {speed}", "wind {speed}"]
+  }
+
+  [full, "wind {speed}"]
+}
+
+fn wording_of_change(wind: Wind, before: Wind, units: Units) -> Text {
+  if wind.speed == 0 { return "winds now calm" }
+  verb = if wind.speed > before.speed { "increasing" } else { "easing" }
+  "{subject(wind.direction)} {verb} to {spoken(wind.speed, units)}"
+}
+
+fn subject(direction: Direction) -> Text {
+  match direction {
+    :from(point) => "{point.word} wind"
+    :variable => "variable wind"
+    :unknown => "wind"
   }
 }
