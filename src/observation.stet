@@ -1,15 +1,20 @@
 // Decodes the body of a report. A reading that wasn't given, or couldn't be read, is none.
-import ./fact { Topic }
+import json { Json }
 import ./sky { Cover }
 import ./temperature { Temperature }
 import ./visibility { Visibility }
 import ./weather { Condition }
 import ./wind { Wind }
 
+pub type Reading = wind | visibility | weather | sky | temperature
+
+pub Reading is Json
+
 pub data Observation {
   wind: Wind? = none,
   visibility: Visibility? = none,
   weather: List<Condition> = [],
+  lists_all_weather: Bool = false,  // Whether weather that isn't listed can be taken as absent.
   sky: Cover? = none,
   temperature: Temperature? = none,
   unread: List<Text> = [],
@@ -34,6 +39,13 @@ pub fn decode(body: Str) -> Observation {
 
   observation.temperature =
     observation.temperature.map(rounded => temperature.refine(rounded, remarks))
+
+  // The weather comes before these groups, so without them the report may have been cut short.
+  is_whole = observation.sky is not none or observation.temperature is not none
+  observation.lists_all_weather = is_whole
+    and observation.unread.is_empty()
+    and not observed.any(group => weather.is_placeholder(group))
+    and not remarks.any(remark => weather.is_sensor_missing(remark))
   observation
 }
 
@@ -106,11 +118,12 @@ fn has_number_after(prefix: Str, group: Str) -> Bool {
     and digits.parse_digits(10) is not none
 }
 
-pub fn Observation.missing(self) -> List<Topic> {
-  var topics = List<Topic>()
-  if @wind is none { topics.push(:wind) }
-  if @visibility is none { topics.push(:visibility) }
-  if @sky is none { topics.push(:sky) }
-  if @temperature is none { topics.push(:temperature) }
-  topics
+pub fn Observation.missing(self) -> List<Reading> {
+  var readings = List<Reading>()
+  if @wind is none { readings.push(:wind) }
+  if @visibility is none { readings.push(:visibility) }
+  if @weather.is_empty() and not @lists_all_weather { readings.push(:weather) }
+  if @sky is none { readings.push(:sky) }
+  if @temperature is none { readings.push(:temperature) }
+  readings
 }

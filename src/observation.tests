@@ -15,3 +15,9 @@ test "remarks and forecasts aren't taken for observations" {
 test "a second report on the same line is unread" {
   expect decode("A2992= KJFK 061751Z 22/10") == Observation { unread: ["KJFK", "061751Z", "22/10"] }
 }
+
+test "the readings that a report lacks are listed" {
+  expect decode("").missing() == [:wind, :visibility, :weather, :sky, :temperature]
+  expect decode("00000KT 10SM CLR 00/M01").missing() == []
+  expect decode("/////KT 9999 // NCD ///M01").missing() == [:wind, :weather, :temperature]
+}

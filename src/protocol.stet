@@ -5,7 +5,7 @@ import ./caption { Length }
 import ./describe
 import ./fact { Topic }
 import ./history { Filing, History }
-import ./observation { Observation }
+import ./observation { Observation, Reading }
 import ./refusal { refusal }
 import ./report { Station }
 import ./units { Units }
@@ -21,8 +21,8 @@ pub data Reply is Json {
   status: Filing,
   observed: Moment,
   caption: Text,
-  omitted: List<Topic>,  // What there was no room for.
-  missing: List<Topic>,  // The readings that the report doesn't give.
+  omitted: List<Topic>,    // What there was no room for.
+  missing: List<Reading>,  // The readings that the report doesn't give.
   unread: List<Text>,
 }
 

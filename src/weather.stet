@@ -144,6 +144,9 @@ fn read_kinds(codes: Str) -> List<Kind>? {
 
 pub fn is_placeholder(group: Str) -> Bool { group == "//" }
 
+// A remark that the station can't detect some kind of weather.
+pub fn is_sensor_missing(remark: Str) -> Bool { remark is "AO1" | "PWINO" | "TSNO" | "FZRANO" }
+
 // Weather that has ended since the last report, such as RETSRA.
 pub fn is_recent(group: Str) -> Bool {
   group.strip_prefix("RE") is some(rest) and (is_placeholder(rest) or read(rest) is not none)

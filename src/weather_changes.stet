@@ -1,0 +1,68 @@
+// Weather that has started or ended since the previous report. Call these only when the report
+// that lacks the weather is known to list all that there was.
+import ./fact { Fact }
+import ./weather { Condition, Kind }
+
+fn is_falling(kind: Kind) -> Bool {
+  kind.topic is :freezing_rain | :hail | :sleet | :snow | :rain | :precipitation
+    and kind is not :ice_crystals
+}
+
+fn is_fog(kind: Kind) -> Bool { kind is :fog | :freezing_fog | :patchy_fog }
+
+// What's at the station itself, with the most interesting first.
+fn overhead(conditions: [Condition]) -> List<Kind> {
+  conditions
+    .filter(condition => condition.strength is not :nearby)
+    .map(condition => condition.kind)
+    .sorted_by(kind => -kind.interest)
+}
+
+// Rewords the fact if it's about a storm or precipitation that wasn't there before.
+pub fn note_start(edit fact: Fact, now: [Condition], before: [Condition]) -> Bool {
+  (here, was_here) = (overhead(now), overhead(before))
+  if not here.any(
+    kind => kind.topic == fact.topic and (kind is :thunderstorm or is_falling(kind))
+  ) {
+    return false
+  }
+
+  if was_here.any(kind => kind.topic == fact.topic) { return false }
+  was_falling = was_here.filter(kind => is_falling(kind))
+  if fact.topic is not :thunderstorm and not was_falling.is_empty() {
+    // What a station couldn't identify may have been the same thing.
+    if fact.topic is :precipitation or was_falling.has(:unknown) { return false }
+    if not was_falling.any(earlier => here.any(kind => kind.topic == earlier.topic)) {
+      fact.note_change("changing to {fact.wordings[0]}")
+      return true
+    }
+  }
+
+  fact.note_change("{fact.wordings[0]} starting")
+  true
+}
+
+// The main thing that has ended, if anything has.
+pub fn ending(now: [Condition], before: [Condition]) -> Fact? {
+  here = overhead(now)
+  for kind in overhead(before) {
+    if kind is :thunderstorm and not now.any(condition => condition.kind is :thunderstorm) {
+      return ended("storms have passed", "storms ended")
+    }
+
+    if is_falling(kind) and not here.any(other => is_falling(other)) {
+      name = kind.topic.name.replace("_", " ")
+      return ended("{name} has ended", "{name} ended")
+    }
+
+    if is_fog(kind) and not here.any(other => is_fog(other)) {
+      return ended("fog has lifted", "fog lifted")
+    }
+  }
+
+  none
+}
+
+fn ended(full: Str, short: Str) -> Fact {
+  Fact { topic: :weather_change, interest: 48, wordings: [full, short] }
+}

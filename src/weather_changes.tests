@@ -1,0 +1,37 @@
+import ./helpers { said_after }
+
+test "weather that starts, changes or ends" {
+  (before, now, caption) = each(
+    ("", "-SN", "Light snow starting"),
+    ("VCTS", "+TSRA", "Thunderstorms starting, heavy rain"),
+    ("-RA", "-FZRA", "Changing to light freezing rain"),
+    ("RA", "RASN", "Snow starting, rain"),
+    ("DZ", "RA", "Rain"),
+    ("UP", "SN", "Snow"),
+    ("SN", "UP", "Precipitation"),
+    ("", "VCSH", "Showers nearby"),
+    ("-FZRA", "", "Freezing rain has ended"),
+    ("TSRA", "-RA", "Light rain, storms have passed"),
+    ("TS", "VCTS", "Thunderstorms nearby"),
+    ("FG", "BR", "Fog has lifted, mist"),
+    ("VCSH", "", ""),
+  )
+  expected = if caption.is_empty() { "Overcast" } else { caption + ", overcast" }
+  expect said_after("{before} OVC010", "{now} OVC010") == expected
+}
+
+test "a report that may have left out its weather neither ends nor starts any" {
+  doubtful = each(
+    "",
+    "27010KT 10SM",
+    "// OVC010",
+    "+TSRX OVC010",
+    "OVC010 RMK AO2 TSNO",
+    "OVC010 RMK PWINO",
+    "OVC010 RMK FZRANO",
+    "OVC010 RMK AO1",
+  )
+  after = said_after("TSRA OVC010", doubtful).lower_ascii()
+  expect not after.contains("passed") and not after.contains("ended")
+  expect said_after(doubtful, "TSRA OVC010") == "Thunderstorms, rain, overcast"
+}
