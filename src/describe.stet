@@ -1,5 +1,6 @@
-// Lists everything that a caption could say about an observation.
-import ./fact { Fact }
+// Turns an observation into a caption, by way of everything that could be said about it.
+import ./caption { Caption, Length }
+import ./fact { Fact, Topic }
 import ./observation { Observation }
 import ./sky
 import ./temperature
@@ -16,7 +17,54 @@ const no_readings = Fact {
 }
 
 // `before` is the observation from `gap` earlier. If there's none, pass one with no readings.
-pub fn facts(now: Observation, before: Observation, gap: Duration, units: Units) -> List<Fact> {
+pub fn write(
+  name: Str,
+  now: Observation,
+  before: Observation,
+  gap: Duration,
+  units: Units,
+  length: Length,
+) -> Caption {
+  claim result.text.char_count() <= length
+
+  // **Storms and ice.** If they were observed, they're shown, or else only other warnings are.
+  claim every condition in now.weather {
+    if condition.kind is :thunderstorm | :freezing_rain | :freezing_drizzle | :tornado {
+      (any phrase in result.phrases { phrase.fact.topic == condition.kind.topic })
+        or (result.heading == "" and every phrase in result.phrases {
+          phrase.fact.topic is :tornado | :thunderstorm | :freezing_rain
+        })
+    }
+  }
+
+  // **Missing readings.** The caption says nothing about a reading that the report lacks.
+  claim every phrase in result.phrases { has_grounds(phrase.fact.topic, now, before) }
+
+  caption.write(name, facts(now, before, gap, units), length)
+}
+
+spec fn has_grounds(topic: Topic, now: Observation, before: Observation) -> Bool {
+  match topic {
+    :temperature => now.temperature is not none
+    :temperature_change => now.temperature is not none and before.temperature is not none
+    :wind | :gusts => now.wind is not none
+    :visibility => now.visibility is not none
+    :sky => now.sky is not none
+    :weather_change => now.lists_all_weather
+    else => true
+  }
+}
+
+spec fn covers(found: [Fact], conditions: [weather.Condition]) -> Bool {
+  every condition in conditions {
+    any fact in found { fact.topic == condition.kind.topic }
+  }
+}
+
+fn facts(now: Observation, before: Observation, gap: Duration, units: Units) -> List<Fact> {
+  claim covers(result, now.weather)
+  claim every fact in result { has_grounds(fact.topic, now, before) }
+
   var found = weather_facts(now, before)
   if now.temperature is some(reading) {
     found.append(temperature.facts(reading, before.temperature, gap, units))
@@ -32,6 +80,9 @@ pub fn facts(now: Observation, before: Observation, gap: Duration, units: Units)
 }
 
 fn weather_facts(now: Observation, before: Observation) -> List<Fact> {
+  claim covers(result, now.weather)
+  claim every fact in result { has_grounds(fact.topic, now, before) }
+
   var found = weather.facts(now.weather)
   if before.lists_all_weather {
     // Saying it of the leading fact is enough.

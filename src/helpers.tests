@@ -16,8 +16,7 @@ pub fn said_after(
   length: caption.Length = 500,
   gap: Duration = 1h,
 ) -> Text {
-  facts = describe.facts(observation.decode(body), observation.decode(before), gap, units)
-  caption.write("", facts, length).text
+  describe.write("", observation.decode(body), observation.decode(before), gap, units, length).text
 }
 
 pub fn unread(body: Str) -> List<Text> { observation.decode(body).unread }

@@ -14,12 +14,24 @@ pub type Filing =
   | older      // A newer one is known.
 
 pub type History { pub readonly latest: Report, pub readonly previous: Report? }
+  claim if @previous is some(previous) { previous.observed < @latest.observed }
 
 pub History is store.Row
 
 pub fn History.new(first: Report) -> History { History { latest: first, previous: none } }
 
 pub fn History.file(edit self, report: Report) -> Filing {
+  // **Newest.** A report takes over exactly when it has a later time, or is a later revision.
+  spec is_later = report.observed > old @latest.observed
+    or (report.observed == old @latest.observed and report.revision > old @latest.revision)
+  claim @latest == if is_later { report } else { old @latest }
+  claim (result is :new | :corrected) == is_later
+
+  // The report that it's compared with never goes back in time either.
+  claim if old @previous is some(earlier) {
+    @previous is some(later) and later.observed >= earlier.observed
+  }
+
   if report.observed > @latest.observed {
     @previous = @latest
     @latest = report

@@ -44,8 +44,8 @@ pub fn reply(request: Request, station: Station, status: Filing, history: Histor
     none => (Observation {}, 0s)
   }
 
-  facts = describe.facts(now, before, gap, request.units)
-  written = caption.write(unicode.trim(request.name), facts, request.length)
+  name = unicode.trim(request.name)
+  written = describe.write(name, now, before, gap, request.units, request.length)
   Reply {
     station,
     status,

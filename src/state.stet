@@ -22,7 +22,8 @@ pub State is saved_state.Stored {
         and (later.latest == earlier.latest or later.latest.is_newer_than(earlier.latest))
     })
 
-    tx.guard_rule("an older report never replaces a newer one", never_goes_back)
+    kept = tx.keeps_rule("an older report never replaces a newer one", never_goes_back)
+    proved require kept
   }
 }
 

@@ -62,6 +62,10 @@ fn degrees(temperature: Temperature, units: Units) -> Int {
 
 // `before` is the reading from `gap` earlier.
 pub fn facts(now: Temperature, before: Temperature?, gap: Duration, units: Units) -> List<Fact> {
+  claim every fact in result {
+    fact.topic is :temperature or (fact.topic is :temperature_change and before is not none)
+  }
+
   is_sharp = before is some(earlier) and (now - earlier).abs() >= sharp_change
   interest = if is_sharp or now <= bitter_cold or now >= extreme_heat { 72 } else { 50 }
   scale = if units.uses_fahrenheit { "F" } else { "C" }

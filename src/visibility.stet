@@ -122,6 +122,8 @@ fn Visibility.is_far_below(self, other: Visibility) -> Bool {
 }
 
 pub fn facts(visibility: Visibility, before: Visibility?, units: Units) -> List<Fact> {
+  claim every fact in result { fact.topic is :visibility }
+
   shown = if units.uses_miles and visibility.distance < quarter_mile {
     Visibility { bound: :under, distance: quarter_mile }
   } else {

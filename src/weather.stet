@@ -173,6 +173,14 @@ fn Condition.wordings(self) -> Wordings {
 
 // There's one fact for each topic, so rain with drizzle is just rain.
 pub fn facts(conditions: [Condition]) -> List<Fact> {
+  claim every condition in conditions {
+    any fact in result { fact.topic == condition.kind.topic }
+  }
+
+  claim every fact in result {
+    any condition in conditions { fact.topic == condition.kind.topic }
+  }
+
   var found = List<Fact>()
   for condition in conditions.sorted_by(condition => -condition.interest()) {
     topic = condition.kind.topic

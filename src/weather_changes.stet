@@ -20,6 +20,8 @@ fn overhead(conditions: [Condition]) -> List<Kind> {
 
 // Rewords the fact if it's about a storm or precipitation that wasn't there before.
 pub fn note_start(edit fact: Fact, now: [Condition], before: [Condition]) -> Bool {
+  claim fact.topic == old fact.topic
+
   (here, was_here) = (overhead(now), overhead(before))
   if not here.any(
     kind => kind.topic == fact.topic and (kind is :thunderstorm or is_falling(kind))
@@ -44,6 +46,8 @@ pub fn note_start(edit fact: Fact, now: [Condition], before: [Condition]) -> Boo
 
 // The main thing that has ended, if anything has.
 pub fn ending(now: [Condition], before: [Condition]) -> Fact? {
+  claim if result is some(fact) { fact.topic is :weather_change }
+
   here = overhead(now)
   for kind in overhead(before) {
     if kind is :thunderstorm and not now.any(condition => condition.kind is :thunderstorm) {

@@ -87,6 +87,8 @@ table interest(knots: Int) -> Int {
 }
 
 pub fn facts(wind: Wind, before: Wind?, units: Units) -> List<Fact> {
+  claim every fact in result { fact.topic is :wind | :gusts }
+
   var found = List<Fact>()
   if wind.gust is some(gust) {
     speed = spoken(gust, units)
