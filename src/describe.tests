@@ -38,3 +38,8 @@ test "a missing reading is never compared as zero" {
   expect said_after(missing, whole) == said(whole)
   expect said_after(whole, missing) == "No readings available"
 }
+
+test "the snow is mentioned before the visibility that it takes away" {
+  expect said_after("3SM -SN OVC020", "M1/4SM +SN VV002", length: 20) == "Heavy snow"
+  expect said_after("3SM FG OVC020", "1/4SM FG VV002", length: 12) == "Fog"
+}

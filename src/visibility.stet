@@ -106,10 +106,11 @@ fn in_meters(visibility: Visibility) -> (Text, Text, Text) {
   ("{tenths / 10}.{tenths % 10}".trim_suffix(".0"), "km", "km")
 }
 
+// Even when it has dropped, it ranks below the fog or snow that causes it.
 table interest(meters: Int) -> Int {
-  0..=450       => 74
-  451..=1_650   => 58
-  1_651..=5_000 => 40
+  0..=450       => 51
+  451..=1_650   => 37
+  1_651..=5_000 => 33
   else          => 10
 }
 
