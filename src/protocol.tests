@@ -1,0 +1,120 @@
+import time
+import ./report
+
+// The reply to the second report, which comes an hour after the first.
+fn reply_after(before: Str, body: Str, name: Name, units: Units, length: Length) -> Reply {
+  now = time.parse("2027-01-06T18:00:00Z") else panic("not a time")
+  var history = History(report.parse("KORD 061651Z {before}", now).1)
+  text = "KORD 061751Z {body}"
+  (station, sent) = report.parse(text, now)
+  status = history.file(sent)
+  reply(Request { report: text, name, units, length }, station, status, history)
+}
+
+const fair = "18012KT 10SM BKN040 24/19 A2980"
+const stormy = "27025G45KT 1 1/2SM R28L/2400FT +TSRA BKN008CB 17/16 A2992 XX9 RMK AO2 T01720161"
+
+test "a whole report, at several lengths" {
+  (length, caption) = each(
+    (
+      200,
+      "Chicago: Thunderstorms, gusts to 52 mph, heavy rain, 63°F, down 12° in an hour, west wind increasing to 29 mph, visibility down to 1 1/2 miles, mostly cloudy",
+    ),
+    (60, "Chicago: T-storms, gusts 52 mph, heavy rain, 63°F, down 12°"),
+    (30, "Chicago: Thunder, gusts 52 mph"),
+    (22, "Chicago: Thunder, 63°F"),
+    (13, "Thunder, 63°F"),
+    (8, "T-storms"),
+  )
+  expect reply_after("{fair} RMK TSNO", stormy, "Chicago", :us, length).caption == caption
+}
+
+test "a reply says what was left out, missing and unread" {
+  sent = reply_after(fair, "/////KT 2SM -FZRA XX9 OVC006 M01/M01", "Erie", :metric, 24)
+  expect json.encode(sent)
+    == `{"station":"KORD","status":"new","observed":"2027-01-06T17:51:00.000Z","caption":"Erie: Icy rain, -1°C","omitted":["temperature_change","visibility","sky"],"missing":["wind"],"unread":["XX9"]}`
+}
+
+// Every word that a caption of the groups below may have, apart from numbers. It's written out here
+// so that a word that was cut can't be in it.
+const vocabulary = """
+  saint louis thunderstorms t-storms thunder nearby freezing icy rain drizzle heavy light snow hail
+  fog starting changing to has have ended passed lifted storms west wind w winds calm now at mph km/h
+  gusts increasing easing visibility vis under down up improving mile miles mi meters m km in an hour
+  clear skies cloudy mostly overcast no readings available data
+  """
+
+const winds = ["", "/////KT", "00000KT", "27015KT", "27040G65KT"]
+const visibilities = ["", "////", "M1/4SM", "1 1/2SM", "0800", "9999"]
+const storms = ["", "TS", "VCTS", "+TSRAGR"]
+const ices = ["", "-FZRA", "+FZDZ"]
+const others = ["", "//", "+SN", "FG", "X9"]
+const skies = ["", "//////", "CLR", "BKN010", "OVC004"]
+const temperatures = ["", "/////", "M25/M30", "05/01", "41/20"]
+
+type Picks = [u8; 7]
+type Room = Int where 1 <= it <= 120
+
+fn pick(groups: [Str], number: u8) -> Text { groups[Int(number) % groups.size] }
+
+fn body_of(picks: Picks) -> Text {
+  [
+    pick(winds, picks[0]),
+    pick(visibilities, picks[1]),
+    pick(storms, picks[2]),
+    pick(ices, picks[3]),
+    pick(others, picks[4]),
+    pick(skies, picks[5]),
+    pick(temperatures, picks[6]),
+  ].join(" ")
+}
+
+test "the rules hold of the text that goes on the air" (
+  before: Picks,
+  now: Picks,
+  units: Units,
+  length: Room,
+) {
+  body = body_of(now)
+  caption = reply_after(body_of(before), body, "Saint Louis", units, length).caption.lower_ascii()
+  expect caption.char_count() <= length
+
+  words = caption.replace(",", "").replace(":", "").words().map(word => "{word}")
+  for word in words {
+    expect vocabulary.words().has(word) or word.trim_prefix("-")[0].is_digit()
+  }
+
+  // "Thunder, icy drizzle" has 20 characters. With less room, there may be no routine details.
+  lacks_storm =
+    body.contains("TS") and not (caption.contains("thunder") or caption.contains("t-storms"))
+  lacks_ice = body.contains("FZ") and not (words.has("freezing") or words.has("icy"))
+  if lacks_storm or lacks_ice {
+    expect length < 20
+    expect not caption.has(',')
+      and not caption.has(':')
+      and not caption.bytes.any(c => c.is_digit())
+  }
+
+  if pick(temperatures, now[6]) is "" | "/////" { expect not caption.contains("°") }
+  if pick(winds, now[0]) is "" | "/////KT" {
+    expect not words.any(word => word is "calm" | "wind" | "gusts")
+  }
+
+  if pick(visibilities, now[1]) is "" | "////" { expect not caption.contains("vis") }
+  expect not words.has("0")
+}
+
+test "a damaged report still gets a caption that fits" (
+  edits: [(u8, Char)],
+  junk: Text,
+  units: Units,
+  length: Room,
+) {
+  var chars = stormy.char_list()
+  for (at, char) in edits { chars[Int(at) % chars.size] = char }
+  var body = ""
+  for char in chars { body.push_char(char) }
+
+  expect reply_after(junk, body, "Chicago", units, length).caption.char_count() <= length
+  expect reply_after(body, junk, "Chicago", units, length).caption.char_count() <= length
+}
