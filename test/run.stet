@@ -1,0 +1,68 @@
+// Runs the built server, for what a simulation can't show: real sockets, a real disk, the longest
+// requests and many clients.
+import exec
+import json
+import net
+import settings
+import tasks
+import time
+import server/listener
+
+const max_line_size = 4_096
+
+fn start_server(port: net.Port) -> exec.Child {
+  program = Env.get("PROGRAM") else panic("PROGRAM isn't set")
+  command = exec.any_program(program, ["--listen", "127.0.0.1:{port}"])
+  :started(server) = exec.start(command, exec.Start { output: :pipe, error: :inherit })
+    else panic("the server didn't start")
+  if Exec.stream(server, :output)?.next() is none { panic("the server didn't start") }
+  server
+}
+
+fn request(station: Str, observed: Moment, body: Str) -> Text {
+  clock = time.time_of_day(observed)
+  stamp = [time.date(observed).day, clock.hour, clock.minute].map(n => n.zero_pad(2)).join("")
+  `{"name":"Erie","units":"us","length":30,"report":"` + "{station} {stamp}Z {body}" + `"}`
+}
+
+// Streams the requests on one connection, and checks each reply's status and caption.
+fn check(port: net.Port, requests: [Text], status: Str, caption: Str) {
+  socket = net.connect("127.0.0.1", port)
+  var connection = listener.wrap_outgoing(socket.id(), 60s)
+  for line in requests { connection.send("{line}\n") }
+  for _ in requests {
+    line = connection.read_line(1 << 16)
+    reply = json.parse(line)
+    if reply.at("status").text() != status or reply.at("caption").text() != caption {
+      panic("unexpected reply: {line.utf8_lossy()}")
+    }
+  }
+}
+
+// A hundred clients at once, each with twenty stations of its own.
+fn check_crowd(port: net.Port, observed: Moment, body: Str, status: Str, caption: Str) {
+  _ = tasks.map_index(100, client => {
+    stations = List.filled_by(20, i => "{Char(u8('A' + i))}{client.zero_pad(3)}")
+    check(port, stations.map(station => request(station, observed, body)), status, caption)
+  })
+}
+
+fn main() {
+  port = settings.port("PORT") else panic("PORT isn't set")
+  now = Clock.now()
+  first = start_server(port)
+  check_crowd(port, now, "-FZRA M01/M02", "new", "Erie: Freezing rain, 30°F")
+
+  // The longest requests, filled with weather and with groups that can't be read.
+  room = max_line_size - request("KERI", now, "").size
+  for (station, filler) in [("KERI", "TS "), ("KERJ", "TS"), ("KERK", "TS X 1 ")] {
+    body = filler.repeat(room / filler.size).pad_end(room)
+    lines = [request(station, now - 1h, body), request(station, now, body)]
+    check(port, lines, "new", "Erie: Thunderstorms")
+  }
+
+  _ = exec.stop(first, :kill, 10s)
+  second = start_server(port)
+  check_crowd(port, now - 1h, "M01/M02 RMK AO1", "older", "Erie: Freezing rain, 30°F")
+  if exec.stop(second, :term, 10s) is not :exited(0) { panic("the server didn't stop cleanly") }
+}
