@@ -14,3 +14,27 @@
 5. A missing reading is never shown as zero, or as calm, clear or a change in the weather.
 6. An older report never replaces a newer one, even after a restart.
 7. If a group of the observation can't be read, we're told which, and the rest is still used.
+
+## Other rules that a user would notice
+Captions:
+- Tornadoes, funnel clouds, and freezing drizzle or other freezing precipitation are protected as thunderstorms and freezing rain are.
+- The name is shown if there's room for it beside every warning, or when there are none, beside the leading fact. It's never abbreviated, and it does take room from lesser facts.
+- Facts go in order of interest. If a routine one doesn't fit, a shorter one further down may still be shown.
+- A shorter wording may lose a detail, such as "light" or the wind's direction. Only a warning ever loses "heavy" or "nearby".
+- There's one fact for each topic, so rain with drizzle is just rain.
+- A report with nothing to say, such as NIL, is captioned "No readings available". A real report for the same time replaces a NIL.
+
+Decoding:
+- Remarks and forecasts aren't captioned or listed as unread. Nor are pressure, runway conditions, recent weather, or the variation in wind and visibility.
+- A temperature in tenths in the remarks is used if it agrees with the main group.
+- A garbled group is never guessed at, even if it looks like a thunderstorm. It's listed as unread, as are impossible readings, a second wind, visibility or temperature, and anything after an "=".
+- If a cloud layer's amount is missing or garbled, the sky is missing, unless another layer covers it all.
+
+Comparing:
+- The previous report is the next newest by its time, whenever it arrived. It's used only if it's at most three hours older than the newest.
+- A change is mentioned from 3°C, from 10 knots, or when visibility halves or doubles, by 400 m or more, with the lower figure at 5 km or less.
+- Weather is said to have started or ended only if the report without it is known to be complete. It isn't if it has an unread group, has "//" for its weather, gives neither sky nor temperature, or remarks on a missing sensor. If such a report lists no weather, the weather counts as missing.
+
+Time:
+- A day and time up to 24 hours ahead of the clock is this month's or next's. Any further ahead, it's taken for the last month that had it.
+- Reports don't expire, so an `older` reply may describe one from long ago. `observed` says when.
