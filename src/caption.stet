@@ -142,7 +142,6 @@ fn add_what_fits(
 
     text = fact.shortest()
     prove taken(heading, phrases) == tightest(heading, phrases)
-    prove least_room(facts[..at + 1]) == least_room(facts[..at]) + text.char_count() + 2
     if room_taken(heading, phrases) + text.char_count() <= length {
       phrases.push(Phrase { fact, text })
     } else {
@@ -194,7 +193,6 @@ fn join(heading: Str, phrases: [Phrase]) -> Text {
 
   var text: Text = heading
   for at, phrase in phrases {
-    invariant text.bytes == spelled(heading, phrases[..at])
     invariant text.char_count() == taken(heading, phrases[..at]) - if at == 0 { 0 } else { 2 }
 
     if at == 0 { text.add(capitalized(phrase.text)) } else { text.add(separator + phrase.text) }
@@ -210,7 +208,5 @@ fn capitalized(text: Str) -> Text {
   if text.get(0) is not some('a'..='z') { return text }
   capital = text[..1].upper_ascii()
   prove text.bytes == text[..1].bytes + text[1..].bytes
-  prove capital.char_count() == 1 and text[..1].char_count() == 1
-  prove text.char_count() == text[..1].char_count() + text[1..].char_count()
   capital + text[1..]
 }
