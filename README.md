@@ -56,7 +56,7 @@ A refusal is `{"error":"…","message":"…"}`:
 - A caption is never longer than the length that was asked for.
 - A caption is the whole name or none of it, and then a whole wording of each fact that it shows. Nothing is cut to fit.
 - A thunderstorm, freezing rain or a tornado that was decoded is in the caption, or else the caption has no name and nothing but those warnings.
-- A fact is left out only if it wouldn't fit with every fact in its shortest wording, or it's routine and a warning didn't fit.
+- A fact is left out only if it wouldn't fit beside what's shown, with it and those facts in their shortest wordings, or if it's routine and a warning didn't fit.
 - A caption gives no wind, visibility, sky or temperature unless one was decoded from that report, and no change in temperature unless both reports had one.
 - A station's newest report is replaced only by one with a later time, or by a later revision for the same time. That's also checked before each save.
 
