@@ -87,7 +87,9 @@ fn weather_facts(now: Observation, before: Observation) -> List<Fact> {
   if before.lists_all_weather {
     // Saying it of the leading fact is enough.
     for edit fact in found {
-      if weather_changes.note_start(edit fact, now.weather, before.weather) { break }
+      if weather_changes.note_start(edit fact, now.weather, now.lists_all_weather, before.weather) {
+        break
+      }
     }
   }
 

@@ -18,8 +18,14 @@ fn overhead(conditions: [Condition]) -> List<Kind> {
     .sorted_by(kind => -kind.interest)
 }
 
-// Rewords the fact if it's about a storm or precipitation that wasn't there before.
-pub fn note_start(edit fact: Fact, now: [Condition], before: [Condition]) -> Bool {
+// Rewords the fact if it's about a storm or precipitation that wasn't there before. Saying
+// "changing to" also ends the earlier weather, so that needs `now` to be complete too.
+pub fn note_start(
+  edit fact: Fact,
+  now: [Condition],
+  is_now_complete: Bool,
+  before: [Condition],
+) -> Bool {
   claim fact.topic == old fact.topic
 
   (here, was_here) = (overhead(now), overhead(before))
@@ -34,7 +40,8 @@ pub fn note_start(edit fact: Fact, now: [Condition], before: [Condition]) -> Boo
   if fact.topic is not :thunderstorm and not was_falling.is_empty() {
     // What a station couldn't identify may have been the same thing.
     if fact.topic is :precipitation or was_falling.has(:unknown) { return false }
-    if not was_falling.any(earlier => here.any(kind => kind.topic == earlier.topic)) {
+    if is_now_complete
+        and not was_falling.any(earlier => here.any(kind => kind.topic == earlier.topic)) {
       fact.note_change("changing to {fact.wordings[0]}")
       return true
     }

@@ -35,3 +35,8 @@ test "a report that may have left out its weather neither ends nor starts any" {
   expect not after.contains("passed") and not after.contains("ended")
   expect said_after(doubtful, "TSRA OVC010") == "Thunderstorms, rain, overcast"
 }
+
+test "weather isn't said to have changed to another kind while the first may still be falling" {
+  doubtful = each("SN FZRX OVC010", "SN OVC010 RMK FZRANO", "SN")
+  expect said_after("FZRA OVC010", doubtful).starts_with("Snow starting")
+}
