@@ -32,11 +32,12 @@ pub fn decode(body: Str) -> Observation {
     if not observation.read(group) { observation.unread.push(group) }
   }
 
-  for group in (stray else "").words() { observation.unread.push(group) }
-  if observed.any(group => sky.hides_a_layer(group)) and observation.sky?.is_total() == false {
-    observation.sky = none
-  }
+  // A layer that isn't known may cover more than those that are.
+  hides_a_layer = observed.any(group => sky.is_placeholder(group))
+    or observation.unread.any(group => sky.is_garbled_layer(group))
+  if hides_a_layer and observation.sky?.is_total() == false { observation.sky = none }
 
+  for group in (stray else "").words() { observation.unread.push(group) }
   observation.temperature =
     observation.temperature.map(rounded => temperature.refine(rounded, remarks))
 

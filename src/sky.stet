@@ -33,10 +33,14 @@ pub fn is_placeholder(group: Str) -> Bool {
   group.strip_prefix("///") is some(rest) and (rest is "CB" | "TCU" or is_height_and_type(rest))
 }
 
-// Whether the group stands for a layer that may cover more than those that could be read.
-pub fn hides_a_layer(group: Str) -> Bool {
-  is_garbled = cover_named(group.slice(0, 3) else "") is not none and read(group) is none
-  is_garbled or is_placeholder(group)
+// Whether a group that couldn't be read has a layer's amount, or else some letters and a height.
+pub fn is_garbled_layer(group: Str) -> Bool {
+  if group.starts_with("VV") or cover_named(group.slice(0, 3) else "") is not none { return true }
+  [2, 3].any(size => {
+    group.slice(0, size) is some(amount)
+      and amount.bytes.count(c => c.is_letter()) >= 2
+      and is_height_and_type(group[size..])
+  })
 }
 
 fn is_height_and_type(text: Str) -> Bool {

@@ -22,7 +22,13 @@ test "a missing sky isn't clear" {
 }
 
 test "a garbled layer is unread, and the layers under it don't stand for the whole sky" {
-  group = each("OVC", "OVC02", "BKN0X0", "BKN020XX", "OVC02é")
+  group =
+    each("OVC", "OVC02", "BKN0X0", "BKN020XX", "OVC02é", "0VC020", "BKM020CB", "OV020", "VV0X1")
   expect said("FEW010 {group}") == "No readings available"
   expect unread("FEW010 {group}") == [group]
+}
+
+test "a group that doesn't look like a layer leaves the sky alone" {
+  group = each("XX9", "270150", "A29921", "XX///", "M40///", "= OVX020")
+  expect said("FEW010 {group}").lower_ascii().contains("mostly clear")
 }
