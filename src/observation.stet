@@ -104,13 +104,25 @@ fn is_placeholder(group: Str) -> Bool {
 fn is_only_for_pilots(group: Str) -> Bool {
   is_pressure =
     group is "A////" | "Q////" or has_number_after("A", group) or has_number_after("Q", group)
-  is_runway = group.bytes is ['R', '0'..='9', '0'..='9', ..] and group.has('/')
   is_pressure
-    or is_runway
+    or is_about_runway(group)
     or visibility.is_directional(group)
     or wind.is_variation(group)
     or weather.is_recent(group)
     or group == "$"
+}
+
+const trend_marks = ascii_set("/UDN")
+
+// How far a runway can be seen, as in R06L/M0600V1000FT/U, or its surface, as in R24/290050. The
+// whole group is looked at, since a lost space may have joined the weather to it.
+fn is_about_runway(group: Str) -> Bool {
+  (runway, rest) = group.cut('/')
+  state = rest else return false
+  if runway.bytes is not ['R', '0'..='9', '0'..='9', ..] { return false }
+  figures = state.trim_prefix("CLRD").trim_end_chars(trend_marks).trim_suffix("FT")
+  runway.bytes[3..].all(c => c is 'L' | 'C' | 'R')
+    and (state == "SNOCLO" or figures.bytes.all(c => c is '0'..='9' | '/' | 'M' | 'P' | 'V'))
 }
 
 fn has_number_after(prefix: Str, group: Str) -> Bool {
