@@ -1,6 +1,6 @@
 // Fits facts into a caption. It chooses the facts by their shortest wordings, and only then spends
 // what's left on fuller ones. Nothing is ever cut. Lengths count characters, not bytes.
-import ./fact { Fact }
+import ./fact { Fact, Topic }
 
 const separator = ", "
 const separator_width = 2
@@ -38,6 +38,9 @@ pub fn write(name: Str, facts: [Fact], length: Length) -> Caption {
     result.heading == "" and every phrase in result.phrases { phrase.fact.topic.is_warning }
   }
 
+  // None is left out if there's room for them all.
+  claim if warning_room(facts) - 2 <= length { not has_warning(result.omitted) }
+
   // **Shorter wordings first.** What's left out wouldn't fit with everything at its shortest.
   claim every fact in result.omitted {
     if fact.topic.is_warning or not has_warning(result.omitted) {
@@ -48,6 +51,9 @@ pub fn write(name: Str, facts: [Fact], length: Length) -> Caption {
   ranked = facts.sorted_by(fact => -fact.interest)
   warnings = ranked.filter(fact => fact.topic.is_warning)
   routine = ranked.filter(fact => not fact.topic.is_warning)
+
+  prove least_room(warnings) == warning_room(ranked)
+  prove warning_room(ranked) == warning_room(facts)
 
   // The name has to leave room for every warning, or if there are none, for the leading fact.
   heading = heading_for(
@@ -77,6 +83,10 @@ pub fn write(name: Str, facts: [Fact], length: Length) -> Caption {
   Caption { heading, phrases, omitted, text }
 }
 
+pub spec fn Caption.shows(self, topic: Topic) -> Bool {
+  any phrase in @phrases { phrase.fact.topic == topic }
+}
+
 spec fn is_shown(phrases: [Phrase], fact: Fact) -> Bool {
   any phrase in phrases { phrase.fact == fact }
 }
@@ -101,6 +111,11 @@ spec fn with_capital(text: [u8]) -> [u8] {
 }
 
 spec fn least_room(facts: [Fact]) -> Int { facts.sum(fact => fact.shortest().char_count() + 2) }
+
+// The room that the warnings among these take at their shortest, with a separator after each.
+pub spec fn warning_room(facts: [Fact]) -> Int {
+  facts.sum(fact => if fact.topic.is_warning { fact.shortest().char_count() + 2 } else { 0 })
+}
 
 fn heading_for(name: Str, essential: [Fact], length: Length) -> Text {
   claim result == "" or result == name + ": "

@@ -1,5 +1,5 @@
 // Turns an observation into a caption, by way of everything that could be said about it.
-import ./caption { Caption, Length }
+import ./caption { warning_room, Caption, Length }
 import ./fact { Fact, Topic }
 import ./observation { Observation }
 import ./sky
@@ -27,20 +27,23 @@ pub fn write(
 ) -> Caption {
   claim result.text.char_count() <= length
 
-  // **Storms and ice.** If they were observed, they're shown, or else only other warnings are.
-  claim every condition in now.weather {
-    if condition.kind is :thunderstorm | :freezing_rain | :freezing_drizzle | :tornado {
-      (any phrase in result.phrases { phrase.fact.topic == condition.kind.topic })
-        or (result.heading == "" and every phrase in result.phrases {
-          phrase.fact.topic is :tornado | :thunderstorm | :freezing_rain
-        })
-    }
+  // **Storms and ice.**
+  claim every topic: Topic {
+    if weather.warns_of(now.weather, topic) { protects(result, topic, length) }
   }
 
   // **Missing readings.** The caption says nothing about a reading that the report lacks.
   claim every phrase in result.phrases { has_grounds(phrase.fact.topic, now, before) }
 
   caption.write(name, facts(now, before, gap, units), length)
+}
+
+// The warning is shown, or else there are under 29 characters, and only other warnings have any.
+pub spec fn protects(written: Caption, warning: Topic, length: Int) -> Bool {
+  written.shows(warning)
+    or (length < 29 and written.heading == "" and every phrase in written.phrases {
+      phrase.fact.topic is :tornado | :thunderstorm | :freezing_rain
+    })
 }
 
 spec fn has_grounds(topic: Topic, now: Observation, before: Observation) -> Bool {
@@ -63,6 +66,7 @@ spec fn covers(found: [Fact], conditions: [weather.Condition]) -> Bool {
 
 fn facts(now: Observation, before: Observation, gap: Duration, units: Units) -> List<Fact> {
   claim covers(result, now.weather)
+  claim warning_room(result) - 2 <= 29
   claim every fact in result { has_grounds(fact.topic, now, before) }
 
   var found = weather_facts(now, before)
@@ -81,6 +85,7 @@ fn facts(now: Observation, before: Observation, gap: Duration, units: Units) -> 
 
 fn weather_facts(now: Observation, before: Observation) -> List<Fact> {
   claim covers(result, now.weather)
+  claim warning_room(result) - 2 <= 29
   claim every fact in result { has_grounds(fact.topic, now, before) }
 
   var found = weather.facts(now.weather)

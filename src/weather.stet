@@ -1,4 +1,5 @@
 // Present weather, such as +TSRA or -FZRASN: a strength, and then a run of two-letter codes.
+import ./caption { warning_room }
 import ./fact { Fact, Topic, Wordings }
 
 pub table Kind     | topic: Topic   | interest: Int | full: Str                | short: Str {
@@ -45,6 +46,20 @@ pub table Strength | interest: Int {
 }
 
 pub data Condition { kind: Kind, strength: Strength }
+
+// The weather that's protected. Claims use this and not the table above, so a slip there is caught.
+pub spec fn warning_of(kind: Kind) -> Topic? {
+  match kind {
+    :tornado | :funnel_cloud => :tornado
+    :thunderstorm => :thunderstorm
+    :freezing_rain | :freezing_drizzle | :freezing_unknown => :freezing_rain
+    else => none
+  }
+}
+
+pub spec fn warns_of(conditions: [Condition], topic: Topic) -> Bool {
+  any condition in conditions { warning_of(condition.kind) == topic }
+}
 
 // These describe the codes that follow them, so FZDZRA is freezing drizzle and freezing rain.
 type Descriptor = plain | freezing | showery | blowing | drifting | patchy
@@ -154,7 +169,20 @@ pub fn is_recent(group: Str) -> Bool {
 
 fn Condition.interest(self) -> Int { @kind.interest + @strength.interest }
 
+// The longest that a warning's shortest wording can be: "tornado", "thunder" and "icy drizzle".
+spec fn longest_short(topic: Topic) -> Int {
+  if topic is :freezing_rain { 11 } else { 7 }
+}
+
+spec fn room_kept_for(topic: Topic, found: [Fact]) -> Int {
+  if any fact in found { fact.topic == topic } { longest_short(topic) + 2 } else { 0 }
+}
+
 fn Condition.wordings(self) -> Wordings {
+  claim if @kind.topic.is_warning {
+    result[result.size - 1].char_count() <= longest_short(@kind.topic)
+  }
+
   (full, short) = (@kind.full, @kind.short)
   var wordings: List<Text> = match @strength {
     :nearby => ["{full} nearby", "{short} nearby"]
@@ -181,8 +209,15 @@ pub fn facts(conditions: [Condition]) -> List<Fact> {
     any condition in conditions { fact.topic == condition.kind.topic }
   }
 
+  claim warning_room(result) - 2 <= 29
+
   var found = List<Fact>()
   for condition in conditions.sorted_by(condition => -condition.interest()) {
+    invariant warning_room(found)
+      <= room_kept_for(:tornado, found)
+        + room_kept_for(:thunderstorm, found)
+        + room_kept_for(:freezing_rain, found)
+
     topic = condition.kind.topic
     if found.any(fact => fact.topic == topic) { continue }
     found.push(Fact { topic, interest: condition.interest(), wordings: condition.wordings() })

@@ -27,6 +27,7 @@ pub fn note_start(
   before: [Condition],
 ) -> Bool {
   claim fact.topic == old fact.topic
+  claim fact.shortest().char_count() <= (old fact).shortest().char_count()
 
   (here, was_here) = (overhead(now), overhead(before))
   if not here.any(
