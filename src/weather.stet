@@ -1,6 +1,7 @@
 // Present weather, such as +TSRA or -FZRASN: a strength, and then a run of two-letter codes.
 import ./caption { warning_room }
 import ./fact { Fact, Topic, Wordings }
+import ./grammar
 
 pub table Kind     | topic: Topic   | interest: Int | full: Str                | short: Str {
   tornado          | :tornado       | 130           | "tornado"                | "tornado"
@@ -110,6 +111,12 @@ table kind_named(code: Str, descriptor: Descriptor) -> Kind? {
 }
 
 pub fn read(group: Str) -> List<Condition>? {
+  // A warning is decoded exactly when the group is a well-formed one for it.
+  claim every topic: Topic {
+    grammar.is_warning_group(group.bytes, topic)
+      == (result is some(conditions) and warns_of(conditions, topic))
+  }
+
   (sign, unsigned) = match group.get(0) {
     some('-') => (Strength.light, group[1..])
     some('+') => (Strength.heavy, group[1..])
@@ -142,10 +149,30 @@ pub fn read(group: Str) -> List<Condition>? {
 }
 
 fn read_kinds(codes: Str) -> List<Kind>? {
+  claim if result is not none { grammar.are_weather_codes(codes.bytes) }
+  claim every topic: Topic {
+    if grammar.are_weather_codes(codes.bytes) {
+      grammar.has_warning_code(codes.bytes, topic)
+        == (result is some(kinds) and any kind in kinds { warning_of(kind) == topic })
+    }
+  }
+
   if codes == "SH" { return [:showers] }
   if codes.size % 2 != 0 or codes.ends_with("FZ") { return none }
   var kinds = List<Kind>(), descriptor = Descriptor.plain
   for at in 0..codes.size by 2 {
+    invariant (descriptor is :freezing) == grammar.freezes_before(codes.bytes, at)
+    invariant every i in 0..at by 2 { grammar.is_weather_code(grammar.code_at(codes.bytes, i)) }
+    invariant every i in 0..at by 2 {
+      if grammar.warning_at(codes.bytes, i) is some(topic) {
+        any kind in kinds { warning_of(kind) == topic }
+      }
+    }
+
+    invariant every kind in kinds {
+      if warning_of(kind) is some(topic) { grammar.has_warning_code(codes.bytes, topic) }
+    }
+
     code = try codes.slice(at, at + 2)
     if descriptor_named(code) is some(next) {
       if descriptor is not :freezing { descriptor = next }  // FZSHRA still freezes.
