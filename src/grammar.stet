@@ -1,6 +1,7 @@
 // What a report's text says, written from the METAR code and without the decoder's help. Only
 // claims use this. Keep it apart from the code that it judges, so that one slip can't change both.
 import ./fact { Topic }
+import ./sky { Cover }
 
 // The words of the observation itself: those before any "=", remarks or forecast.
 pub spec fn observed_words(body: [u8]) -> [[u8]] {
@@ -61,4 +62,49 @@ pub spec fn warning_at(codes: [u8], at: Int) -> Topic? {
 
 pub spec fn freezes_before(codes: [u8], end: Int) -> Bool {
   any at in 0..end by 2 { code_at(codes, at) == "FZ" }
+}
+
+// The rest say what a group must have for a reading to come from it. The decoder asks for more.
+
+pub spec fn gives_wind(word: [u8]) -> Bool {
+  word.size >= 7
+    and (word[..3] is "VRB" | "///" or are_digits(word[..3]))
+    and are_digits(word[3..5])
+    and (word.ends_with("KT") or word.ends_with("MPS") or word.ends_with("KMH"))
+}
+
+pub spec fn gives_calm(word: [u8]) -> Bool {
+  gives_wind(word) and word[3..5] == "00" and word[5] is not '1'..='9'
+}
+
+pub spec fn gives_gust(word: [u8]) -> Bool {
+  gives_wind(word)
+    and any at in 5..word.size - 2 { word[at] == 'G' and are_digits(word[at + 1..at + 3]) }
+}
+
+pub spec fn gives_visibility(word: [u8]) -> Bool {
+  in_miles = word.size >= 3 and word.ends_with("SM") and '0' <= word[word.size - 3] <= '9'
+  in_meters = word.size >= 4 and are_digits(word[..4]) and word[4..] is "" | "NDV"
+  in_miles or in_meters or word == "CAVOK"
+}
+
+pub spec fn gives_cover(word: [u8], cover: Cover) -> Bool {
+  match cover {
+    :clear => word is "SKC" | "CLR" | "NCD"
+    :nothing_low => word is "NSC" | "CAVOK"
+    :few => word.starts_with("FEW")
+    :scattered => word.starts_with("SCT")
+    :broken => word.starts_with("BKN")
+    :overcast => word.starts_with("OVC")
+    :obscured => word.starts_with("VV")
+  }
+}
+
+// The whole degrees Celsius before the slash, where M stands for minus.
+pub spec fn degrees_in(word: [u8]) -> Int? {
+  is_negative = word.starts_with("M")
+  rest = if is_negative { word[1..] } else { word }
+  if rest.size < 3 or not are_digits(rest[..2]) or rest[2] != '/' { return none }
+  degrees = 10 * (Int(rest[0]) - '0') + Int(rest[1]) - '0'
+  if is_negative { -degrees } else { degrees }
 }

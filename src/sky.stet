@@ -1,5 +1,6 @@
 // Cloud groups, such as BKN025CB. Each is one layer, and the fullest layer describes the sky.
 import ./fact { Fact }
+import ./grammar
 
 // In order of how much of the sky is hidden.
 pub table Cover | full: Str       | short: Str {
@@ -21,6 +22,8 @@ table cover_named(code: Str) -> Cover? {
 }
 
 pub fn read(group: Str) -> Cover? {
+  claim if result is some(cover) { grammar.gives_cover(group.bytes, cover) }
+
   if group is "SKC" | "CLR" | "NCD" { return :clear }
   if group == "NSC" { return :nothing_low }  // There may well be high cloud.
   if group.strip_prefix("VV") is some(height) and is_height(height) { return :obscured }

@@ -1,5 +1,6 @@
 // The temperature group, such as 05/M03, whose second half is the dew point.
 import ./fact { Fact }
+import ./grammar
 import ./units { nearest, Units }
 
 // In tenths of a degree Celsius. The range is a little wider than the world's records.
@@ -11,6 +12,10 @@ const notable_change = 30
 const sharp_change = 60
 
 pub fn read(group: Str) -> Temperature? {
+  claim if result is some(tenths) {
+    grammar.degrees_in(group.bytes) is some(whole) and tenths == 10 * whole
+  }
+
   (air, dew_point) = group.cut('/')
   if not is_dew_point(try dew_point) { return none }
   Temperature.of(10 * try read_degrees(air))
@@ -37,6 +42,8 @@ fn read_degrees(text: Str) -> Int? {
 // North American remarks give tenths, as in T10061017 for -0.6. Whole degrees Celsius can put the
 // Fahrenheit figure off by one, so this is used when it agrees with the main group.
 pub fn refine(rounded: Temperature, remarks: [Str]) -> Temperature {
+  claim (result - rounded).abs() <= 5
+
   for remark in remarks {
     if read_tenths(remark) is some(exact) and (exact - rounded).abs() <= 5 { return exact }
   }

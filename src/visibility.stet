@@ -1,5 +1,6 @@
 // The visibility group: meters as in 0800, or statute miles as in 10SM, 1 1/2SM and M1/4SM.
 import ./fact { Fact }
+import ./grammar
 import ./units { nearest, Units }
 
 // Distances are in millimeters, which holds a sixteenth of a mile exactly.
@@ -18,6 +19,8 @@ pub type Visibility { bound: Bound, distance: Distance }
 pub const unrestricted = Visibility { bound: :at_least, distance: 10 * kilometer }
 
 pub fn read(group: Str) -> Visibility? {
+  claim if result is not none { grammar.gives_visibility(group.bytes) }
+
   if group.strip_suffix("SM") is some(miles) {
     read_miles(miles)
   } else {

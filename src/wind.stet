@@ -1,5 +1,6 @@
 // The wind group, such as 27015G25KT: from 270 degrees at 15 knots, with gusts to 25.
 import ./fact { Fact, Wordings }
+import ./grammar
 import ./units { nearest, Units }
 
 // Speeds are in meters per hour, which holds each of the reported units exactly.
@@ -24,9 +25,18 @@ table Point | word: Str   | letters: Str {
 
 type Direction = from(Point) | variable | unknown
 
-pub type Wind { direction: Direction, speed: Speed, gust: Speed? }
+pub type Wind { direction: Direction, pub readonly speed: Speed, pub readonly gust: Speed? }
+
+// Whether the word has this wind's speed in it, as 00 only for a calm, and its gust if it has one.
+pub spec fn Wind.is_given_by(self, word: [u8]) -> Bool {
+  grammar.gives_wind(word)
+    and (@speed == 0) == grammar.gives_calm(word)
+    and (@gust is none or grammar.gives_gust(word))
+}
 
 pub fn read(group: Str) -> Wind? {
+  claim if result is some(wind) { wind.is_given_by(group.bytes) }
+
   (digits, unit) = try without_unit(group)
   direction = try read_direction(try digits.slice(0, 3))
   (steady, peak) = digits[3..].cut('G')
