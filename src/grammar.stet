@@ -18,9 +18,61 @@ pub spec fn are_digits(text: [u8]) -> Bool {
   every c in text { '0' <= c <= '9' }
 }
 
+// Each word is a group, except that whole miles and their fraction, as in 1 1/2SM, may be joined.
+pub spec fn are_groups_of(groups: [[u8]], words: [[u8]]) -> Bool {
+  (every at in 0..words.size { is_in_groups(groups, words, at) })
+    and every group in groups { is_from_words(group, words) }
+}
+
+pub spec fn is_in_groups(groups: [[u8]], words: [[u8]], at: Int) -> Bool {
+  (0 <= at < words.size and groups.has(words[at]))
+    or is_joined(groups, words, at)
+    or is_joined(groups, words, at + 1)
+}
+
+pub spec fn is_from_words(group: [u8], words: [[u8]]) -> Bool {
+  words.has(group) or any at in 1..words.size {
+    are_miles(words[at - 1], words[at]) and group == words[at - 1] + " " + words[at]
+  }
+}
+
+spec fn is_joined(groups: [[u8]], words: [[u8]], at: Int) -> Bool {
+  0 < at < words.size
+    and are_miles(words[at - 1], words[at])
+    and groups.has(words[at - 1] + " " + words[at])
+}
+
+pub spec fn are_miles(whole: [u8], fraction: [u8]) -> Bool {
+  whole.size == 1 and are_digits(whole) and fraction.has('/') and gives_visibility(fraction)
+}
+
 // Whether the observation has a well-formed group for this warning.
 pub spec fn reports(body: [u8], warning: Topic) -> Bool {
   any word in observed_words(body) { is_warning_group(word, warning) }
+}
+
+pub proof fn joining_keeps_warnings(groups: [[u8]], words: [[u8]], warning: Topic) {
+  require are_groups_of(groups, words)
+  claim (any group in groups { is_warning_group(group, warning) })
+    == any word in words { is_warning_group(word, warning) }
+
+  prove every group in groups {
+    if is_warning_group(group, warning) { words.has(group) }
+  } by {
+    warnings_are_not_miles(group, warning)
+  }
+
+  prove every at, word in words {
+    if is_warning_group(word, warning) { groups.has(word) }
+  } by {
+    warnings_are_not_miles(word, warning)
+    prove is_in_groups(groups, words, at)
+  }
+}
+
+proof fn warnings_are_not_miles(word: [u8], warning: Topic) {
+  require is_warning_group(word, warning)
+  claim word.size >= 2 and word[0] is not '0'..='9' and not gives_visibility(word)
 }
 
 // An optional sign, an optional VC, and then codes, of which the last isn't FZ.

@@ -1,5 +1,7 @@
 // Decodes the body of a report. A reading that wasn't given, or couldn't be read, is none.
 import json { Json }
+import ./fact { Topic }
+import ./grammar
 import ./sky { Cover }
 import ./temperature { Temperature }
 import ./visibility { Visibility }
@@ -20,24 +22,58 @@ pub data Observation {
   unread: List<Text> = [],
 }
 
-pub fn decode(body: Str) -> Observation {
-  // Whatever follows an "=" belongs to another report, which may be another station's.
-  (own, stray) = body.cut('=')
-  groups = own.words().list()
-  observed = groups[..groups.find_where(group => ends_observation(group)) else groups.size]
-  remarks = groups[groups.find("RMK") else groups.size..]
+// It has each warning that the text reports, and no other.
+pub spec fn Observation.has_warnings_of(self, body: [u8]) -> Bool {
+  every topic: Topic {
+    weather.warns_of(@weather, topic) == grammar.reports(body, topic)
+  }
+}
 
-  var observation = Observation {}
-  for group in rejoined(observed) {
-    if not observation.read(group) { observation.unread.push(group) }
+// Each reading that it has is spelled out by one of the words, so none is a default.
+pub spec fn Observation.is_given_by(self, words: [[u8]]) -> Bool {
+  (if @wind is some(reading) {
+    any word in words { reading.is_given_by(word) }
+  })
+    and (if @visibility is not none {
+      any word in words { grammar.gives_visibility(word) }
+    })
+    and (if @sky is some(cover) {
+      any word in words { grammar.gives_cover(word, cover) }
+    })
+    and (if @temperature is some(tenths) {
+      any word in words {
+        grammar.degrees_in(word) is some(whole) and (tenths - 10 * whole).abs() <= 5
+      }
+    })
+}
+
+pub fn decode(body: Str) -> Observation {
+  claim result.has_warnings_of(body.bytes)
+  claim result.is_given_by(grammar.observed_words(body.bytes))
+
+  Sections { groups, remarks, stray } = sections(body)
+  var observation = read_groups(groups)
+  spec words = grammar.observed_words(body.bytes)
+  prove every topic: Topic {
+    (any group in groups { grammar.is_warning_group(group.bytes, topic) })
+      == grammar.reports(body.bytes, topic)
+  } by {
+    grammar.joining_keeps_warnings(groups, words, topic)
+  }
+
+  prove observation.is_given_by(words) by { joining_adds_no_reading(observation, groups, words) }
+  prove if observation.temperature is some(tenths) {
+    any word in words {
+      grammar.degrees_in(word) is some(whole) and tenths == 10 * whole
+    }
   }
 
   // A layer that isn't known may cover more than those that are.
-  hides_a_layer = observed.any(group => sky.is_placeholder(group))
+  hides_a_layer = groups.any(group => sky.is_placeholder(group))
     or observation.unread.any(group => sky.is_garbled_layer(group))
   if hides_a_layer and observation.sky?.is_total() == false { observation.sky = none }
 
-  for group in (stray else "").words() { observation.unread.push(group) }
+  for group in stray.words() { observation.unread.push(group) }
   observation.temperature =
     observation.temperature.map(rounded => temperature.refine(rounded, remarks))
 
@@ -45,23 +81,58 @@ pub fn decode(body: Str) -> Observation {
   is_whole = observation.sky is not none or observation.temperature is not none
   observation.lists_all_weather = is_whole
     and observation.unread.is_empty()
-    and not observed.any(group => weather.is_placeholder(group))
+    and not groups.any(group => weather.is_placeholder(group))
     and not remarks.any(remark => weather.is_sensor_missing(remark))
   observation
 }
 
+proof fn joining_adds_no_reading(observation: Observation, groups: [[u8]], words: [[u8]]) {
+  require grammar.are_groups_of(groups, words), observation.is_given_by(groups)
+  claim observation.is_given_by(words)
+}
+
+data Sections {
+  groups: List<Text>,  // The observation itself.
+  remarks: List<Str>,
+  stray: Str,  // What follows an "=" belongs to another report, which may be another station's.
+}
+
+fn sections(body: Str) -> Sections {
+  claim grammar.are_groups_of(result.groups, grammar.observed_words(body.bytes))
+
+  (own, stray) = body.cut('=')
+  words = own.words().list()
+  observed = words[..words.find_where(word => ends_observation(word)) else words.size]
+  Sections {
+    groups: rejoined(observed),
+    remarks: copy words[words.find("RMK") else words.size..],
+    stray: stray else "",
+  }
+}
+
 // Remarks and forecasts use the same codes, but not for the weather that's there now.
 fn ends_observation(group: Str) -> Bool {
+  claim result == grammar.begins_remarks_or_forecast(group.bytes)
+
   group is "RMK" | "RMKS" | "NOSIG" | "TEMPO" | "BECMG" | "INTER" | "PROB30" | "PROB40"
     or has_number_after("FM", group)
 }
 
 fn rejoined(words: [Str]) -> List<Text> {
+  claim grammar.are_groups_of(result, words)
+
   var groups = List<Text>()
   for at, word in words {
+    invariant every i in 0..at {
+      grammar.is_in_groups(groups, words, i)
+        or (i == at - 1 and at < words.size and visibility.is_split(words[i], words[at]))
+    }
+
+    invariant every group in groups { grammar.is_from_words(group.bytes, words) }
+
     if at > 0 and visibility.is_split(words[at - 1], word) {
-      groups[groups.size - 1].add(" {word}")
-    } else {
+      groups.push("{words[at - 1]} {word}")
+    } else if not visibility.is_split(word, words.get(at + 1) else "") {
       groups.push(word)
     }
   }
@@ -69,8 +140,37 @@ fn rejoined(words: [Str]) -> List<Text> {
   groups
 }
 
+fn read_groups(groups: [Text]) -> Observation {
+  claim every topic: Topic {
+    weather.warns_of(result.weather, topic)
+      == any group in groups { grammar.is_warning_group(group.bytes, topic) }
+  }
+
+  claim result.is_given_by(groups)
+  claim if result.temperature is some(tenths) { tenths % 10 == 0 }
+
+  var observation = Observation {}
+  for at, group in groups {
+    invariant every topic: Topic {
+      weather.warns_of(observation.weather, topic)
+        == any done in groups[..at] { grammar.is_warning_group(done.bytes, topic) }
+    }
+
+    invariant observation.is_given_by(groups)
+
+    if not observation.read(group) { observation.unread.push(group) }
+  }
+
+  observation
+}
+
 // Returns false if the group wasn't understood. That includes a second group for the same reading.
 fn Observation.read(edit self, group: Str) -> Bool {
+  claim every topic: Topic {
+    weather.warns_of(@weather, topic)
+      == (weather.warns_of(old @weather, topic) or grammar.is_warning_group(group.bytes, topic))
+  }
+
   if @wind is none and wind.read(group) is some(reading) {
     @wind = reading
   } else if @visibility is none and visibility.read(group) is some(reading) {

@@ -39,6 +39,8 @@ pub fn is_directional(group: Str) -> Bool {
 
 // Whether these two are one group that has a space in it, such as 1 1/2SM.
 pub fn is_split(first: Str, second: Str) -> Bool {
+  claim if result { grammar.are_miles(first.bytes, second.bytes) }
+
   first.bytes is ['1'..='9'] and second.has('/') and read(second) is not none
 }
 
