@@ -47,9 +47,60 @@ pub spec fn Observation.is_given_by(self, words: [[u8]]) -> Bool {
     })
 }
 
+// The group is listed as unread, or its reading was taken, or it's of a kind that has none to take.
+// A cloud layer's reading may give way to another's.
+spec fn Observation.accounts_for(self, group: Str) -> Bool {
+  @unread.has(group)
+    or (@wind is not none and @wind == wind.read(group))
+    or (@visibility is not none and @visibility == visibility.read(group))
+    or (group == "CAVOK" and @visibility == visibility.unrestricted)
+    or (@temperature is some(tenths)
+      and temperature.read(group) is some(rounded)
+      and (tenths - rounded).abs() <= 5)
+    or weather.read(group) is not none
+    or sky.read(group) is not none
+    or is_placeholder(group)
+    or is_only_for_pilots(group)
+}
+
+// If the group can be read, there's a reading of its kind, whatever the other groups are.
+spec fn Observation.makes_use_of(self, group: Str) -> Bool {
+  (if wind.read(group) is not none { @wind is not none })
+    and (if visibility.read(group) is not none or group == "CAVOK" { @visibility is not none })
+    and (if temperature.read(group) is not none { @temperature is not none })
+    and (if weather.read(group) is some(conditions) {
+      every condition in conditions { @weather.has(condition) }
+    })
+}
+
 pub fn decode(body: Str) -> Observation {
   claim result.has_warnings_of(body.bytes)
   claim result.is_given_by(grammar.observed_words(body.bytes))
+
+  // **Unread groups.** None is dropped in silence, and none spoils the rest.
+  claim every group in sections(body).groups {
+    result.accounts_for(group) and result.makes_use_of(group)
+  }
+
+  claim every word in (body.cut('=').1 else "").bytes.word_list() {
+    any group in result.unread { group.bytes == word }
+  }
+
+  // A layer is used too, unless one that isn't known may cover more.
+  claim every group in sections(body).groups {
+    if sky.read(group) is some(layer) and result.sky is none {
+      not layer.is_total() and any other in sections(body).groups {
+        sky.is_placeholder(other) or (result.unread.has(other) and sky.is_garbled_layer(other))
+      }
+    }
+  }
+
+  // Weather is only known to be absent if nothing was unread or marked as not measured.
+  claim if result.lists_all_weather {
+    result.unread.is_empty()
+      and not grammar.observed_words(body.bytes).has("//")
+      and (result.sky is not none or result.temperature is not none)
+  }
 
   Sections { groups, remarks, stray } = sections(body)
   var observation = read_groups(groups)
@@ -140,6 +191,10 @@ fn rejoined(words: [Str]) -> List<Text> {
   groups
 }
 
+spec fn Observation.has_layer_of(self, group: Str) -> Bool {
+  if sky.read(group) is some(layer) { @sky is some(cover) and Int(cover) >= Int(layer) }
+}
+
 fn read_groups(groups: [Text]) -> Observation {
   claim every topic: Topic {
     weather.warns_of(result.weather, topic)
@@ -148,6 +203,9 @@ fn read_groups(groups: [Text]) -> Observation {
 
   claim result.is_given_by(groups)
   claim if result.temperature is some(tenths) { tenths % 10 == 0 }
+  claim every group in groups { result.accounts_for(group) and result.makes_use_of(group) }
+  claim every group in groups { result.has_layer_of(group) }
+  claim every group in result.unread { groups.has(group) }
 
   var observation = Observation {}
   for at, group in groups {
@@ -157,6 +215,11 @@ fn read_groups(groups: [Text]) -> Observation {
     }
 
     invariant observation.is_given_by(groups)
+    invariant every done in groups[..at] {
+      observation.accounts_for(done) and observation.makes_use_of(done)
+    }
+
+    invariant every done in groups[..at] { observation.has_layer_of(done) }
 
     if not observation.read(group) { observation.unread.push(group) }
   }
@@ -170,6 +233,9 @@ fn Observation.read(edit self, group: Str) -> Bool {
     weather.warns_of(@weather, topic)
       == (weather.warns_of(old @weather, topic) or grammar.is_warning_group(group.bytes, topic))
   }
+
+  claim @makes_use_of(group) and @has_layer_of(group)
+  claim if result { @accounts_for(group) }
 
   if @wind is none and wind.read(group) is some(reading) {
     @wind = reading

@@ -43,3 +43,65 @@ test "the readings that a report lacks are listed" {
   expect decode("00000KT 10SM CLR 00/M01").missing() == []
   expect decode("/////KT 9999 // NCD ///M01").missing() == [:wind, :weather, :temperature]
 }
+
+// Well-formed groups. A report has room for one of each of the first three kinds.
+const winds: List<Text> = ["27015KT", "VRB03G18KT", "00000KT", "090105MPS"]
+const visibilities: List<Text> = ["10SM", "M1/4SM", "1 1/2SM", "0800", "9999NDV"]
+const temperatures: List<Text> = ["22/10", "M05/M12", "00/"]
+const weathers: List<Text> = ["+TSRA", "-FZDZ", "VCSH", "FC", "BR"]
+const layers: List<Text> = ["CLR", "FEW020", "BKN008CB", "VV002"]
+
+const passed_over: List<Text> = [
+  "A2992", "Q1013", "240V300", "R28L/2400FT", "1500SW", "RETS", "/////KT", "////", "/////",
+]
+
+const well_formed: List<Text> =
+  winds + visibilities + temperatures + weathers + layers + passed_over
+
+const garbled: List<Text> = [
+  "XX9", "+TSRX", "27015", "37015KT", "1/3SM", "2705", "22/1O", "99/99", "A29", "R28", "é",
+]
+
+fn pick(groups: [Text], number: u8) -> Text { groups[Int(number) % groups.size] }
+
+test "in any mix of groups, just the garbled and the repeated are unread, and the rest is used" (
+  picks: [(Bool, u8)],
+) {
+  var sent = List<Text>(), kept = List<Text>(), unread = List<Text>()
+  for (is_garbled, number) in picks {
+    group = if is_garbled { pick(garbled, number) } else { pick(well_formed, number) }
+    is_repeated = is_second(group, winds, kept)
+      or is_second(group, visibilities, kept)
+      or is_second(group, temperatures, kept)
+    sent.push(group)
+    if is_garbled or is_repeated { unread.push(group) } else { kept.push(group) }
+  }
+
+  clean = decode(kept.join(" "))
+  expect clean.unread == []
+  expect decode(sent.join(" ")) == Observation {
+    ..clean,
+    unread,
+    lists_all_weather: clean.lists_all_weather and unread.is_empty(),
+  }
+}
+
+fn is_second(group: Str, kind: [Text], kept: [Text]) -> Bool {
+  kind.has(group) and kept.any(earlier => kind.has(earlier))
+}
+
+test "a stray character anywhere in a group makes it unread, and spoils no other" {
+  rest = "18012KT 3SM -FZRA OVC004 M01/M02"
+  for group in well_formed.filter(group => not group.has(' ')) {
+    for at in 0..=group.size {
+      for stray in ["?", "J", "é"] {
+        inserted = group[..at] + stray + group[at..]
+        replaced = group[..at] + stray + group[min(at + 1, group.size)..]
+        for damaged in [inserted, replaced] {
+          expect decode("{damaged} {rest}")
+            == Observation { ..decode(rest), unread: [damaged], lists_all_weather: false }
+        }
+      }
+    }
+  }
+}
