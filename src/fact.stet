@@ -48,6 +48,8 @@ pub fn Fact.shortest(self) -> Text {
 
 // A change since the last report makes a fact more interesting, and is said if there's room.
 pub fn Fact.note_change(edit self, wording: Str) {
+  claim @topic == old @topic and @wordings == [wording] + old @wordings
+
   @interest += 12
   @wordings.insert(0, wording)
 }

@@ -1,6 +1,7 @@
 // Cloud groups, such as BKN025CB. Each is one layer, and the fullest layer describes the sky.
 import ./fact { Fact }
 import ./grammar
+import ./vocabulary { is_worded_from }
 
 // In order of how much of the sky is hidden.
 pub table Cover | full: Str       | short: Str {
@@ -61,5 +62,7 @@ pub fn fuller(layer: Cover, other: Cover?) -> Cover {
 pub fn Cover.is_total(self) -> Bool { self is :overcast | :obscured }
 
 pub fn facts(cover: Cover) -> List<Fact> {
+  claim every fact in result { is_worded_from(fact, vocabulary.of_sky(cover)) }
+
   [Fact { topic: :sky, interest: 30, wordings: [cover.full, cover.short] }]
 }

@@ -2,6 +2,7 @@
 import ./fact { Fact }
 import ./grammar
 import ./units { nearest, Units }
+import ./vocabulary { is_made_of, is_worded_from }
 
 // In tenths of a degree Celsius. The range is a little wider than the world's records.
 pub type Temperature = Int where -950 <= it <= 600
@@ -73,10 +74,18 @@ pub fn facts(now: Temperature, before: Temperature?, gap: Duration, units: Units
     fact.topic is :temperature or (fact.topic is :temperature_change and before is not none)
   }
 
+  claim every fact in result {
+    is_worded_from(fact, vocabulary.of_temperature(before is not none))
+  }
+
   is_sharp = before is some(earlier) and (now - earlier).abs() >= sharp_change
   interest = if is_sharp or now <= bitter_cold or now >= extreme_heat { 72 } else { 50 }
   scale = if units.uses_fahrenheit { "F" } else { "C" }
   reading = Fact { topic: :temperature, interest, wordings: ["{degrees(now, units)}°{scale}"] }
+
+  spec words = vocabulary.of_temperature(before is not none)
+  proof vocabulary.degrees(degrees(now, units), "°" + scale, words)
+  prove is_worded_from(reading, words)
 
   earlier = before else return [reading]
   if (now - earlier).abs() < notable_change { return [reading] }
@@ -84,6 +93,15 @@ pub fn facts(now: Temperature, before: Temperature?, gap: Duration, units: Units
   // This subtracts the rounded figures, so it agrees with what viewers saw last time.
   rise = degrees(now, units) - degrees(earlier, units)
   change = "{if rise > 0 { "up" } else { "down" }} {rise.abs()}°"
+  proof vocabulary.degrees(rise.abs(), "°", words)
+  proof vocabulary.joined(
+    if rise > 0 { "up" } else { "down" },
+    signed_decimal(rise.abs()) + "°",
+    words,
+  )
+  prove is_made_of(change.bytes, words)
+  proof vocabulary.joined("in", spoken(gap).bytes, words)
+  proof vocabulary.joined(change.bytes, "in " + spoken(gap), words)
   [
     reading,
     Fact { topic: :temperature_change, interest, wordings: ["{change} in {spoken(gap)}", change] },
@@ -91,6 +109,8 @@ pub fn facts(now: Temperature, before: Temperature?, gap: Duration, units: Units
 }
 
 fn spoken(gap: Duration) -> Text {
+  claim is_made_of(result.bytes, vocabulary.of_temperature(true))
+
   minutes = gap.seconds() / 60
   if minutes < 50 { return minutes.with_noun("minute", "minutes") }
   if minutes <= 70 { return "an hour" }

@@ -2,6 +2,7 @@
 import ./fact { Fact }
 import ./grammar
 import ./units { nearest, Units }
+import ./vocabulary { is_made_of, is_worded_from }
 
 // Distances are in millimeters, which holds a sixteenth of a mile exactly.
 const meter = 1_000
@@ -89,8 +90,18 @@ fn Visibility.in_steps(self, step: Distance) -> Int {
   }
 }
 
+spec fn is_amount(amount: (Text, Text, Text)) -> Bool {
+  words = vocabulary.of_visibility(false)
+  is_made_of(amount.0.bytes, words)
+    and is_made_of(amount.0.bytes + "+", words)
+    and is_made_of(amount.1.bytes, words)
+    and is_made_of(amount.2.bytes, words)
+}
+
 // These return the number, and its unit in full and in short.
 fn in_miles(visibility: Visibility) -> (Text, Text, Text) {
+  claim if visibility.distance >= quarter_mile { is_amount(result) }
+
   if visibility.distance >= 3 * mile { return ("{visibility.in_steps(mile)}", "miles", "mi") }
   quarters = visibility.in_steps(quarter_mile)
   whole: Text = if quarters >= 4 { "{quarters / 4}" } else { "" }
@@ -99,6 +110,8 @@ fn in_miles(visibility: Visibility) -> (Text, Text, Text) {
 }
 
 fn in_meters(visibility: Visibility) -> (Text, Text, Text) {
+  claim is_amount(result)
+
   if visibility.distance < kilometer {
     return ("{50 * visibility.in_steps(50 * meter)}", "meters", "m")
   }
@@ -129,6 +142,9 @@ fn Visibility.is_far_below(self, other: Visibility) -> Bool {
 
 pub fn facts(visibility: Visibility, before: Visibility?, units: Units) -> List<Fact> {
   claim every fact in result { fact.topic is :visibility }
+  claim every fact in result {
+    is_worded_from(fact, vocabulary.of_visibility(before is not none))
+  }
 
   shown = if units.uses_miles and visibility.distance < quarter_mile {
     Visibility { bound: :under, distance: quarter_mile }
@@ -137,12 +153,22 @@ pub fn facts(visibility: Visibility, before: Visibility?, units: Units) -> List<
   }
 
   (number, unit, short_unit) = if units.uses_miles { in_miles(shown) } else { in_meters(shown) }
+  spec words = vocabulary.of_visibility(before is not none)
+  prove is_made_of(number.bytes, words) and is_made_of(number.bytes + "+", words)
+  prove is_made_of(unit.bytes, words) and is_made_of(short_unit.bytes, words)
+  proof vocabulary.joined("under", number.bytes, words)
   amount = match shown.bound {
     :about => number
     :under => "under {number}"
     :at_least => "{number}+"
   }
 
+  prove is_made_of(amount.bytes, words)
+  proof vocabulary.joined(amount.bytes, unit.bytes, words)
+  proof vocabulary.joined(amount.bytes, short_unit.bytes, words)
+  proof vocabulary.joined("visibility", amount + " " + unit, words)
+  proof vocabulary.joined("visibility", amount + " " + short_unit, words)
+  proof vocabulary.joined("vis", amount + " " + short_unit, words)
   var fact = Fact {
     topic: :visibility,
     interest: interest(visibility.distance / meter),
@@ -153,7 +179,12 @@ pub fn facts(visibility: Visibility, before: Visibility?, units: Units) -> List<
     ],
   }
 
+  prove is_worded_from(fact, words)
   if before is some(earlier) {
+    proof vocabulary.linked("visibility", "down", "to", words)
+    proof vocabulary.linked("visibility", "improving", "to", words)
+    proof vocabulary.linked("visibility down to", amount.bytes, unit.bytes, words)
+    proof vocabulary.linked("visibility improving to", amount.bytes, unit.bytes, words)
     if visibility.is_far_below(earlier) { fact.note_change("visibility down to {amount} {unit}") }
     if earlier.is_far_below(visibility) {
       fact.note_change("visibility improving to {amount} {unit}")

@@ -2,6 +2,7 @@
 import ./fact { Fact, Wordings }
 import ./grammar
 import ./units { nearest, Units }
+import ./vocabulary { is_made_of, is_worded_from }
 
 // Speeds are in meters per hour, which holds each of the reported units exactly.
 const knot = 1_852
@@ -80,6 +81,8 @@ fn read_speed(digits: Str, unit: Int) -> Speed? {
 }
 
 fn spoken(speed: Speed, units: Units) -> Text {
+  claim is_made_of(result.bytes, ["mph", "km/h"])
+
   if units.uses_miles {
     "{nearest(speed * 1_000, 1_609_344)} mph"
   } else {
@@ -97,11 +100,21 @@ table interest(knots: Int) -> Int {
 }
 
 pub fn facts(wind: Wind, before: Wind?, units: Units) -> List<Fact> {
-  claim every fact in result { fact.topic is :wind | :gusts }
+  claim every fact in result {
+    fact.topic is :wind or (fact.topic is :gusts and wind.gust is not none)
+  }
 
+  claim every fact in result {
+    is_worded_from(fact, vocabulary.of_wind(wind, before is not none))
+  }
+
+  spec words = vocabulary.of_wind(wind, before is not none)
   var found = List<Fact>()
   if wind.gust is some(gust) {
     speed = spoken(gust, units)
+    prove is_made_of(speed.bytes, words)
+    proof vocabulary.linked("gusts", "to", speed.bytes, words)
+    proof vocabulary.joined("gusts", speed.bytes, words)
     found.push(Fact {
       topic: :gusts,
       interest: interest(gust / knot),
@@ -117,18 +130,32 @@ pub fn facts(wind: Wind, before: Wind?, units: Units) -> List<Fact> {
     wordings: wordings(wind, units),
   }
 
+  prove every fact in found { is_worded_from(fact, words) }
+  prove every word in vocabulary.of_wind(wind, false) { words.has(word) }
+  prove is_worded_from(steady, words)
   if before is some(earlier) and (wind.speed - earlier.speed).abs() >= notable_change {
     steady.note_change(wording_of_change(wind, earlier, units))
   }
 
+  prove is_worded_from(steady, words)
   found + [steady]
 }
 
 fn wordings(wind: Wind, units: Units) -> Wordings {
+  claim if wind.speed > 0 or wind.gust is none {
+    every wording in result { is_made_of(wording.bytes, vocabulary.of_wind(wind, false)) }
+  }
+
+  spec words = vocabulary.of_wind(wind, false)
+  proof vocabulary.joined("calm", "winds", words)
   if wind.speed == 0 { return ["calm winds", "calm"] }
   speed = spoken(wind.speed, units)
   full = "{subject(wind.direction)} at {speed}"
+  proof vocabulary.linked(subject(wind.direction).bytes, "at", speed.bytes, words)
+  proof vocabulary.joined("wind", speed.bytes, words)
+  prove is_made_of(full.bytes, words)
   if wind.direction is :from(point) {
+    proof vocabulary.linked("wind", point.letters.bytes, speed.bytes, words)
     return [full, "wind {point.letters} {speed}", "wind {speed}"]
   }
 
@@ -136,12 +163,29 @@ fn wordings(wind: Wind, units: Units) -> Wordings {
 }
 
 fn wording_of_change(wind: Wind, before: Wind, units: Units) -> Text {
+  claim if wind.speed > 0 or wind.gust is none {
+    is_made_of(result.bytes, vocabulary.of_wind(wind, true))
+  }
+
+  spec words = vocabulary.of_wind(wind, true)
+  proof if wind.speed == 0 and wind.gust is none {
+    vocabulary.linked("winds", "now", "calm", words)
+  }
+
   if wind.speed == 0 { return "winds now calm" }
   verb = if wind.speed > before.speed { "increasing" } else { "easing" }
+  proof vocabulary.linked(subject(wind.direction).bytes, verb.bytes, "to", words)
+  proof vocabulary.joined(
+    subject(wind.direction) + " " + verb + " to",
+    spoken(wind.speed, units).bytes,
+    words,
+  )
   "{subject(wind.direction)} {verb} to {spoken(wind.speed, units)}"
 }
 
 fn subject(direction: Direction) -> Text {
+  claim is_made_of(result.bytes, vocabulary.directions() + ["variable", "wind"])
+
   match direction {
     :from(point) => "{point.word} wind"
     :variable => "variable wind"
