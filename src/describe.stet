@@ -6,6 +6,7 @@ import ./sky
 import ./temperature
 import ./units { Units }
 import ./visibility
+import ./vocabulary { is_about_weather, is_made_of }
 import ./weather
 import ./weather_changes
 import ./wind
@@ -32,8 +33,10 @@ pub fn write(
     if weather.warns_of(now.weather, topic) { protects(result, topic, length) }
   }
 
-  // **Missing readings.** The caption says nothing about a reading that the report lacks.
-  claim every phrase in result.phrases { has_grounds(phrase.fact.topic, now, before) }
+  // **Whole words and missing readings.** It says nothing about a reading that the report lacks.
+  claim every phrase in result.phrases {
+    has_grounds(phrase.text.bytes, phrase.fact.topic, now, before)
+  }
 
   caption.write(name, facts(now, before, gap, units), length)
 }
@@ -46,16 +49,33 @@ pub spec fn protects(written: Caption, warning: Topic, length: Int) -> Bool {
     })
 }
 
-spec fn has_grounds(topic: Topic, now: Observation, before: Observation) -> Bool {
+// The text is whole words about the topic, and the reports have what it takes to say them.
+pub spec fn has_grounds(text: [u8], topic: Topic, now: Observation, before: Observation) -> Bool {
   match topic {
     :temperature => now.temperature is not none
-    :temperature_change => now.temperature is not none and before.temperature is not none
-    :wind | :gusts => now.wind is not none
+      and is_made_of(text, vocabulary.of_temperature(before.temperature is not none))
+    :temperature_change => now.temperature is not none
+      and before.temperature is not none
+      and is_made_of(text, vocabulary.of_temperature(true))
+    :wind | :gusts => now.wind is some(reading)
+      and (topic is :wind or reading.gust is not none)
+      and is_made_of(text, vocabulary.of_wind(reading, before.wind is not none))
     :visibility => now.visibility is not none
-    :sky => now.sky is not none
+      and is_made_of(text, vocabulary.of_visibility(before.visibility is not none))
+    :sky => now.sky is some(cover) and is_made_of(text, vocabulary.of_sky(cover))
     :weather_change => now.lists_all_weather
-    else => true
+      and not before.weather.is_empty()
+      and is_made_of(text, vocabulary.of_endings())
+    :no_readings => text is "no readings available" | "no readings" | "no data"
+    else => (any condition in now.weather { condition.kind.topic == topic })
+      and vocabulary.is_weather_wording(
+        text, topic, before.lists_all_weather, now.lists_all_weather,
+      )
   }
+}
+
+spec fn is_grounded(fact: Fact, now: Observation, before: Observation) -> Bool {
+  every wording in fact.wordings { has_grounds(wording.bytes, fact.topic, now, before) }
 }
 
 spec fn covers(found: [Fact], conditions: [weather.Condition]) -> Bool {
@@ -67,7 +87,7 @@ spec fn covers(found: [Fact], conditions: [weather.Condition]) -> Bool {
 fn facts(now: Observation, before: Observation, gap: Duration, units: Units) -> List<Fact> {
   claim covers(result, now.weather)
   claim warning_room(result) - 2 <= 29
-  claim every fact in result { has_grounds(fact.topic, now, before) }
+  claim every fact in result { is_grounded(fact, now, before) }
 
   var found = weather_facts(now, before)
   if now.temperature is some(reading) {
@@ -86,7 +106,7 @@ fn facts(now: Observation, before: Observation, gap: Duration, units: Units) -> 
 fn weather_facts(now: Observation, before: Observation) -> List<Fact> {
   claim covers(result, now.weather)
   claim warning_room(result) - 2 <= 29
-  claim every fact in result { has_grounds(fact.topic, now, before) }
+  claim every fact in result { is_grounded(fact, now, before) }
 
   var found = weather.facts(now.weather)
   if before.lists_all_weather {

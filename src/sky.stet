@@ -62,7 +62,9 @@ pub fn fuller(layer: Cover, other: Cover?) -> Cover {
 pub fn Cover.is_total(self) -> Bool { self is :overcast | :obscured }
 
 pub fn facts(cover: Cover) -> List<Fact> {
-  claim every fact in result { is_worded_from(fact, vocabulary.of_sky(cover)) }
+  claim every fact in result {
+    fact.topic is :sky and is_worded_from(fact, vocabulary.of_sky(cover))
+  }
 
   [Fact { topic: :sky, interest: 30, wordings: [cover.full, cover.short] }]
 }

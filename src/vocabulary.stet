@@ -1,6 +1,6 @@
 // Every word that a caption may have after the name, and what must be known before it's said. Only
 // claims use this. It's spelled out afresh, so a word that the code cut or misspelled isn't in it.
-import ./fact { Fact }
+import ./fact { Fact, Topic }
 import ./sky { Cover }
 import ./wind { Wind }
 
@@ -108,4 +108,91 @@ pub spec fn of_temperature(was_known: Bool) -> [[u8]] {
     } else {
       []
     }
+}
+
+// Weather can only have started if the earlier report is complete, or changed if both are.
+pub spec fn of_weather(topic: Topic, was_complete: Bool, is_complete: Bool) -> [[u8]] {
+  names_of(topic)
+    + ["light", "heavy", "nearby"]
+    + (if was_complete { ["starting"] } else { [] })
+    + if was_complete and is_complete { ["changing", "to"] } else { [] }
+}
+
+spec fn names_of(topic: Topic) -> [[u8]] {
+  match topic {
+    :tornado => ["tornado", "funnel", "cloud"]
+    :thunderstorm => ["thunderstorms", "T-storms", "thunder"]
+    :freezing_rain => ["freezing", "icy", "icing", "rain", "drizzle", "precipitation"]
+    :hail => ["small", "hail"]
+    :sleet => ["sleet"]
+    :snow => ["snow", "showers", "grains", "ice", "crystals"]
+    :rain => ["rain", "showers", "drizzle"]
+    :precipitation => ["precipitation", "precip"]
+    :blowing_snow => ["blowing", "drifting", "snow"]
+    :squalls => ["squalls"]
+    :fog => ["freezing", "icy", "patchy", "some", "fog", "mist", "spray"]
+    :haze => ["haze"]
+    :smoke => ["smoke"]
+    :volcanic_ash => ["volcanic", "ash"]
+    :dust => ["dust", "storm", "devils", "sand", "sandstorm", "in", "the", "air"]
+    else => []
+  }
+}
+
+pub spec fn of_endings() -> [[u8]] {
+  ["storms", "freezing", "rain", "hail", "sleet", "snow", "precipitation", "fog"]
+    + ["has", "have", "ended", "passed", "lifted"]
+}
+
+// Whether the text has the word that makes it a warning, so "rain" won't do for freezing rain.
+pub spec fn names(text: [u8], warning: Topic) -> Bool {
+  opaque
+  any word in text.parts(' ') {
+    match warning {
+      :tornado => word is "tornado" | "funnel"
+      :thunderstorm => word is "thunderstorms" | "T-storms" | "thunder"
+      :freezing_rain => word is "freezing" | "icy" | "icing"
+      else => false
+    }
+  }
+}
+
+// A wording for this topic, which names it if it's a warning.
+pub spec fn is_weather_wording(
+  text: [u8],
+  topic: Topic,
+  was_complete: Bool,
+  is_complete: Bool,
+) -> Bool {
+  is_made_of(text, of_weather(topic, was_complete, is_complete))
+    and (if topic.is_warning { names(text, topic) })
+}
+
+pub spec fn is_about_weather(fact: Fact, was_complete: Bool, is_complete: Bool) -> Bool {
+  every wording in fact.wordings {
+    is_weather_wording(wording.bytes, fact.topic, was_complete, is_complete)
+  }
+}
+
+pub proof fn qualified(
+  text: [u8],
+  word: [u8],
+  topic: Topic,
+  was_complete: Bool,
+  is_complete: Bool,
+) {
+  require is_weather_wording(text, topic, was_complete, is_complete)
+  require of_weather(topic, was_complete, is_complete).has(word), not word.has(' ')
+  claim is_weather_wording(word + " " + text, topic, was_complete, is_complete)
+  claim is_weather_wording(text + " " + word, topic, was_complete, is_complete)
+
+  parts_join(word, ' ', text)
+  parts_join(text, ' ', word)
+}
+
+pub proof fn knowing_more(text: [u8], topic: Topic, was_complete: Bool, is_complete: Bool) {
+  about is_weather_wording(text, topic, was_complete, is_complete)
+  claim if is_weather_wording(text, topic, false, false) {
+    is_weather_wording(text, topic, was_complete, is_complete)
+  }
 }

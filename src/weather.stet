@@ -2,6 +2,7 @@
 import ./caption { warning_room }
 import ./fact { Fact, Topic, Wordings }
 import ./grammar
+import ./vocabulary { is_about_weather, is_weather_wording }
 
 pub table Kind     | topic: Topic   | interest: Int | full: Str                | short: Str {
   tornado          | :tornado       | 130           | "tornado"                | "tornado"
@@ -210,7 +211,15 @@ fn Condition.wordings(self) -> Wordings {
     result[result.size - 1].char_count() <= longest_short(@kind.topic)
   }
 
+  claim every wording in result { is_weather_wording(wording.bytes, @kind.topic, false, false) }
+
   (full, short) = (@kind.full, @kind.short)
+  proof names_are_whole(@kind)
+  proof vocabulary.qualified(full.bytes, "nearby", @kind.topic, false, false)
+  proof vocabulary.qualified(short.bytes, "nearby", @kind.topic, false, false)
+  proof vocabulary.qualified(full.bytes, "light", @kind.topic, false, false)
+  proof vocabulary.qualified(full.bytes, "heavy", @kind.topic, false, false)
+  proof vocabulary.qualified(short.bytes, "heavy", @kind.topic, false, false)
   var wordings: List<Text> = match @strength {
     :nearby => ["{full} nearby", "{short} nearby"]
     :light => ["light {full}", full, short]
@@ -226,6 +235,11 @@ fn Condition.wordings(self) -> Wordings {
   wordings
 }
 
+proof fn names_are_whole(kind: Kind) {
+  claim is_weather_wording(kind.full.bytes, kind.topic, false, false) by { cases kind }
+  claim is_weather_wording(kind.short.bytes, kind.topic, false, false) by { cases kind }
+}
+
 // There's one fact for each topic, so rain with drizzle is just rain.
 pub fn facts(conditions: [Condition]) -> List<Fact> {
   claim every condition in conditions {
@@ -237,6 +251,7 @@ pub fn facts(conditions: [Condition]) -> List<Fact> {
   }
 
   claim warning_room(result) - 2 <= 29
+  claim every fact in result { is_about_weather(fact, false, false) }
 
   var found = List<Fact>()
   for condition in conditions.sorted_by(condition => -condition.interest()) {

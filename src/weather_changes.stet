@@ -1,6 +1,7 @@
 // Weather that has started or ended since the previous report. Call these only when the report
 // that lacks the weather is known to list all that there was.
 import ./fact { Fact }
+import ./vocabulary { is_about_weather, is_worded_from }
 import ./weather { Condition, Kind }
 
 fn is_falling(kind: Kind) -> Bool {
@@ -28,6 +29,11 @@ pub fn note_start(
 ) -> Bool {
   claim fact.topic == old fact.topic
   claim fact.shortest().char_count() <= (old fact).shortest().char_count()
+  claim if is_about_weather(old fact, false, false) {
+    is_about_weather(fact, true, is_now_complete)
+  }
+
+  claim result or fact == old fact
 
   (here, was_here) = (overhead(now), overhead(before))
   if not here.any(
@@ -43,9 +49,18 @@ pub fn note_start(
     if fact.topic is :precipitation or was_falling.has(:unknown) { return false }
     if is_now_complete
         and not was_falling.any(earlier => here.any(kind => kind.topic == earlier.topic)) {
+      proof if is_about_weather(fact, false, false) {
+        vocabulary.qualified(fact.wordings[0].bytes, "to", fact.topic, true, true)
+        vocabulary.qualified("to " + fact.wordings[0], "changing", fact.topic, true, true)
+      }
+
       fact.note_change("changing to {fact.wordings[0]}")
       return true
     }
+  }
+
+  proof if is_about_weather(fact, false, false) {
+    vocabulary.qualified(fact.wordings[0].bytes, "starting", fact.topic, true, is_now_complete)
   }
 
   fact.note_change("{fact.wordings[0]} starting")
@@ -54,7 +69,8 @@ pub fn note_start(
 
 // The main thing that has ended, if anything has.
 pub fn ending(now: [Condition], before: [Condition]) -> Fact? {
-  claim if result is some(fact) { fact.topic is :weather_change }
+  claim if result is some(fact) { fact.topic is :weather_change and not before.is_empty() }
+  claim if result is some(fact) { is_worded_from(fact, vocabulary.of_endings()) }
 
   here = overhead(now)
   for kind in overhead(before) {
@@ -64,6 +80,9 @@ pub fn ending(now: [Condition], before: [Condition]) -> Fact? {
 
     if is_falling(kind) and not here.any(other => is_falling(other)) {
       name = kind.topic.name.replace("_", " ")
+      prove vocabulary.is_made_of(name.bytes, vocabulary.of_endings()) by { cases kind.topic }
+      proof vocabulary.linked(name.bytes, "has", "ended", vocabulary.of_endings())
+      proof vocabulary.joined(name.bytes, "ended", vocabulary.of_endings())
       return ended("{name} has ended", "{name} ended")
     }
 
