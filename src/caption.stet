@@ -23,12 +23,10 @@ pub fn write(name: Str, facts: [Fact], length: Length) -> Caption {
   claim result.text.char_count() <= length
 
   // **Whole words.** It's the whole name or none of it, and then a whole wording of each fact.
-  claim result.heading == "" or result.heading == name + ": "
+  claim result.is_spelled_out(name.bytes)
   claim every phrase in result.phrases {
     facts.has(phrase.fact) and phrase.fact.wordings.has(phrase.text)
   }
-
-  claim result.text.bytes == spelled(result.heading, result.phrases)
 
   // Each fact is either shown or listed as left out.
   claim every fact in facts { is_shown(result.phrases, fact) or result.omitted.has(fact) }
@@ -41,12 +39,8 @@ pub fn write(name: Str, facts: [Fact], length: Length) -> Caption {
   // None is left out if there's room for them all.
   claim if warning_room(facts) - 2 <= length { not has_warning(result.omitted) }
 
-  // **Shorter wordings first.** What's left out wouldn't fit with everything at its shortest.
-  claim every fact in result.omitted {
-    if fact.topic.is_warning or not has_warning(result.omitted) {
-      tightest(result.heading, result.phrases) + fact.shortest().char_count() > length
-    }
-  }
+  // **Shorter wordings first.**
+  claim result.drops_only_what_it_must(length)
 
   ranked = facts.sorted_by(fact => -fact.interest)
   warnings = ranked.filter(fact => fact.topic.is_warning)
@@ -74,6 +68,9 @@ pub fn write(name: Str, facts: [Fact], length: Length) -> Caption {
     prove has_warning(omitted)
   }
 
+  // Without these two steps, the search for this proof is long, and easily lost.
+  prove every fact in facts { warnings.has(fact) or routine.has(fact) }
+  prove every fact in facts { is_shown(phrases, fact) or omitted.has(fact) }
   lengthen(heading, edit phrases, length)
   prove if has_warning(omitted) {
     every at in 0..phrases.size { phrases[at].fact.topic.is_warning }
@@ -81,6 +78,25 @@ pub fn write(name: Str, facts: [Fact], length: Length) -> Caption {
 
   text = join(heading, phrases)
   Caption { heading, phrases, omitted, text }
+}
+
+// The text is just the heading and the phrases, and it never stops at the name.
+pub spec fn Caption.is_spelled_out(self, name: [u8]) -> Bool {
+  (@heading == "" or (@heading == name + ": " and not @phrases.is_empty()))
+    and @text.bytes == spelled(@heading, @phrases)
+}
+
+// What's left out wouldn't fit with everything at its shortest, or is routine and a warning didn't.
+pub spec fn Caption.drops_only_what_it_must(self, length: Int) -> Bool {
+  every fact in @omitted {
+    if fact.topic.is_warning or not has_warning(@omitted) {
+      tightest(@heading, @phrases) + fact.shortest().char_count() > length
+    }
+  }
+}
+
+pub spec fn Caption.shows_or_omits(self, topic: Topic) -> Bool {
+  @shows(topic) or any fact in @omitted { fact.topic == topic }
 }
 
 pub spec fn Caption.shows(self, topic: Topic) -> Bool {
@@ -146,6 +162,11 @@ fn add_what_fits(
   }
 
   claim phrases == old phrases or taken(heading, phrases) - 2 <= length
+  claim if not facts.is_empty()
+      and tightest(heading, old phrases) + facts[0].shortest().char_count() <= length {
+    not phrases.is_empty()
+  }
+
   claim if tightest(heading, old phrases) + least_room(facts) - 2 <= length { result.is_empty() }
 
   var omitted = List<Fact>()
@@ -171,6 +192,10 @@ fn add_what_fits(
 // reads evenly. The leading facts get the first offer.
 fn lengthen(heading: Str, edit phrases: List<Phrase>, length: Length) {
   claim phrases.size == old phrases.size
+  claim every fact: Fact {
+    if is_shown(old phrases, fact) { is_shown(phrases, fact) }
+  }
+
   claim every at in 0..phrases.size { phrases[at].fact == (old phrases)[at].fact }
   claim every at in 0..phrases.size {
     phrases[at].text == (old phrases)[at].text or phrases[at].fact.wordings.has(phrases[at].text)

@@ -27,6 +27,12 @@ pub fn write(
   length: Length,
 ) -> Caption {
   claim result.text.char_count() <= length
+  claim result.is_spelled_out(name.bytes) and result.drops_only_what_it_must(length)
+
+  // Every reading gets its chance.
+  claim every topic: Topic {
+    if has_reading(now, topic) { result.shows_or_omits(topic) }
+  }
 
   // **Storms and ice.**
   claim every topic: Topic {
@@ -74,6 +80,17 @@ pub spec fn has_grounds(text: [u8], topic: Topic, now: Observation, before: Obse
   }
 }
 
+pub spec fn has_reading(now: Observation, topic: Topic) -> Bool {
+  match topic {
+    :temperature => now.temperature is not none
+    :wind => now.wind is some(reading) and (reading.speed > 0 or reading.gust is none)
+    :gusts => now.wind is some(reading) and reading.gust is not none
+    :visibility => now.visibility is not none
+    :sky => now.sky is not none
+    else => any condition in now.weather { condition.kind.topic == topic }
+  }
+}
+
 spec fn is_grounded(fact: Fact, now: Observation, before: Observation) -> Bool {
   every wording in fact.wordings { has_grounds(wording.bytes, fact.topic, now, before) }
 }
@@ -85,11 +102,30 @@ spec fn covers(found: [Fact], conditions: [weather.Condition]) -> Bool {
 }
 
 fn facts(now: Observation, before: Observation, gap: Duration, units: Units) -> List<Fact> {
-  claim covers(result, now.weather)
+  claim every topic: Topic {
+    if has_reading(now, topic) {
+      any fact in result { fact.topic == topic }
+    }
+  }
+
   claim warning_room(result) - 2 <= 29
   claim every fact in result { is_grounded(fact, now, before) }
 
-  var found = weather_facts(now, before)
+  found = weather_facts(now, before) + routine_facts(now, before, gap, units)
+  if found.is_empty() { [no_readings] } else { found }
+}
+
+fn routine_facts(now: Observation, before: Observation, gap: Duration, units: Units) -> List<Fact> {
+  claim every topic in [Topic.temperature, :wind, :gusts, :visibility, :sky] {
+    if has_reading(now, topic) {
+      any fact in result { fact.topic == topic }
+    }
+  }
+
+  claim every fact in result { not fact.topic.is_warning }
+  claim every fact in result { is_grounded(fact, now, before) }
+
+  var found = List<Fact>()
   if now.temperature is some(reading) {
     found.append(temperature.facts(reading, before.temperature, gap, units))
   }
@@ -100,7 +136,7 @@ fn facts(now: Observation, before: Observation, gap: Duration, units: Units) -> 
   }
 
   if now.sky is some(cover) { found.append(sky.facts(cover)) }
-  if found.is_empty() { [no_readings] } else { found }
+  found
 }
 
 fn weather_facts(now: Observation, before: Observation) -> List<Fact> {

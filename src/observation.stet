@@ -298,6 +298,12 @@ fn has_number_after(prefix: Str, group: Str) -> Bool {
 }
 
 pub fn Observation.missing(self) -> List<Reading> {
+  claim result.has(:wind) == (@wind is none)
+  claim result.has(:visibility) == (@visibility is none)
+  claim result.has(:weather) == (@weather.is_empty() and not @lists_all_weather)
+  claim result.has(:sky) == (@sky is none)
+  claim result.has(:temperature) == (@temperature is none)
+
   var readings = List<Reading>()
   if @wind is none { readings.push(:wind) }
   if @visibility is none { readings.push(:visibility) }

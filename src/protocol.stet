@@ -1,11 +1,12 @@
 // Requests and replies, each of which is one line of JSON.
 import json { Json }
 import unicode
-import ./caption { Length }
+import ./caption { Caption, Length }
 import ./describe
 import ./fact { Topic }
+import ./grammar
 import ./history { Filing, History }
-import ./observation { Observation, Reading }
+import ./observation { Reading }
 import ./refusal { refusal }
 import ./report { Station }
 import ./units { Units }
@@ -34,14 +35,47 @@ pub fn parse_request(line: [u8]) -> Request {
   json.decode_strict<Request>(line) catch e { fail refusal(:bad_request, "{e}") }
 }
 
+// The previous report's body, unless it's more than three hours older than the newest.
+spec fn body_to_compare(history: History) -> Str {
+  previous = history.previous else return ""
+  if history.latest.observed - previous.observed <= 3h { previous.body } else { "" }
+}
+
 pub fn reply(request: Request, station: Station, status: Filing, history: History) -> Reply {
+  spec body = history.latest.body
+  spec newest = observation.decode(body)
+  spec earlier = observation.decode(body_to_compare(history))
+
+  // **The newest report.** All but the status comes from that, and none from `request.report`.
+  claim result.station == station and result.status == status
+  claim result.observed == history.latest.observed
+  claim result.unread == newest.unread and result.missing == newest.missing()
+  claim newest.is_given_by(grammar.observed_words(body.bytes))
+  claim earlier.is_given_by(grammar.observed_words(body_to_compare(history).bytes))
+
+  // **The caption.** It fits, and keeps the rules.
   claim result.caption.char_count() <= request.length
+  claim any written: Caption {
+    result.caption == written.text
+      and result.omitted == written.omitted.map(fact => fact.topic)
+      and written.is_spelled_out(unicode.trim(request.name).bytes)
+      and written.drops_only_what_it_must(request.length)
+      and (every topic: Topic {
+        if grammar.reports(body.bytes, topic) { describe.protects(written, topic, request.length) }
+      })
+      and (every topic: Topic {
+        if describe.has_reading(newest, topic) { written.shows_or_omits(topic) }
+      })
+      and every phrase in written.phrases {
+        describe.has_grounds(phrase.text.bytes, phrase.fact.topic, newest, earlier)
+      }
+  }
 
   now = observation.decode(history.latest.body)
   (before, gap) = match history.recent_previous() {
     some(previous) =>
       (observation.decode(previous.body), history.latest.observed - previous.observed)
-    none => (Observation {}, 0s)
+    none => (observation.decode(""), 0s)
   }
 
   name = unicode.trim(request.name)

@@ -62,6 +62,7 @@ pub fn fuller(layer: Cover, other: Cover?) -> Cover {
 pub fn Cover.is_total(self) -> Bool { self is :overcast | :obscured }
 
 pub fn facts(cover: Cover) -> List<Fact> {
+  claim result.size == 1
   claim every fact in result {
     fact.topic is :sky and is_worded_from(fact, vocabulary.of_sky(cover))
   }

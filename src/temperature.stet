@@ -70,6 +70,7 @@ fn degrees(temperature: Temperature, units: Units) -> Int {
 
 // `before` is the reading from `gap` earlier.
 pub fn facts(now: Temperature, before: Temperature?, gap: Duration, units: Units) -> List<Fact> {
+  claim not result.is_empty() and result[0].topic is :temperature
   claim every fact in result {
     fact.topic is :temperature or (fact.topic is :temperature_change and before is not none)
   }

@@ -141,6 +141,7 @@ fn Visibility.is_far_below(self, other: Visibility) -> Bool {
 }
 
 pub fn facts(visibility: Visibility, before: Visibility?, units: Units) -> List<Fact> {
+  claim result.size == 1
   claim every fact in result { fact.topic is :visibility }
   claim every fact in result {
     is_worded_from(fact, vocabulary.of_visibility(before is not none))

@@ -108,6 +108,9 @@ pub fn facts(wind: Wind, before: Wind?, units: Units) -> List<Fact> {
     is_worded_from(fact, vocabulary.of_wind(wind, before is not none))
   }
 
+  claim if wind.gust is not none { result[0].topic is :gusts }
+  claim if wind.speed > 0 or wind.gust is none { result[result.size - 1].topic is :wind }
+
   spec words = vocabulary.of_wind(wind, before is not none)
   var found = List<Fact>()
   if wind.gust is some(gust) {
