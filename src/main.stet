@@ -10,6 +10,10 @@ import server/saved_state
 import ./state { database }
 import ./talk
 
+// Only handle_connection sends on a connection, so its claim covers each reply.
+claim never uses listener.Connection.send except [talk.handle_connection]
+claim never uses listener.Connection.send_while_reading
+
 data Options is cli.Cli {
   listen: net.Address,  // where clients connect
   data: cli.File?,      // the folder that holds each station's reports (data by default)

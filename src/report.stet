@@ -19,6 +19,9 @@ pub data Report {
 }
 
 pub fn Report.is_newer_than(self, other: Report) -> Bool {
+  claim result
+    == (@observed > other.observed or (@observed == other.observed and @revision > other.revision))
+
   (@observed, @revision) > (other.observed, other.revision)
 }
 

@@ -29,6 +29,25 @@ pub State is saved_state.Stored {
 
 // Returns what became of the report, and the station's history after that.
 pub fn State.file(edit self, station: Station, report: Report) -> (Filing, History) {
+  spec known = (old @stations).row(station)
+
+  // What's returned is what's kept, and its newest is this report unless one as new was known.
+  claim if succeeds { @stations.row(station) == result.1 }
+  claim if succeeds {
+    result.1.latest
+      == if known is some(was) and not report.is_newer_than(was.latest) {
+        was.latest
+      } else {
+        report
+      }
+  }
+
+  claim every other: Station {
+    if other != station { @stations.row(other) == (old @stations).row(other) }
+  }
+
+  claim fails == (known is none and (old @stations).size() >= 50_000)
+
   var history = @stations.get(station) else return (:new, @add_station(station, report))
   before = copy history
   filing = history.file(report)

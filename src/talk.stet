@@ -4,10 +4,12 @@ import json
 import net
 import server/listener
 import server/rules
+import server/saved_state
+import ./history { Filing, History }
 import ./protocol { Reply }
 import ./refusal { refusal, Refusal }
 import ./report
-import ./state { database }
+import ./state { database, State }
 
 // A long report with all its remarks has some 300 bytes.
 const max_line_size = 4_096
@@ -19,6 +21,16 @@ pub const options: listener.Options = listener.Options {
 }
 
 pub fn handle_connection(edit connection: listener.Connection) {
+  claim before respond(request) {
+    last listener.Connection.read_line(_, _) returned line and line == request
+  }
+
+  // All that's sent is a line of JSON for a refusal, or for the latest reply.
+  claim before listener.Connection.send(_, bytes) {
+    (last respond(_) returned reply and is_line_for(bytes, reply))
+      or any respond(_) failed refused { is_line_for(bytes, refused) }
+  }
+
   loop {
     connection.mark_idle()  // A shutdown doesn't wait for a connection that is between requests.
     line = connection.read_line(max_line_size)
@@ -35,7 +47,25 @@ pub fn handle_connection(edit connection: listener.Connection) {
   }
 }
 
+spec fn is_line_for<T: json.Json>(bytes: [u8], value: T) -> Bool {
+  bytes.ends_with("\n") and json.spells(bytes[..bytes.size - 1], value)
+}
+
 fn respond(line: [u8]) -> Reply fails Refusal {
+  // The reply is for this line's request, and for the history that filing its report left saved.
+  claim if succeeds {
+    any protocol.parse_request(parsed_line) returned request {
+      parsed_line == line and any report.parse(text, _) returned parsed {
+        text == request.report
+          and any saved_state.Database<State>.change<(Filing, History)>(_, _, _) returned saved {
+            (any State.file(_, station, sent) returned filed {
+              (station, sent) == parsed and filed == saved
+            }) and result == protocol.reply(request, parsed.0, saved.0, saved.1)
+          }
+      }
+    }
+  }
+
   request = protocol.parse_request(line)
   (station, sent) = report.parse(request.report, Clock.now())
   (filing, history) = database.change(
