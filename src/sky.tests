@@ -32,3 +32,17 @@ test "a group that doesn't look like a layer leaves the sky alone" {
   group = each("XX9", "270150", "A29921", "XX///", "M40///", "= OVX020")
   expect said("FEW010 {group}").lower_ascii().contains("mostly clear")
 }
+
+test "each cover has a shorter wording, and with less room than that there's nothing" {
+  (group, shortest) = each(
+    ("SKC", "Clear"),
+    ("NSC", "No low cloud"),
+    ("FEW020", "Few clouds"),
+    ("SCT020", "Some clouds"),
+    ("BKN020", "Cloudy"),
+    ("OVC020", "Cloudy"),
+    ("VV002", "Sky hidden"),
+  )
+  expect said(group, length: shortest.size) == shortest
+  expect said(group, length: shortest.size - 1) == ""
+}

@@ -61,3 +61,54 @@ test "a caption that's too short for the warning doesn't show the temperature in
   expect said("-FZRA M01/M02", length: each(1..8)) == ""
   expect said("-FZRA M01/M02", length: 8) == "Icy rain"
 }
+
+// Each kind of weather, with its fullest and its shortest wording.
+const kinds = [
+  ("+FC", "Tornado", "Tornado"),
+  ("FC", "Funnel cloud", "Funnel"),
+  ("TS", "Thunderstorms", "Thunder"),
+  ("FZRA", "Freezing rain", "Icy rain"),
+  ("FZDZ", "Freezing drizzle", "Icy drizzle"),
+  ("FZUP", "Freezing precipitation", "Icing"),
+  ("GR", "Hail", "Hail"),
+  ("GS", "Small hail", "Small hail"),
+  ("PL", "Sleet", "Sleet"),
+  ("PE", "Sleet", "Sleet"),
+  ("SN", "Snow", "Snow"),
+  ("SHSN", "Snow showers", "Snow"),
+  ("SG", "Snow grains", "Snow"),
+  ("IC", "Ice crystals", "Ice crystals"),
+  ("RA", "Rain", "Rain"),
+  ("SHRA", "Showers", "Rain"),
+  ("DZ", "Drizzle", "Drizzle"),
+  ("UP", "Precipitation", "Precip"),
+  ("BLSN", "Blowing snow", "Blowing snow"),
+  ("DRSN", "Drifting snow", "Drifting snow"),
+  ("SQ", "Squalls", "Squalls"),
+  ("FZFG", "Freezing fog", "Icy fog"),
+  ("FG", "Fog", "Fog"),
+  ("MIFG", "Patchy fog", "Some fog"),
+  ("PRFG", "Patchy fog", "Some fog"),
+  ("BR", "Mist", "Mist"),
+  ("PY", "Spray", "Spray"),
+  ("HZ", "Haze", "Haze"),
+  ("FU", "Smoke", "Smoke"),
+  ("VA", "Volcanic ash", "Ash"),
+  ("DS", "Dust storm", "Dust storm"),
+  ("SS", "Sandstorm", "Sandstorm"),
+  ("BLDU", "Dust in the air", "Dust"),
+  ("DRSA", "Sand in the air", "Sand"),
+  ("PO", "Dust devils", "Dust devils"),
+]
+
+test "each kind of weather has its own words, and with less room than they need there's nothing" {
+  (group, full, shortest) = each(kinds)
+  expect said(group) == full
+  expect said(group, length: shortest.size) == shortest
+  expect said(group, length: shortest.size - 1) == ""
+}
+
+test "no kind of weather is missing from that list" {
+  kind = each(Kind.all)
+  expect kinds.any(((group, _, _)) => read(group) is some([only]) and only.kind == kind)
+}

@@ -11,6 +11,12 @@ test "weather that starts, changes or ends" {
     ("SN", "UP", "Precipitation"),
     ("", "VCSH", "Showers nearby"),
     ("-FZRA", "", "Freezing rain has ended"),
+    ("SHGR", "", "Hail has ended"),
+    ("PL", "", "Sleet has ended"),
+    ("-SHSN", "", "Snow has ended"),
+    ("DZ", "", "Rain has ended"),
+    ("UP", "", "Precipitation has ended"),
+    ("IC HZ", "", ""),
     ("TSRA", "-RA", "Light rain, storms have passed"),
     ("TS", "VCTS", "Thunderstorms nearby"),
     ("FG", "BR", "Fog has lifted, mist"),
