@@ -25,6 +25,8 @@ test "a report needs a station and a real time" {
     "KÖR 061751Z",
     "KORD 27015KT",
     "KORD 061751",
+    "KORD 61751Z",
+    "KORD 0061751Z",
     "KORD 001751Z",
     "KORD 321751Z",
     "KORD 062400Z",
@@ -71,6 +73,7 @@ test "corrections are numbered, and their marks aren't part of the body" {
     ("METAR COR EGLL 061750Z 9999", 1, "9999"),
     ("KORD 061751Z AUTO COR 10SM", 1, "10SM"),
     ("CYYZ 061800Z CCB 15SM", 2, "15SM"),
+    ("CYYZ 061800Z CC1 15SM", 0, "CC1 15SM"),
     ("KORD 061751Z 10SM RMK COR", 0, "10SM RMK COR"),
   )
   (_, report) = parse(text, at("2027-01-06T18:00:00Z"))

@@ -27,3 +27,11 @@ test "a garbled or impossible temperature is unread" {
   expect said(group) == "No readings available"
   expect unread(group) == [group]
 }
+
+test "every temperature is shown as it was reported, or as the nearest degree Fahrenheit" {
+  for celsius in -95..=60 {
+    group = "{if celsius < 0 { "M" } else { "" }}{celsius.abs().zero_pad(2)}/"
+    expect said(group, :metric) == "{celsius}°C"
+    expect said(group, :us) == "{(F64(celsius) * 1.8 + 32.0).round().to_int_clamped(-200, 200)}°F"
+  }
+}

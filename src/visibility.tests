@@ -50,3 +50,10 @@ test "no visibility in meters is rounded to zero" {
   caption = said((50 * each(0..200)).zero_pad(4), each(:us, :metric))
   expect caption.trim_prefix("Visibility ").trim_prefix("under ")[0] is '1'..='9'
 }
+
+test "no visibility in miles is rounded to zero" {
+  bound = each("", "M")
+  amount = each("0", "00", "1/16", "1/8", "3/16", "1/4", "5/16", "15/16", "1", "99")
+  caption = said("{bound}{amount}SM", each(:us, :metric))
+  expect caption.trim_prefix("Visibility ").trim_prefix("under ")[0] is '1'..='9'
+}

@@ -38,3 +38,31 @@ test "a garbled or impossible wind is unread" {
   expect said(group) == "No readings available"
   expect unread(group) == [group]
 }
+
+test "every speed is shown to the nearest unit, and none but a calm as zero" {
+  (code, km_per_hour, fastest) = each(("KT", 1.852, 250), ("MPS", 3.6, 128), ("KMH", 1.0, 463))
+  (units, name, km) = each((Units.us, "mph", 1.609344), (Units.metric, "km/h", 1.0))
+  for speed in 1..=fastest {
+    shown = (F64(speed) * km_per_hour / km).round().to_int_clamped(0, 1_000)
+    expect shown > 0
+    expect said("///{speed.zero_pad(2)}{code}", units) == "Wind at {shown} {name}"
+    expect said("00000G{speed.zero_pad(2)}{code}", units) == "Gusts to {shown} {name}"
+  }
+}
+
+test "each direction has its point of the compass" {
+  (first, last, word, letters) = each(
+    (340, 360, "North", "N"),
+    (10, 20, "North", "N"),
+    (30, 60, "Northeast", "NE"),
+    (70, 110, "East", "E"),
+    (120, 150, "Southeast", "SE"),
+    (160, 200, "South", "S"),
+    (210, 240, "Southwest", "SW"),
+    (250, 290, "West", "W"),
+    (300, 330, "Northwest", "NW"),
+  )
+  group = "{each(first, last).zero_pad(3)}10KT"
+  expect said(group) == "{word} wind at 12 mph"
+  expect said(group, length: 14) == "Wind {letters} 12 mph"
+}
