@@ -138,3 +138,70 @@ test "each station is compared with its own previous report, if that's recent" {
     expect caption_for("KORD 010851Z COR 15/05") == "59°F, up 9° in an hour"
   })
 }
+
+type Airport = chicago | new_york
+type Hour = Int where 3 <= it <= 8
+
+data Sent { airport: Airport, hour: Hour, is_correction: Bool, is_stormy: Bool }
+
+type Action = send(Sent) | lose_power
+type Actions = List<Action> where it.size <= 12
+
+// The temperature rises 5° an hour, so a caption shows which two reports it came from. AO1
+// keeps a storm from being said to start or end.
+fn Sent.text(self) -> Text {
+  station = if @airport is :chicago { "KORD" } else { "KJFK" }
+  mark = if @is_correction { "COR " } else { "" }
+  "{station} 010{@hour}00Z {mark}{if @is_stormy { "TS" } else { "XX9" }} {5 * @hour}/ RMK AO1"
+}
+
+fn Sent.order(self) -> (Int, Bool) { (@hour, @is_correction) }
+
+// Of the reports that tie, the first one stays.
+fn newest_of(reports: [Sent]) -> Sent? {
+  reports.first_where(one => reports.all(other => other.order() <= one.order()))
+}
+
+fn expected_status(sent: Sent, earlier: [Sent]) -> Text {
+  newest = newest_of(earlier) else return "new"
+  if sent.order() < newest.order() { return "older" }
+  if sent.order() == newest.order() {
+    return if sent == newest { "repeat" } else { "conflict" }
+  }
+
+  if sent.hour == newest.hour { "corrected" } else { "new" }
+}
+
+fn expected_caption(newest: Sent, reports: [Sent]) -> Text {
+  reading = "{if newest.is_stormy { "Thunderstorms, " } else { "" }}{5 * newest.hour}°C"
+  match reports.map(sent => newest.hour - sent.hour).filter(gap => gap > 0).min() {
+    some(1) => "{reading}, up 5° in an hour"
+    some(2) => "{reading}, up 10° in 2 hours"
+    some(3) => "{reading}, up 15° in 3 hours"
+    else => reading
+  }
+}
+
+test "the server agrees with a plain list of every report that was sent" (actions: Actions) {
+  with_server(() => {
+    var all_sent = List<Sent>()
+    for step, action in actions {
+      :send(sent) = action else {
+        power_loss()
+        start([])
+        continue
+      }
+
+      earlier = all_sent.filter(other => other.airport == sent.airport)
+      reports = earlier + [sent]
+      newest = newest_of(reports) else panic("one was just sent")
+      all_sent.push(sent)
+
+      reply = send("client-{step}", request(sent.text(), units: "metric"))
+      expect field(reply, "status") == expected_status(sent, earlier)
+      expect field(reply, "observed") == "2027-03-01T0{newest.hour}:00:00.000Z"
+      expect field(reply, "caption") == expected_caption(newest, reports)
+      expect reply.ends_with(if newest.is_stormy { `"unread":[]}` } else { `"unread":["XX9"]}` })
+    }
+  })
+}
