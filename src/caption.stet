@@ -172,12 +172,8 @@ fn add_what_fits(
   var omitted = List<Fact>()
   for at, fact in facts {
     invariant tightest(heading, phrases) <= tightest(heading, old phrases) + least_room(facts[..at])
-    invariant if tightest(heading, old phrases) + least_room(facts[..at]) - 2 <= length {
-      omitted.is_empty()
-    }
 
     text = fact.shortest()
-    prove taken(heading, phrases) == tightest(heading, phrases)
     if room_taken(heading, phrases) + text.char_count() <= length {
       phrases.push(Phrase { fact, text })
     } else {

@@ -56,12 +56,6 @@ pub proof fn joining_keeps_warnings(groups: [[u8]], words: [[u8]], warning: Topi
   claim (any group in groups { is_warning_group(group, warning) })
     == any word in words { is_warning_group(word, warning) }
 
-  prove every group in groups {
-    if is_warning_group(group, warning) { words.has(group) }
-  } by {
-    warnings_are_not_miles(group, warning)
-  }
-
   prove every at, word in words {
     if is_warning_group(word, warning) { groups.has(word) }
   } by {

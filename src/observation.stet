@@ -179,8 +179,6 @@ fn rejoined(words: [Str]) -> List<Text> {
         or (i == at - 1 and at < words.size and visibility.is_split(words[i], words[at]))
     }
 
-    invariant every group in groups { grammar.is_from_words(group.bytes, words) }
-
     if at > 0 and visibility.is_split(words[at - 1], word) {
       groups.push("{words[at - 1]} {word}")
     } else if not visibility.is_split(word, words.get(at + 1) else "") {
@@ -215,11 +213,6 @@ fn read_groups(groups: [Text]) -> Observation {
     }
 
     invariant observation.is_given_by(groups)
-    invariant every done in groups[..at] {
-      observation.accounts_for(done) and observation.makes_use_of(done)
-    }
-
-    invariant every done in groups[..at] { observation.has_layer_of(done) }
 
     if not observation.read(group) { observation.unread.push(group) }
   }

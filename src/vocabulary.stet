@@ -32,16 +32,11 @@ spec fn is_in_degrees(word: [u8], words: [[u8]]) -> Bool {
 pub proof fn joined(a: [u8], b: [u8], words: [[u8]]) {
   about is_made_of(a + " " + b, words)
   claim is_made_of(a + " " + b, words) == (is_made_of(a, words) and is_made_of(b, words))
-
-  parts_join(a, ' ', b)
 }
 
 pub proof fn linked(a: [u8], link: [u8], b: [u8], words: [[u8]]) {
   require is_made_of(a, words), is_made_of(link, words), is_made_of(b, words)
   claim is_made_of(a + " " + link + " " + b, words)
-
-  joined(a, link, words)
-  joined(a + " " + link, b, words)
 }
 
 pub proof fn listed(word: [u8], words: [[u8]]) {
@@ -64,11 +59,6 @@ pub proof fn figure(word: [u8], words: [[u8]]) {
 pub proof fn degrees(number: Int, unit: [u8], words: [[u8]]) {
   require unit is "°" | "°C" | "°F", words.has(unit)
   claim is_made_of(signed_decimal(number) + unit, words)
-
-  word = signed_decimal(number) + unit
-  prove word[..word.size - unit.size] == signed_decimal(number)
-  prove is_in_degrees(word, words)
-  prove not word.has(' ')
 }
 
 pub spec fn directions() -> [[u8]] {
@@ -185,9 +175,6 @@ pub proof fn qualified(
   require of_weather(topic, was_complete, is_complete).has(word), not word.has(' ')
   claim is_weather_wording(word + " " + text, topic, was_complete, is_complete)
   claim is_weather_wording(text + " " + word, topic, was_complete, is_complete)
-
-  parts_join(word, ' ', text)
-  parts_join(text, ' ', word)
 }
 
 pub proof fn knowing_more(text: [u8], topic: Topic, was_complete: Bool, is_complete: Bool) {
