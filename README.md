@@ -53,13 +53,25 @@ A refusal is `{"error":"…","message":"…"}`:
 
 ## What's proved
 
-- A caption is never longer than the length that was asked for.
-- A caption is the whole name or none of it, and then a whole wording of each fact that it shows. Nothing is cut to fit.
-- A thunderstorm, freezing rain or a tornado that was decoded is in the caption, or else the caption has no name and nothing but those warnings.
-- A fact is left out only if it wouldn't fit beside what's shown, with it and those facts in their shortest wordings, or if it's routine and a warning didn't fit.
-- A caption gives no wind, visibility, sky or temperature unless one was decoded from that report, and no change in temperature unless both reports had one.
-- A station's newest report is replaced only by one with a later time, or by a later revision for the same time. That's also checked before each save.
+These hold of each reply, starting from the text of the station's saved reports. src/grammar.stet says what a well-formed group is, and src/vocabulary.stet lists the words. Both are for claims alone, so a new code or word has to be added there too.
+
+- **Length.** A caption is never longer than the length that was asked for.
+- **Whole words.** A caption is the whole name or none of it, and then figures and whole words from the list. It never stops at the name. That the figures are right, and that the words are in a sensible order, is only tested.
+- **Warnings.** If the observation has a well-formed group for a thunderstorm, a tornado, a funnel cloud, or freezing rain, drizzle or unknown precipitation, then from 29 characters up the caption names it. There's one phrase for tornadoes and funnel clouds, and one for all that freezes. With less room, either it's named, or the caption has no name and nothing but other warnings. No warning is decoded without such a group.
+- **Dropping facts.** Each topic that has a reading is shown or listed in `omitted`. It's left out only if it wouldn't fit beside what's shown, with it and those facts in their shortest wordings, or if it's routine and a warning didn't fit.
+- **Missing readings.** A caption gives a wind, a gust, a visibility, a sky or a temperature only if a group of the observation spells one out. "Calm" needs a reported speed of zero, and "clear" needs SKC, CLR, NCD or FEW. `missing` lists just the readings that weren't decoded.
+- **Changes.** A change in wind, visibility or temperature needs that reading in both reports, at most three hours apart. Weather "starting" needs the earlier report to be complete, its end needs the newer one to be, and "changing to" needs both. A report isn't complete if it has an unread group, has "//" for its weather, or has neither sky nor temperature. Noticing a remark on a missing sensor is only tested, and so is whether the change really happened.
+- **Unread groups.** Each group of the observation is listed in `unread`, or is decoded, or is a placeholder or only for pilots. All that follows an "=" is listed. A wind, visibility, temperature or weather that can be read is decoded whatever the other groups are, though of two winds, visibilities or temperatures only one is. So is the sky, unless a layer is missing or garbled. Here it's the decoder that says which groups can be read or passed over, and apart from warnings, that's only tested.
+- **The newest report.** A station's newest report is replaced exactly when one comes with a later time, or with a later revision for the same time. That it never goes back is also checked before each save.
+- **What's sent.** Each line that's sent for a request is the JSON of a refusal, or of the reply for that request and for the station's history just after its report was filed. So an older report is answered with the newest one's caption.
+
+The proofs assume that Stet's libraries, such as the store, work as their authors say. They don't rule out a panic, or say that a request is answered.
 
 ## What's only tested
 
-Decoding is only tested, which includes recognizing a storm, a missing reading or an unread group, and finding a report's month. So are the units, the wordings themselves, the ranking of routine facts and the other comparisons. The same goes for the protocol, that a reply describes the newest report, and that reports survive crashes, power failures and clients that send at once.
+- Reading a report's heading: its station, its time and month, its revision, and where its body begins.
+- That well-formed routine groups are recognized, that garbled ones aren't, and that `unread` lists nothing else. The tests use reports that were written by hand, mixed and damaged, and no real feed.
+- The figures and units, including every temperature and speed, and that no visibility is shown as zero.
+- The wording of each kind of weather and sky, the ranking of routine facts, and how large a change has to be.
+- Which report is kept as the previous one, and the statuses `repeat`, `older` and `conflict`. The server is compared with a plain list of all that was sent.
+- The protocol, that each request gets its reply, and that reports survive crashes, power failures and clients that send at once.
