@@ -63,7 +63,7 @@ These hold of each reply, starting from the text of the station's saved reports.
 - **Changes.** A change in wind, visibility or temperature needs that reading in both reports, at most three hours apart. Weather "starting" needs the earlier report to be complete, its end needs the newer one to be, and "changing to" needs both. A report isn't complete if it has an unread group, has "//" for its weather, or has neither sky nor temperature. Noticing a remark on a missing sensor is only tested, and so is whether the change really happened.
 - **Unread groups.** Each group of the observation is listed in `unread`, or is decoded, or is a placeholder or only for pilots. All that follows an "=" is listed. A wind, visibility, temperature or weather that can be read is decoded whatever the other groups are, though of two winds, visibilities or temperatures only one is. So is the sky, unless a layer is missing or garbled. Here it's the decoder that says which groups can be read or passed over, and apart from warnings, that's only tested.
 - **The newest report.** A station's newest report is replaced exactly when one comes with a later time, or with a later revision for the same time. That it never goes back is also checked before each save.
-- **What's sent.** Each line that's sent for a request is the JSON of a refusal, or of the reply for that request and for the station's history just after its report was filed. So an older report is answered with the newest one's caption.
+- **What's sent.** Each answer to a line that was read is the JSON of a refusal, or of the reply for that request and for the station's history just after its report was filed. So an older report is answered with the newest one's caption.
 
 The proofs assume that Stet's libraries, such as the store, work as their authors say. They don't rule out a panic, or say that a request is answered.
 
@@ -73,5 +73,5 @@ The proofs assume that Stet's libraries, such as the store, work as their author
 - That well-formed routine groups are recognized, that garbled ones aren't, and that `unread` lists nothing else. The tests use reports that were written by hand, mixed and damaged, and no real feed.
 - The figures and units, including every temperature and speed, and that no visibility is shown as zero.
 - The wording of each kind of weather and sky, the ranking of routine facts, and how large a change has to be.
-- Which report is kept as the previous one, and the statuses `repeat`, `older` and `conflict`. The server is compared with a plain list of all that was sent.
-- The protocol, that each request gets its reply, and that reports survive crashes, power failures and clients that send at once.
+- Which report is kept as the previous one, and the reply's `status`. The server is compared with a plain list of all that was sent.
+- The protocol, including the refusal of a line that's too long, that each request gets its reply, and that reports survive crashes, power failures and clients that send at once.
