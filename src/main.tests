@@ -205,3 +205,11 @@ test "the server agrees with a plain list of every report that was sent" (action
     }
   })
 }
+
+test "another station's storm isn't shown, even if no \"=\" comes before its report" {
+  with_server(() => {
+    reply = file("a", "KORD 010851Z CLR 22/10 A2992\nKJFK 010851Z +TSRA OVC008")
+    expect field(reply, "caption") == "72°F, clear skies"
+    expect reply.ends_with(`"unread":["KJFK","010851Z","+TSRA","OVC008"]}`)
+  })
+}
