@@ -118,3 +118,30 @@ test "a damaged report still gets a caption that fits" (
   expect reply_after(junk, body, "Chicago", units, length).caption.char_count() <= length
   expect reply_after(body, junk, "Chicago", units, length).caption.char_count() <= length
 }
+
+// Another report's heading. Some stations' codes are also codes for weather.
+const other_headings = ["KJFK 061751Z", "KORD 061651Z", "FZRA 061800Z COR", "K1G4 312355Z AUTO"]
+const endings = ["", "A2992", "NOSIG", "RMK AO2"]
+const partings = [" ", "\r\n", "=", "=\n", " = "]
+
+test "a second report is all unread, and adds nothing to the first" (
+  first: Picks,
+  second: Picks,
+  joint: [u8; 3],
+) {
+  own = "{body_of(first)} {pick(endings, joint[0])}"
+  other = "{pick(other_headings, joint[1])} {body_of(second)}"
+  alone = reply_after("", own, "", :us, 500)
+  both = reply_after("", own + pick(partings, joint[2]) + other, "", :us, 500)
+  expect both.caption == alone.caption
+  expect both.unread == alone.unread + other.words().map(word => "{word}")
+}
+
+test "a repeated heading, or the time of the next report, doesn't begin another" {
+  (body, unread) = each(
+    ("KORD 061751Z TS 22/10", "KORD 061751Z"),
+    ("TS 22/10 RMK LAST STFD OBS NEXT 071200Z SLP132", ""),
+  )
+  sent = reply_after("", body, "", :us, 500)
+  expect (sent.caption, sent.unread.join(" ")) == ("Thunderstorms, 72°F", unread)
+}
