@@ -15,7 +15,7 @@ pub type Station = Text where is_station(it)
 pub data Report {
   observed: Moment,
   revision: Int,  // Orders the reports that have the same time. See `revision_of`.
-  body: Text,     // The groups after the heading, with one space between them.
+  body: Text,     // The groups after the heading, and then "=" and any other report's.
 }
 
 pub fn Report.is_newer_than(self, other: Report) -> Bool {
@@ -31,7 +31,8 @@ fn is_station(code: Str) -> Bool {
 
 pub fn parse(text: Str, now: Moment) -> (Station, Report) {
   capitals = text.upper_ascii()
-  groups = capitals.trim().trim_suffix("=").words().list()  // A bulletin ends each report with "=".
+  (first, after) = capitals.trim().trim_suffix("=").cut('=')  // A bulletin ends each with "=".
+  groups = first.words().list()
   start = groups.find_where(group => group is not "METAR" | "SPECI" | "COR") else groups.size
   station = Station.of(groups.get(start) else "")
     else fail refusal(:bad_report, "a report begins with a station's code, such as KORD")
@@ -44,7 +45,22 @@ pub fn parse(text: Str, now: Moment) -> (Station, Report) {
   rest = groups[start + 2..]
   end = start + 2 + (rest.find_where(group => not is_modifier(group)) else rest.size)
   modifiers = groups[..start] + groups[start + 2..end]
-  (station, Report { observed, revision: revision_of(modifiers), body: groups[end..].join(" ") })
+  own_end = find_other_report(groups, end, groups[start..start + 2], now) else groups.size
+  own = groups[end..own_end]
+  stray = groups[own_end..] + (after else "").words().list()
+  body = if stray.is_empty() { own.join(" ") } else { (own + ["="] + stray).join(" ") }
+  (station, Report { observed, revision: revision_of(modifiers), body })
+}
+
+// Some feeds put no "=" between reports, so a different station and time also begin another. But
+// Canadian remarks say when the next one is due, as in NEXT 071200Z.
+fn find_other_report(groups: [Str], from: Int, heading: [Str], now: Moment) -> Int? {
+  for at in from..groups.size - 1 {
+    is_heading = is_station(groups[at]) and read_time(groups[at + 1], now) is not none
+    if is_heading and groups[at..at + 2] != heading and groups[at] != "NEXT" { return at }
+  }
+
+  none
 }
 
 fn is_modifier(group: Str) -> Bool {
