@@ -213,3 +213,10 @@ test "another station's storm isn't shown, even if no \"=\" comes before its rep
     expect reply.ends_with(`"unread":["KJFK","010851Z","+TSRA","OVC008"]}`)
   })
 }
+
+test "a report that was cut off after its heading doesn't shut out the real one" {
+  with_server(() => {
+    expect caption_for("KORD 010851Z AUTO") == "No readings available"
+    expect caption_for("KORD 010851Z AUTO TS 22/10") == "Thunderstorms, 72°F"
+  })
+}
