@@ -1,3 +1,6 @@
+import time
+import ./report
+
 fn made(hour: Int, revision: Int = 0, body: Str = "") -> Report {
   Report { observed: Moment.epoch() + 1h * hour, revision, body }
 }
@@ -35,4 +38,18 @@ test "the two newest times are kept, in any order of arrival" (
   expect history.latest == made(newest.0, newest.1)
   expect history.previous
     == in_order.last_where(sent => sent.0 < newest.0).map(sent => made(sent.0, sent.1))
+}
+
+fn sent(text: Str) -> Report {
+  report.parse("KORD 061751Z {text}", time.parse("2027-01-06T18:00:00Z") else panic("not a time")).1
+}
+
+test "of two reports for one time, one with groups beats one with none, whichever comes first" {
+  heading = each("", "AUTO", "RTD", "NIL", "COR", "CCB", "COR NIL", "AUTO NIL")
+  ending = each("", "=", "==", "=\u{3}", "=\nNNNN", "= KJFK 061751Z RA", " KJFK 061751Z RA")
+  (empty, real) = (sent(heading + ending), sent("{each("", "AUTO", "COR")} TS 22/10"))
+  (first, second) = each((empty, real), (real, empty))
+  var history = History(first)
+  _ = history.file(second)
+  expect history.latest == real
 }
