@@ -22,7 +22,7 @@ Captions:
 - Facts go in order of interest. If a routine one doesn't fit, a shorter one further down may still be shown.
 - A shorter wording may lose a detail, such as "light" or the wind's direction. Only a warning ever loses "heavy" or "nearby".
 - There's one fact for each topic, so rain with drizzle is just rain.
-- A report with nothing to say, such as NIL, is captioned "No readings available". A real report for the same time replaces a NIL.
+- A report with nothing to say, such as NIL, is captioned "No readings available". A real report for the same time beats a NIL or a bare heading, even one that's marked as a correction.
 
 Decoding:
 - Remarks and forecasts aren't captioned or listed as unread. Nor are pressure, runway conditions, recent weather, or the variation in wind and visibility. A runway group with other text in it, as after a lost space, is unread.

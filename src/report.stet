@@ -49,7 +49,7 @@ pub fn parse(text: Str, now: Moment) -> (Station, Report) {
   own = groups[end..own_end]
   stray = groups[own_end..] + (after else "").words().list()
   body = if stray.is_empty() { own.join(" ") } else { (own + ["="] + stray).join(" ") }
-  (station, Report { observed, revision: revision_of(modifiers), body })
+  (station, Report { observed, revision: revision_of(modifiers, own), body })
 }
 
 // Some feeds put no "=" between reports, so a different station and time also begin another. But
@@ -74,9 +74,10 @@ fn correction_number(group: Str) -> Int? {
   if letter is 'A'..='Z' { Int(letter - 'A') + 1 } else { none }
 }
 
-// An original is 0, and its corrections count up from there. NIL only stands in for a report that
-// hasn't come, so it's -1.
-fn revision_of(modifiers: [Str]) -> Int {
+// An original is 0, and its corrections count up from there. NIL, or a heading with no groups after
+// it, only stands in for a report that hasn't come, so it's -1.
+fn revision_of(modifiers: [Str], groups: [Str]) -> Int {
+  if groups.is_empty() { return -1 }
   modifiers.filter_map(group => correction_number(group)).max()
     else if modifiers.has("NIL") { -1 } else { 0 }
 }
