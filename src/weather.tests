@@ -112,3 +112,9 @@ test "no kind of weather is missing from that list" {
   kind = each(Kind.all)
   expect kinds.any(((group, _, _)) => read(group) is some([only]) and only.kind == kind)
 }
+
+test "a word that stands for a missing reading isn't taken for weather" {
+  word = each("MISG", "MISS")
+  expect said("{word} CLR 22/10") == "72°F, clear skies"
+  expect unread("{word} CLR 22/10") == [word]
+}
