@@ -69,17 +69,31 @@ proof fn warnings_are_not_miles(word: [u8], warning: Topic) {
   claim word.size >= 2 and word[0] is not '0'..='9' and not gives_visibility(word)
 }
 
-// An optional sign, an optional VC, and then codes, of which the last isn't FZ.
 pub spec fn is_warning_group(word: [u8], warning: Topic) -> Bool {
+  are_weather_codes(codes_in(word)) and has_warning_code(codes_in(word), warning)
+}
+
+// A weather group is an optional sign, an optional VC, and then codes.
+pub spec fn codes_in(word: [u8]) -> [u8] {
   unsigned = if word.size > 0 and word[0] is '+' | '-' { word[1..] } else { word }
-  codes = if unsigned.starts_with("VC") { unsigned[2..] } else { unsigned }
-  are_weather_codes(codes) and has_warning_code(codes, warning)
+  if unsigned.starts_with("VC") { unsigned[2..] } else { unsigned }
 }
 
 pub spec fn are_weather_codes(codes: [u8]) -> Bool {
   codes.size % 2 == 0
     and not codes.ends_with("FZ")
-    and every at in 0..codes.size by 2 { is_weather_code(code_at(codes, at)) }
+    and (every at in 0..codes.size by 2 { is_weather_code(code_at(codes, at)) })
+    and every at in 0..codes.size by 2 { makes_sense_at(codes, at) }
+}
+
+// Only fog or mist is shallow or patchy, and only snow, dust, sand or spray is raised by the wind.
+pub spec fn makes_sense_at(codes: [u8], at: Int) -> Bool {
+  match code_at(codes, at) {
+    "MI" | "BC" | "PR" => code_at(codes, at + 2) is "FG" | "BR"
+      or (code_at(codes, at + 2) == "FZ" and code_at(codes, at + 4) == "FG")
+    "BL" | "DR" => code_at(codes, at + 2) is "SN" | "DU" | "SA" | "PY"
+    else => true
+  }
 }
 
 pub spec fn code_at(codes: [u8], at: Int) -> [u8] {

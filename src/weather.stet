@@ -112,6 +112,8 @@ table kind_named(code: Str, descriptor: Descriptor) -> Kind? {
 }
 
 pub fn read(group: Str) -> List<Condition>? {
+  claim if result is not none { grammar.are_weather_codes(grammar.codes_in(group.bytes)) }
+
   // A warning is decoded exactly when the group is a well-formed one for it.
   claim every topic: Topic {
     grammar.is_warning_group(group.bytes, topic)
