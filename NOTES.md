@@ -27,7 +27,7 @@ Captions:
 Decoding:
 - Remarks and forecasts aren't captioned or listed as unread. Nor are pressure, runway conditions, recent weather, or the variation in wind and visibility. A runway group with other text in it, as after a lost space, is unread.
 - A temperature in tenths in the remarks is used if it agrees with the main group.
-- A garbled group is never guessed at, even if it looks like a thunderstorm. It's listed as unread, as are impossible readings, and a second wind, visibility or temperature.
+- A garbled group is never guessed at, even if it looks like a thunderstorm. It's listed as unread, as are impossible readings, weather that makes no sense, such as shallow snow, and a second wind, visibility or temperature.
 - A second report in one request is all listed as unread, and isn't filed. It begins after an "=", or at a different station and time.
 - If a cloud layer's amount is missing or garbled, the sky is missing, unless another layer covers it all. An unread group is taken for a layer if it begins with an amount or VV, or is some letters and then a height.
 

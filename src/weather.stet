@@ -75,6 +75,15 @@ table descriptor_named(code: Str) -> Descriptor? {
   else                 => none
 }
 
+// Without this, a word such as MISG, for a missing reading, would be shallow snow grains.
+fn Descriptor.can_describe(self, rest: Str) -> Bool {
+  match self {
+    :patchy => rest.starts_with("FG") or rest.starts_with("BR") or rest.starts_with("FZFG")
+    :blowing | :drifting => rest.slice(0, 2) is some("SN" | "DU" | "SA" | "PY")
+    :plain | :freezing | :showery => true
+  }
+}
+
 table kind_named(code: Str, descriptor: Descriptor) -> Kind? {
   "TS"         | _         => :thunderstorm
   "RA"         | :freezing => :freezing_rain
@@ -166,6 +175,7 @@ fn read_kinds(codes: Str) -> List<Kind>? {
   for at in 0..codes.size by 2 {
     invariant (descriptor is :freezing) == grammar.freezes_before(codes.bytes, at)
     invariant every i in 0..at by 2 { grammar.is_weather_code(grammar.code_at(codes.bytes, i)) }
+    invariant every i in 0..at by 2 { grammar.makes_sense_at(codes.bytes, i) }
     invariant every i in 0..at by 2 {
       if grammar.warning_at(codes.bytes, i) is some(topic) {
         any kind in kinds { warning_of(kind) == topic }
@@ -178,6 +188,8 @@ fn read_kinds(codes: Str) -> List<Kind>? {
 
     code = try codes.slice(at, at + 2)
     if descriptor_named(code) is some(next) {
+      prove next.can_describe(codes[at + 2..]) == grammar.makes_sense_at(codes.bytes, at)
+      if not next.can_describe(codes[at + 2..]) { return none }
       if descriptor is not :freezing { descriptor = next }  // FZSHRA still freezes.
     } else {
       kinds.push(try kind_named(code, descriptor))

@@ -20,6 +20,10 @@ test "weather groups" {
     ("TSFZRA", "Thunderstorms, freezing rain"),
     ("RA FZFG", "Freezing fog, rain"),
     ("BCFG", "Patchy fog"),
+    ("BCFZFG", "Freezing fog"),
+    ("MIBR", "Mist"),
+    ("SNBLSN", "Snow, blowing snow"),
+    ("BLPY", "Spray"),
     ("+FC +TSRA", "Tornado, thunderstorms, heavy rain"),
     ("FC", "Funnel cloud"),
   )
@@ -34,7 +38,7 @@ test "a storm that's past, forecast or only in the remarks isn't reported as hap
 }
 
 test "a garbled weather group is unread" {
-  group = each("+", "VC", "FZ", "SNFZ", "TSR", "TSNO", "FZRANO", "++RA", "RéA")
+  group = each("+", "VC", "FZ", "SNFZ", "TSR", "TSNO", "FZRANO", "++RA", "RéA", "BLRA", "TSDR")
   expect said(group) == "No readings available"
   expect unread(group) == [group]
 }
