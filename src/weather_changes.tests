@@ -46,3 +46,7 @@ test "weather isn't said to have changed to another kind while the first may sti
   doubtful = each("SN FZRX OVC010", "SN OVC010 RMK FZRANO", "SN")
   expect said_after("FZRA OVC010", doubtful).starts_with("Snow starting")
 }
+
+test "fog hasn't lifted just because the visibility sensor has failed" {
+  expect said_after("1/4SM FG VV001", "////SM VV001") == "Sky obscured"
+}
