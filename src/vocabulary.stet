@@ -129,9 +129,11 @@ spec fn names_of(topic: Topic) -> [[u8]] {
   }
 }
 
-pub spec fn of_endings() -> [[u8]] {
-  ["storms", "freezing", "rain", "hail", "sleet", "snow", "precipitation", "fog"]
-    + ["has", "have", "ended", "passed", "lifted"]
+// Fog can only be said to have gone if it's known how far one can see.
+pub spec fn of_endings(has_visibility: Bool) -> [[u8]] {
+  ["storms", "freezing", "rain", "hail", "sleet", "snow", "precipitation"]
+    + ["has", "have", "ended", "passed"]
+    + if has_visibility { ["fog", "lifted"] } else { [] }
 }
 
 // Whether the text has the word that makes it a warning, so "rain" won't do for freezing rain.

@@ -70,7 +70,7 @@ pub fn note_start(
 // The main thing that has ended, if anything has.
 pub fn ending(now: [Condition], before: [Condition]) -> Fact? {
   claim if result is some(fact) { fact.topic is :weather_change and not before.is_empty() }
-  claim if result is some(fact) { is_worded_from(fact, vocabulary.of_endings()) }
+  claim if result is some(fact) { is_worded_from(fact, vocabulary.of_endings(true)) }
 
   here = overhead(now)
   for kind in overhead(before) {
@@ -80,9 +80,9 @@ pub fn ending(now: [Condition], before: [Condition]) -> Fact? {
 
     if is_falling(kind) and not here.any(other => is_falling(other)) {
       name = kind.topic.name.replace("_", " ")
-      prove vocabulary.is_made_of(name.bytes, vocabulary.of_endings()) by { cases kind.topic }
-      proof vocabulary.linked(name.bytes, "has", "ended", vocabulary.of_endings())
-      proof vocabulary.joined(name.bytes, "ended", vocabulary.of_endings())
+      prove vocabulary.is_made_of(name.bytes, vocabulary.of_endings(true)) by { cases kind.topic }
+      proof vocabulary.linked(name.bytes, "has", "ended", vocabulary.of_endings(true))
+      proof vocabulary.joined(name.bytes, "ended", vocabulary.of_endings(true))
       return ended("{name} has ended", "{name} ended")
     }
 

@@ -50,3 +50,21 @@ test "weather isn't said to have changed to another kind while the first may sti
 test "fog hasn't lifted just because the visibility sensor has failed" {
   expect said_after("1/4SM FG VV001", "////SM VV001") == "Sky obscured"
 }
+
+test "fog has lifted only when one can see a kilometer" {
+  (visibility, has_lifted) = each(
+    ("", false),
+    ("////SM", false),
+    ("0000", false),
+    ("0950", false),
+    ("1/2SM", false),
+    ("M1SM", false),
+    ("1000", true),
+    ("5/8SM", true),
+    ("P6SM", true),
+    ("CAVOK", true),
+  )
+  before = "0200 {each("FG", "FZFG", "BCFG")} OVC001"
+  caption = said_after(before, "{visibility} {each("", "BR", "+SN")} OVC001").lower_ascii()
+  expect caption.contains("fog has lifted") == has_lifted
+}
