@@ -154,7 +154,8 @@ fn weather_facts(now: Observation, before: Observation) -> List<Fact> {
     }
   }
 
-  if now.lists_all_weather and weather_changes.ending(now.weather, before.weather) is some(fact) {
+  if now.lists_all_weather
+      and weather_changes.ending(now.weather, now.visibility, before.weather) is some(fact) {
     found.push(fact)
   }
 

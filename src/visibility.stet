@@ -132,6 +132,9 @@ table interest(meters: Int) -> Int {
   else          => 10
 }
 
+// Fog is what keeps the visibility under a kilometer.
+pub fn Visibility.rules_out_fog(self) -> Bool { @bound is not :under and @distance >= kilometer }
+
 // Whether it's poor, and surely no more than half of the other.
 fn Visibility.is_far_below(self, other: Visibility) -> Bool {
   is_comparable = @bound is not :at_least and other.bound is not :under

@@ -1,6 +1,7 @@
 // Weather that has started or ended since the previous report. Call these only when the report
 // that lacks the weather is known to list all that there was.
 import ./fact { Fact }
+import ./visibility { Visibility }
 import ./vocabulary { is_about_weather, is_worded_from }
 import ./weather { Condition, Kind }
 
@@ -68,9 +69,10 @@ pub fn note_start(
 }
 
 // The main thing that has ended, if anything has.
-pub fn ending(now: [Condition], before: [Condition]) -> Fact? {
+pub fn ending(now: [Condition], visibility: Visibility?, before: [Condition]) -> Fact? {
+  spec words = vocabulary.of_endings(visibility is not none)
   claim if result is some(fact) { fact.topic is :weather_change and not before.is_empty() }
-  claim if result is some(fact) { is_worded_from(fact, vocabulary.of_endings(true)) }
+  claim if result is some(fact) { is_worded_from(fact, words) }
 
   here = overhead(now)
   for kind in overhead(before) {
@@ -80,13 +82,16 @@ pub fn ending(now: [Condition], before: [Condition]) -> Fact? {
 
     if is_falling(kind) and not here.any(other => is_falling(other)) {
       name = kind.topic.name.replace("_", " ")
-      prove vocabulary.is_made_of(name.bytes, vocabulary.of_endings(true)) by { cases kind.topic }
-      proof vocabulary.linked(name.bytes, "has", "ended", vocabulary.of_endings(true))
-      proof vocabulary.joined(name.bytes, "ended", vocabulary.of_endings(true))
+      prove vocabulary.is_made_of(name.bytes, words) by { cases kind.topic }
+      proof vocabulary.linked(name.bytes, "has", "ended", words)
+      proof vocabulary.joined(name.bytes, "ended", words)
       return ended("{name} has ended", "{name} ended")
     }
 
-    if is_fog(kind) and not here.any(other => is_fog(other)) {
+    // A station works out fog from its visibility, so without that it reports none.
+    if is_fog(kind)
+        and not here.any(other => is_fog(other))
+        and visibility?.rules_out_fog() == true {
       return ended("fog has lifted", "fog lifted")
     }
   }

@@ -19,7 +19,7 @@ test "weather that starts, changes or ends" {
     ("IC HZ", "", ""),
     ("TSRA", "-RA", "Light rain, storms have passed"),
     ("TS", "VCTS", "Thunderstorms nearby"),
-    ("FG", "BR", "Fog has lifted, mist"),
+    ("FG", "2SM BR", "Fog has lifted, mist, visibility 2 miles"),
     ("VCSH", "", ""),
   )
   expected = if caption.is_empty() { "Overcast" } else { caption + ", overcast" }
