@@ -36,10 +36,24 @@ test "a report that may have left out its weather neither ends nor starts any" {
     "OVC010 RMK PWINO",
     "OVC010 RMK FZRANO",
     "OVC010 RMK AO1",
+    "3SM //// OVC010",
+    "3SM /// OVC010 10/05",
+    "OVC010 RMKS TSNO",
+    "OVC010 NOSIG TSNO",
+    "OVC010 RMK A01",
+    "OVC010 RMK AO1A",
+    "OVC010 RMK AO2 PWINO$",
+    "OVC010 RMK PCPN MISG",
+    "OVC010 RMK TS/LTNG TEMPO UNAVBL",
   )
   after = said_after("TSRA OVC010", doubtful).lower_ascii()
   expect not after.contains("passed") and not after.contains("ended")
   expect said_after(doubtful, "TSRA OVC010") == "Thunderstorms, rain, overcast"
+}
+
+test "other remarks and missing readings don't keep weather from ending" {
+  complete = each("/////KT ////SM OVC010 /////", "OVC010 RMK AO2 SLP013 P0001 $", "OVC010 RMKS A02")
+  expect said_after("TS OVC010", complete) == "Storms have passed, overcast"
 }
 
 test "weather isn't said to have changed to another kind while the first may still be falling" {
