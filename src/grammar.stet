@@ -124,6 +124,11 @@ pub spec fn freezes_before(codes: [u8], end: Int) -> Bool {
   any at in 0..end by 2 { code_at(codes, at) == "FZ" }
 }
 
+// Slashes stand for what wasn't measured. Weather has two, but a few more may be meant for it too.
+pub spec fn may_blank_weather(word: [u8]) -> Bool {
+  2 <= word.size <= 4 and every c in word { c == '/' }
+}
+
 // The rest say what a group must have for a reading to come from it. The decoder asks for more.
 
 pub spec fn gives_wind(word: [u8]) -> Bool {

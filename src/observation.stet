@@ -98,8 +98,15 @@ pub fn decode(body: Str) -> Observation {
   // Weather is only known to be absent if nothing was unread or marked as not measured.
   claim if result.lists_all_weather {
     result.unread.is_empty()
-      and not grammar.observed_words(body.bytes).has("//")
+      and (every word in grammar.observed_words(body.bytes) { not grammar.may_blank_weather(word) })
       and (result.sky is not none or result.temperature is not none)
+  }
+
+  // A note about a sensor counts wherever it comes after the observation.
+  claim if result.lists_all_weather {
+    every word in body.cut('=').0.words().list()[grammar.observed_words(body.bytes).size..] {
+      not weather.is_sensor_missing(word)
+    }
   }
 
   Sections { groups, remarks, stray } = sections(body)
