@@ -34,7 +34,7 @@ Decoding:
 Comparing:
 - The previous report is the next newest by its time, whenever it arrived. It's used only if it's at most three hours older than the newest.
 - A change is mentioned from 3°C, from 10 knots, or when visibility halves or doubles, by 400 m or more, with the lower figure at 5 km or less.
-- Weather is said to have started or ended only if the report without it is known to be complete, so "changing to" needs both to be. A report isn't if it has an unread group, has "//" for its weather, gives neither sky nor temperature, or remarks on a missing sensor. If such a report lists no weather, the weather counts as missing.
+- Weather is said to have started or ended only if the report without it is known to be complete, so "changing to" needs both to be. A report isn't if it has an unread group, has a group of two to four slashes, gives neither sky nor temperature, or remarks on a missing sensor, which includes any MISG or UNAVBL. If such a report lists no weather, the weather counts as missing.
 - Fog is said to have lifted only if the visibility is known, and is 1 km or more.
 
 Time:

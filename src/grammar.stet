@@ -129,6 +129,19 @@ pub spec fn may_blank_weather(word: [u8]) -> Bool {
   2 <= word.size <= 4 and every c in word { c == '/' }
 }
 
+pub proof fn joining_keeps_blanks(groups: [[u8]], words: [[u8]]) {
+  require are_groups_of(groups, words)
+  claim every word in words {
+    if may_blank_weather(word) { groups.has(word) }
+  }
+
+  prove every at, word in words {
+    if may_blank_weather(word) { groups.has(word) }
+  } by {
+    prove is_in_groups(groups, words, at)
+  }
+}
+
 // The rest say what a group must have for a reading to come from it. The decoder asks for more.
 
 pub spec fn gives_wind(word: [u8]) -> Bool {

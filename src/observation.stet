@@ -132,14 +132,26 @@ pub fn decode(body: Str) -> Observation {
   if hides_a_layer and observation.sky?.is_total() == false { observation.sky = none }
 
   for group in stray.words() { observation.unread.push(group) }
+  prove every word in stray.bytes.word_list() {
+    any group in observation.unread { group.bytes == word }
+  }
+
   observation.temperature =
     observation.temperature.map(rounded => temperature.refine(rounded, remarks))
+
+  prove every word in words {
+    if grammar.may_blank_weather(word) {
+      any group in groups { weather.may_be_placeholder(group) }
+    }
+  } by {
+    grammar.joining_keeps_blanks(groups, words)
+  }
 
   // The weather comes before these groups, so without them the report may have been cut short.
   is_whole = observation.sky is not none or observation.temperature is not none
   observation.lists_all_weather = is_whole
     and observation.unread.is_empty()
-    and not groups.any(group => weather.is_placeholder(group))
+    and not groups.any(group => weather.may_be_placeholder(group))
     and not remarks.any(remark => weather.is_sensor_missing(remark))
   observation
 }
@@ -151,19 +163,21 @@ proof fn joining_adds_no_reading(observation: Observation, groups: [[u8]], words
 
 data Sections {
   groups: List<Text>,  // The observation itself.
-  remarks: List<Str>,
+  remarks: List<Str>,  // These include any forecast.
   stray: Str,  // What follows an "=" belongs to another report, which may be another station's.
 }
 
 fn sections(body: Str) -> Sections {
   claim grammar.are_groups_of(result.groups, grammar.observed_words(body.bytes))
+  claim result.remarks == body.cut('=').0.words().list()[grammar.observed_words(body.bytes).size..]
+  claim result.stray == (body.cut('=').1 else "")
 
   (own, stray) = body.cut('=')
   words = own.words().list()
   observed = words[..words.find_where(word => ends_observation(word)) else words.size]
   Sections {
     groups: rejoined(observed),
-    remarks: copy words[words.find("RMK") else words.size..],
+    remarks: copy words[observed.size..],
     stray: stray else "",
   }
 }

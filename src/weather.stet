@@ -201,8 +201,21 @@ fn read_kinds(codes: Str) -> List<Kind>? {
 
 pub fn is_placeholder(group: Str) -> Bool { group == "//" }
 
-// A remark that the station can't detect some kind of weather.
-pub fn is_sensor_missing(remark: Str) -> Bool { remark is "AO1" | "PWINO" | "TSNO" | "FZRANO" }
+// Three or four slashes may stand for the temperature or the visibility, but also for the weather.
+pub fn may_be_placeholder(group: Str) -> Bool {
+  claim result == grammar.may_blank_weather(group.bytes)
+
+  group is "//" | "///" | "////"
+}
+
+// AO1 is often typed with a zero. Canadian stations use words, as in PCPN MISG.
+const missing_sensor_marks = ["AO1", "A01", "PWINO", "TSNO", "FZRANO", "MISG", "UNAVBL"]
+
+// A remark that the station may be unable to detect some kind of weather. It can have more after
+// it, as in AO1A or TSNO$.
+pub fn is_sensor_missing(remark: Str) -> Bool {
+  missing_sensor_marks.any(mark => remark.starts_with(mark))
+}
 
 // Weather that has ended since the last report, such as RETSRA.
 pub fn is_recent(group: Str) -> Bool {
