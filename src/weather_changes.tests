@@ -82,3 +82,7 @@ test "fog has lifted only when one can see a kilometer" {
   caption = said_after(before, "{visibility} {each("", "BR", "+SN")} OVC001").lower_ascii()
   expect caption.contains("fog has lifted") == has_lifted
 }
+
+test "freezing rain hasn't changed to snow while something unidentified still falls" {
+  expect said_after("FZRA OVC010", "SN UP OVC010") == "Snow starting, precipitation, overcast"
+}
