@@ -86,3 +86,16 @@ test "fog has lifted only when one can see a kilometer" {
 test "freezing rain hasn't changed to snow while something unidentified still falls" {
   expect said_after("FZRA OVC010", "SN UP OVC010") == "Snow starting, precipitation, overcast"
 }
+
+const falling = ["RA", "-DZ", "SHRA", "SN", "SG", "PL", "GR", "GS", "FZRA", "FZDZ", "FZUP", "UP"]
+
+test "nothing is said to be over if it's still reported, or may be what's unidentified" {
+  for earlier in falling {
+    for still in [earlier, "UP"] {
+      for other in falling {
+        caption = said_after("{earlier} OVC010", "{other} {still} OVC010").lower_ascii()
+        expect not caption.contains("changing") and not caption.contains("ended")
+      }
+    }
+  }
+}
