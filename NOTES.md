@@ -35,6 +35,7 @@ Comparing:
 - The previous report is the next newest by its time, whenever it arrived. It's used only if it's at most three hours older than the newest.
 - A change is mentioned from 3°C, from 10 knots, or when visibility halves or doubles, by 400 m or more, with the lower figure at 5 km or less.
 - Weather is said to have started or ended only if the report without it is known to be complete, so "changing to" needs both to be. A report isn't if it has an unread group, has a group of two to four slashes, gives neither sky nor temperature, or remarks on a missing sensor, which includes any MISG or UNAVBL. If such a report lists no weather, the weather counts as missing.
+- Nothing is said to be "changing to" another kind if either report has unidentified precipitation (UP).
 - Fog is said to have lifted only if the visibility is known, and is 1 km or more.
 
 Time:

@@ -49,6 +49,7 @@ pub fn note_start(
     // What a station couldn't identify may have been the same thing.
     if fact.topic is :precipitation or was_falling.has(:unknown) { return false }
     if is_now_complete
+        and not here.has(:unknown)
         and not was_falling.any(earlier => here.any(kind => kind.topic == earlier.topic)) {
       proof if is_about_weather(fact, false, false) {
         vocabulary.qualified(fact.wordings[0].bytes, "to", fact.topic, true, true)
