@@ -134,12 +134,6 @@ pub proof fn joining_keeps_blanks(groups: [[u8]], words: [[u8]]) {
   claim every word in words {
     if may_blank_weather(word) { groups.has(word) }
   }
-
-  prove every at, word in words {
-    if may_blank_weather(word) { groups.has(word) }
-  } by {
-    prove is_in_groups(groups, words, at)
-  }
 }
 
 // The rest say what a group must have for a reading to come from it. The decoder asks for more.

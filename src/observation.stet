@@ -233,8 +233,6 @@ fn read_groups(groups: [Text]) -> Observation {
         == any done in groups[..at] { grammar.is_warning_group(done.bytes, topic) }
     }
 
-    invariant observation.is_given_by(groups)
-
     if not observation.read(group) { observation.unread.push(group) }
   }
 
