@@ -22,7 +22,7 @@ The reply, apart from its time, is:
 
 ## The protocol
 
-Each request and each reply is one line of JSON, in UTF-8, that ends with a newline. Every request gets one reply, in order, so you can stream them without waiting. Blank lines are ignored, and a connection may be silent for three hours.
+Each request and each reply is one line of JSON, in UTF-8, that ends with a newline. Every request gets one reply, in order, so you can stream them without waiting. Keep reading the replies as you go: once a few megabytes are unread, the server stops taking requests, and after a minute it closes the connection. Blank lines are ignored, and a connection may be silent for three hours.
 
 | Request | |
 |-|-|
@@ -57,10 +57,10 @@ These hold of each reply, starting from the text of the station's saved reports.
 
 - **Length.** A caption is never longer than the length that was asked for.
 - **Whole words.** A caption is the whole name or none of it, and then figures and whole words from the list. It never stops at the name. That the figures are right, and that the words are in a sensible order, is only tested.
-- **Warnings.** If the observation has a well-formed group for a thunderstorm, a tornado, a funnel cloud, or freezing rain, drizzle or unknown precipitation, then from 29 characters up the caption names it. There's one phrase for tornadoes and funnel clouds, and one for all that freezes. With less room, either it's named, or the caption has no name and nothing but other warnings. No warning is decoded without such a group.
+- **Warnings.** If the observation has a well-formed group for a thunderstorm, a tornado, a funnel cloud, or freezing rain, drizzle or unknown precipitation, then from 29 characters up the caption names it. With less room, either it's named, or the caption has no name and nothing but other warnings. No warning is decoded without such a group. There's one phrase for tornadoes and funnel clouds, and one for all that freezes. That it picks the right one of those, and is right to say "nearby" or "heavy", is only tested.
 - **Dropping facts.** Each topic that has a reading is shown or listed in `omitted`. It's left out only if it wouldn't fit beside what's shown, with it and those facts in their shortest wordings, or if it's routine and a warning didn't fit.
 - **Missing readings.** A caption gives a wind, a gust, a visibility, a sky or a temperature only if a group of the observation spells one out. "Calm" needs a reported speed of zero, and "clear" needs SKC, CLR, NCD or FEW. `missing` lists just the readings that weren't decoded.
-- **Changes.** A change in wind, visibility or temperature needs that reading in both reports, at most three hours apart. Weather "starting" needs the earlier report to be complete, its end needs the newer one to be, and "changing to" needs both. A report isn't complete if it has an unread group, has "//" for its weather, or has neither sky nor temperature. Noticing a remark on a missing sensor is only tested, and so is whether the change really happened.
+- **Changes.** A change in wind, visibility or temperature needs that reading in both reports, at most three hours apart. Weather "starting" needs the earlier report to be complete, its end needs the newer one to be, and "changing to" needs both. A report isn't complete if it has an unread group or a group of two to four slashes, has neither sky nor temperature, or remarks on a missing sensor. "Fog has lifted" also needs a visibility. Which remarks are about a sensor is only tested, and so is whether the change really happened.
 - **Unread groups.** Each group of the observation is listed in `unread`, or is decoded, or is a placeholder or only for pilots. All that follows an "=" is listed. A wind, visibility, temperature or weather that can be read is decoded whatever the other groups are, though of two winds, visibilities or temperatures only one is. So is the sky, unless a layer is missing or garbled. Here it's the decoder that says which groups can be read or passed over, and apart from warnings, that's only tested.
 - **The newest report.** A station's newest report is replaced exactly when one comes with a later time, or with a later revision for the same time. That it never goes back is also checked before each save.
 - **What's sent.** Each answer to a line that was read is the JSON of a refusal, or of the reply for that request and for the station's history just after its report was filed. So an older report is answered with the newest one's caption.
@@ -69,9 +69,9 @@ The proofs assume that Stet's libraries, such as the store, work as their author
 
 ## What's only tested
 
-- Reading a report's heading: its station, its time and month, its revision, and where its body begins.
+- Reading a report's heading: its station, its time and month, its revision, and where its body begins. So is noticing a second report that has no "=" before it.
 - That well-formed routine groups are recognized, that garbled ones aren't, and that `unread` lists nothing else. The tests use reports that were written by hand, mixed and damaged, and no real feed.
-- The figures and units, including every temperature and speed, and that no visibility is shown as zero.
+- The figures and units, including every temperature and speed, and that no wind or visibility is rounded to zero.
 - The wording of each kind of weather and sky, the ranking of routine facts, and how large a change has to be.
 - Which report is kept as the previous one, and the reply's `status`. The server is compared with a plain list of all that was sent.
 - The protocol, including the refusal of a line that's too long, that each request gets its reply, and that reports survive crashes, power failures and clients that send at once.
