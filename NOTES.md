@@ -2,9 +2,14 @@
 
 ## Open questions
 - **What if a thunderstorm or freezing rain doesn't fit even by itself?** The length wins. The caption then shows no routine detail and no name either, so it may be empty, and the reply lists what was left out.
-- **Which month is a report from?** It gives only a day and a time, so the server's clock decides. A report that's replayed a whole month late can't be told from a new one.
-- **Which of two different reports with the same time is newer?** A marked correction beats the original. If nothing tells them apart, as with two that both say COR, the first one stays and the sender is told of the conflict.
-- **Who may send reports?** The spec has no sign-in, so anyone who can reach the port may, and all clients share one history for each station.
+- **Which month is a report from?** It gives only a day and a time, so the server's clock decides. A report that's replayed a whole month late can't be told from a new one. If the clock is ever set far ahead, the reports filed meanwhile shut out real ones until that time comes.
+- **Which of two different reports with the same time is newer?** A marked correction beats the original. If nothing tells them apart, as with two that both say COR, the first one stays and the sender is told of the conflict. So a second COR that adds a thunderstorm isn't shown, and nor is the whole of a report that first came cut short. Letting the last one win would show them, but a replay could then bring back the older one.
+- **Who may send reports?** The spec has no sign-in, so anyone who can reach the port may, and all clients share one history for each station. Stations are never forgotten, so 50,000 made-up ones shut out new ones until the data is deleted.
+- **Should a report that's sent early outrank one that's made after it?** Their times decide. If the 18:00 report comes at 17:50, a special one for a thunderstorm at 17:55 is `older`, and the caption says that the storms have passed. Refusing early reports would avoid that, but their senders would have to try again.
+- **Should weather after the pressure count?** It does, so that a misplaced thunderstorm isn't lost. But after a garbled or missing TEMPO or RMK, as in "Q1013 TEMP0 TSRA", a forecast is captioned as happening, and only TEMP0 is unread. Such weather could be listed as unread instead.
+- **How old may a report on the air be?** Any age. Reports don't expire, so a reply may describe a storm from weeks ago, and only `observed` says when. And a NIL for a later time replaces even a fresh storm with "No readings available".
+- **Should freezing rain nearby and freezing drizzle at the station both be named?** There's one phrase for them, so "VCFZRA FZDZ" names only the drizzle, and "VCFZRA -FZDZ" only the rain.
+- **Which groups are common enough to decode?** Winds past the code's limit, as in 27085GP99KT, are unread, so a hurricane's wind may be missing. So are wind shear, sea state and Australian rainfall, which keeps those reports from starting or ending weather.
 
 ## Rules that must always hold
 1. A caption is never longer than the length we asked for.
@@ -21,7 +26,7 @@ Captions:
 - The name is shown if there's room for it beside every warning, or when there are none, beside the leading fact. It's never abbreviated, and it does take room from lesser facts.
 - Facts go in order of interest. If a routine one doesn't fit, a shorter one further down may still be shown.
 - A shorter wording may lose a detail, such as "light" or the wind's direction. Only a warning ever loses "heavy" or "nearby".
-- There's one fact for each topic, so rain with drizzle is just rain.
+- There's one fact for each topic, so of rain and drizzle, only the more notable is named.
 - A report with nothing to say, such as NIL, is captioned "No readings available". A real report for the same time beats a NIL or a bare heading, even one that's marked as a correction.
 
 Decoding:
@@ -40,4 +45,3 @@ Comparing:
 
 Time:
 - A day and time up to 24 hours ahead of the clock is this month's or next's. Any further ahead, it's taken for the last month that had it.
-- Reports don't expire, so an `older` reply may describe one from long ago. `observed` says when.
