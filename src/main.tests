@@ -220,3 +220,33 @@ test "a report that was cut off after its heading doesn't shut out the real one"
     expect caption_for("KORD 010851Z AUTO TS 22/10") == "Thunderstorms, 72°F"
   })
 }
+
+// The reply to a report for this time yesterday, with room for all that it has to say.
+fn reply_at(clock: Str, body: Str, station: Str = "KORD", units: Str = "us") -> Text {
+  send("a", request("{station} 28{clock}Z {body}", units: units, length: 120))
+}
+
+test "a forecast whose mark is garbled or unknown isn't captioned as happening" {
+  with_server(() => {
+    observed = "26012KT 9999 SCT025 12/06 Q1015"
+    caption = "54°F, partly cloudy, west wind at 14 mph, visibility 6+ miles"
+    military = reply_at("1200", "{observed} WHT 27015G25KT 4000 TSRA BKN010CB", "EGXC")
+    expect field(military, "caption") == caption
+    expect military.ends_with(
+      `"missing":["weather"],"unread":["WHT","27015G25KT","4000","TSRA","BKN010CB"]}`
+    )
+    expect field(reply_at("1200", "{observed} TEMP0 3000 TSRA BKN010CB", "EGLL"), "caption")
+      == caption
+    expect field(reply_at("1200", "{observed} TSRA", "EGKK"), "caption")
+      == "Thunderstorms, rain, {caption}"
+  })
+}
+
+test "remarks that have lost their RMK don't spoil the sky" {
+  with_server(() => {
+    reply = reply_at("1200", "18010KT 10SM BKN040CB 30/20 A2990 AO2 SLP120")
+    expect field(reply, "caption")
+      == "86°F, mostly cloudy, south wind at 12 mph, visibility 10 miles"
+    expect reply.ends_with(`"missing":["weather"],"unread":["AO2","SLP120"]}`)
+  })
+}
