@@ -51,9 +51,10 @@ const temperatures: List<Text> = ["22/10", "M05/M12", "00/"]
 const weathers: List<Text> = ["+TSRA", "-FZDZ", "VCSH", "FC", "BR"]
 const layers: List<Text> = ["CLR", "FEW020", "BKN008CB", "VV002"]
 
-const passed_over: List<Text> = [
-  "A2992", "Q1013", "240V300", "R28L/2400FT", "1500SW", "RETS", "/////KT", "////", "/////",
-]
+const pressures: List<Text> = ["A2992", "Q1013", "A////", "Q////"]
+
+const passed_over: List<Text> =
+  pressures + ["240V300", "R28L/2400FT", "1500SW", "RETS", "/////KT", "////", "/////"]
 
 const well_formed: List<Text> =
   winds + visibilities + temperatures + weathers + layers + passed_over
@@ -67,14 +68,21 @@ fn pick(groups: [Text], number: u8) -> Text { groups[Int(number) % groups.size] 
 test "in any mix of groups, just the garbled and the repeated are unread, and the rest is used" (
   picks: [(Bool, u8)],
 ) {
-  var sent = List<Text>(), kept = List<Text>(), unread = List<Text>()
+  var sent = List<Text>(), kept = List<Text>(), unread = List<Text>(), has_ended = false
   for (is_garbled, number) in picks {
     group = if is_garbled { pick(garbled, number) } else { pick(well_formed, number) }
     is_repeated = is_second(group, winds, kept)
       or is_second(group, visibilities, kept)
       or is_second(group, temperatures, kept)
     sent.push(group)
-    if is_garbled or is_repeated { unread.push(group) } else { kept.push(group) }
+    if has_ended {
+      if not passed_over.has(group) { unread.push(group) }
+    } else if is_garbled or is_repeated {
+      unread.push(group)
+      has_ended = kept.any(earlier => pressures.has(earlier))  // The exception to the title.
+    } else {
+      kept.push(group)
+    }
   }
 
   clean = decode(kept.join(" "))

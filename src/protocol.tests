@@ -145,3 +145,24 @@ test "a repeated heading, or the time of the next report, doesn't begin another"
   sent = reply_after("", body, "", :us, 500)
   expect (sent.caption, sent.unread.join(" ")) == ("Thunderstorms, 72°F", unread)
 }
+
+const pressures = ["A2992", "Q1013", "A////", "Q////", "Q1013 A2992", "Q1013 -SN RETS"]
+
+// What may come where a forecast or the remarks begin. Some look like a layer, or are a second
+// wind.
+const unread_marks = ["TEMP0", "WHT", "BLU+", "RKM", "SLP120", "OVC02", "09005KT"]
+
+test "nothing that follows an unread group after the pressure is captioned, or compared with" (
+  observed: Picks,
+  forecast: Picks,
+  other: Picks,
+  joint: [u8; 2],
+) {
+  own = "27010KT {body_of(observed)} {pick(pressures, joint[0])}"
+  (alone, both) = ("{own} XX9", "{own} {pick(unread_marks, joint[1])} {body_of(forecast)}")
+  as_newest = [alone, both].map(body => reply_after(body_of(other), body, "", :us, 500))
+  expect as_newest[1].caption == as_newest[0].caption
+  expect as_newest[1].missing == as_newest[0].missing
+  expect reply_after(both, body_of(other), "", :us, 500)
+    == reply_after(alone, body_of(other), "", :us, 500)
+}
