@@ -6,7 +6,6 @@
 - **Which of two different reports with the same time is newer?** A marked correction beats the original. If nothing tells them apart, as with two that both say COR, the first one stays and the sender is told of the conflict. So a second COR that adds a thunderstorm isn't shown, and nor is the whole of a report that first came cut short. Letting the last one win would show them, but a replay could then bring back the older one.
 - **Who may send reports?** The spec has no sign-in, so anyone who can reach the port may, and all clients share one history for each station. Stations are never forgotten, so 50,000 made-up ones shut out new ones until the data is deleted.
 - **Should a report that's sent early outrank one that's made after it?** Their times decide. If the 18:00 report comes at 17:50, a special one for a thunderstorm at 17:55 is `older`, and the caption says that the storms have passed. Refusing early reports would avoid that, but their senders would have to try again.
-- **Should weather after the pressure count?** It does, so that a misplaced thunderstorm isn't lost. But after a garbled or missing TEMPO or RMK, as in "Q1013 TEMP0 TSRA", a forecast is captioned as happening, and only TEMP0 is unread. Such weather could be listed as unread instead.
 - **How old may a report on the air be?** Any age. Reports don't expire, so a reply may describe a storm from weeks ago, and only `observed` says when. And a NIL for a later time replaces even a fresh storm with "No readings available".
 - **Should freezing rain nearby and freezing drizzle at the station both be named?** There's one phrase for them, so "VCFZRA FZDZ" names only the drizzle, and "VCFZRA -FZDZ" only the rain.
 - **Which groups are common enough to decode?** Winds past the code's limit, as in 27085GP99KT, are unread, so a hurricane's wind may be missing. So are wind shear, sea state and Australian rainfall, which keeps those reports from starting or ending weather.
@@ -19,6 +18,7 @@
 5. A missing reading is never shown as zero, or as calm, clear or a change in the weather.
 6. An older report never replaces a newer one, even after a restart.
 7. If a group of the observation can't be read, we're told which, and the rest is still used.
+8. Nothing that follows an unread group after the pressure is captioned. That group ends the observation, so rules 3 and 7 stop there.
 
 ## Other rules that a user would notice
 Captions:
@@ -31,7 +31,8 @@ Captions:
 
 Decoding:
 - Remarks and forecasts aren't captioned or listed as unread. Nor are pressure, runway conditions, recent weather, or the variation in wind and visibility. A runway group with other text in it, as after a lost space, is unread.
-- A temperature in tenths in the remarks is used if it agrees with the main group.
+- From the first unread group after the pressure to the remarks or a marked forecast, nothing gives or spoils a reading. All of it is listed as unread, apart from placeholders and what's only for pilots. Weather after the pressure with no unread group between does count, so a forecast whose mark is lost altogether may be captioned. So may one after a garbled or missing pressure.
+- A temperature in tenths in the remarks is used if it agrees with the main group, even if an unread group comes between them.
 - A garbled group is never guessed at, even if it looks like a thunderstorm. It's listed as unread, as are impossible readings, weather that makes no sense, such as shallow snow, and a second wind, visibility or temperature.
 - A second report in one request is all listed as unread, and isn't filed. It begins after an "=", or at a different station and time.
 - If a cloud layer's amount is missing or garbled, the sky is missing, unless another layer covers it all. An unread group is taken for a layer if it begins with an amount or VV, or is some letters and then a height.

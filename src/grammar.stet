@@ -3,7 +3,7 @@
 import ./fact { Topic }
 import ./sky { Cover }
 
-// The words of the observation itself: those before any "=", remarks or forecast.
+// The words before any "=", remarks or marked forecast. The observation is these, or the first few.
 pub spec fn observed_words(body: [u8]) -> [[u8]] {
   words = body.cut('=').0.word_list()
   words[..words.find_where(word => begins_remarks_or_forecast(word)) else words.size]
@@ -12,6 +12,10 @@ pub spec fn observed_words(body: [u8]) -> [[u8]] {
 pub spec fn begins_remarks_or_forecast(word: [u8]) -> Bool {
   word is "RMK" | "RMKS" | "NOSIG" | "TEMPO" | "BECMG" | "INTER" | "PROB30" | "PROB40"
     or (word.size == 6 and word.starts_with("FM") and are_digits(word[2..]))
+}
+
+pub spec fn is_pressure(word: [u8]) -> Bool {
+  word.size == 5 and word[0] is 'A' | 'Q' and (word[1..] == "////" or are_digits(word[1..]))
 }
 
 pub spec fn are_digits(text: [u8]) -> Bool {
@@ -23,6 +27,9 @@ pub spec fn are_groups_of(groups: [[u8]], words: [[u8]]) -> Bool {
   (every at in 0..words.size { is_in_groups(groups, words, at) })
     and every group in groups { is_from_words(group, words) }
 }
+
+// The words in their order, which is the same whether or not some of them are joined.
+pub spec fn spaced(words: [[u8]]) -> [u8] { words.flat_map(word => word + " ") }
 
 pub spec fn is_in_groups(groups: [[u8]], words: [[u8]], at: Int) -> Bool {
   (0 <= at < words.size and groups.has(words[at]))
@@ -46,15 +53,14 @@ pub spec fn are_miles(whole: [u8], fraction: [u8]) -> Bool {
   whole.size == 1 and are_digits(whole) and fraction.has('/') and gives_visibility(fraction)
 }
 
-// Whether the observation has a well-formed group for this warning.
-pub spec fn reports(body: [u8], warning: Topic) -> Bool {
-  any word in observed_words(body) { is_warning_group(word, warning) }
+// Whether there's a well-formed group for this warning.
+pub spec fn reports(words: [[u8]], warning: Topic) -> Bool {
+  any word in words { is_warning_group(word, warning) }
 }
 
 pub proof fn joining_keeps_warnings(groups: [[u8]], words: [[u8]], warning: Topic) {
   require are_groups_of(groups, words)
-  claim (any group in groups { is_warning_group(group, warning) })
-    == any word in words { is_warning_group(word, warning) }
+  claim reports(groups, warning) == reports(words, warning)
 
   prove every at, word in words {
     if is_warning_group(word, warning) { groups.has(word) }

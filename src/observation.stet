@@ -22,11 +22,40 @@ pub data Observation {
   unread: List<Text> = [],
 }
 
-// It has each warning that the text reports, and no other.
-pub spec fn Observation.has_warnings_of(self, body: [u8]) -> Bool {
-  every topic: Topic {
-    weather.warns_of(@weather, topic) == grammar.reports(body, topic)
-  }
+// How many of the groups are the observation's: those before the first unread one after the
+// pressure.
+spec fn observed_count(groups: [Text]) -> Int {
+  opaque
+
+  claim 0 <= result <= groups.size
+
+  range_list(0, groups.size).find_where(at => is_unread_after_pressure(groups, at)) else groups.size
+}
+
+spec fn is_unread_after_pressure(groups: [Text], at: Int) -> Bool {
+  opaque
+  0 <= at < groups.size
+    and (any earlier in groups[..at] { grammar.is_pressure(earlier.bytes) })
+    and not gives_reading(groups[at], groups[..at])
+    and not is_passed_over(groups[at])
+}
+
+// There may be any amount of weather and cloud, but only one of each other reading.
+spec fn gives_reading(group: Str, earlier: [Text]) -> Bool {
+  weather.read(group) is not none
+    or sky.read(group) is not none
+    or (is_wind(group) and not any other in earlier { is_wind(other) })
+    or (is_visibility(group) and not any other in earlier { is_visibility(other) })
+    or (is_temperature(group) and not any other in earlier { is_temperature(other) })
+}
+
+spec fn is_wind(group: Str) -> Bool { wind.read(group) is not none }
+spec fn is_visibility(group: Str) -> Bool { visibility.read(group) is not none or group == "CAVOK" }
+spec fn is_temperature(group: Str) -> Bool { temperature.read(group) is not none }
+
+pub spec fn observed_groups(body: Str) -> [Text] {
+  groups = sections(body).groups
+  groups[..observed_count(groups)]
 }
 
 // Each reading that it has is spelled out by one of the words, so none is a default.
@@ -47,6 +76,14 @@ pub spec fn Observation.is_given_by(self, words: [[u8]]) -> Bool {
     })
 }
 
+spec fn Observation.has_only_weather_of(self, groups: [Text]) -> Bool {
+  every condition in @weather {
+    any group in groups {
+      weather.read(group) is some(conditions) and conditions.has(condition)
+    }
+  }
+}
+
 // The group is listed as unread, or its reading was taken, or it's of a kind that has none to take.
 // A cloud layer's reading may give way to another's.
 spec fn Observation.accounts_for(self, group: Str) -> Bool {
@@ -59,27 +96,41 @@ spec fn Observation.accounts_for(self, group: Str) -> Bool {
       and (tenths - rounded).abs() <= 5)
     or weather.read(group) is not none
     or sky.read(group) is not none
-    or is_placeholder(group)
-    or is_only_for_pilots(group)
+    or is_passed_over(group)
 }
 
 // If the group can be read, there's a reading of its kind, whatever the other groups are.
 spec fn Observation.makes_use_of(self, group: Str) -> Bool {
-  (if wind.read(group) is not none { @wind is not none })
-    and (if visibility.read(group) is not none or group == "CAVOK" { @visibility is not none })
-    and (if temperature.read(group) is not none { @temperature is not none })
+  (if is_wind(group) { @wind is not none })
+    and (if is_visibility(group) { @visibility is not none })
+    and (if is_temperature(group) { @temperature is not none })
     and (if weather.read(group) is some(conditions) {
       every condition in conditions { @weather.has(condition) }
     })
 }
 
 pub fn decode(body: Str) -> Observation {
-  claim result.has_warnings_of(body.bytes)
-  claim result.is_given_by(grammar.observed_words(body.bytes))
+  spec observed = observed_groups(body)
 
-  // **Unread groups.** None is dropped in silence, and none spoils the rest.
-  claim every group in sections(body).groups {
-    result.accounts_for(group) and result.makes_use_of(group)
+  // It has each warning that the observation reports, and no other.
+  claim every topic: Topic {
+    weather.warns_of(result.weather, topic) == grammar.reports(observed, topic)
+  }
+
+  claim every topic: Topic {
+    if weather.warns_of(result.weather, topic) {
+      grammar.reports(grammar.observed_words(body.bytes), topic)
+    }
+  }
+
+  // No reading or weather comes from past its end.
+  claim result.is_given_by(observed) and result.is_given_by(grammar.observed_words(body.bytes))
+  claim result.has_only_weather_of(observed)
+
+  // **Unread groups.** None is dropped in silence, and none spoils the rest of the observation.
+  claim every group in observed { result.accounts_for(group) and result.makes_use_of(group) }
+  claim every group in sections(body).groups[observed.size..] {
+    result.unread.has(group) or is_passed_over(group)
   }
 
   claim every word in (body.cut('=').1 else "").bytes.word_list() {
@@ -87,9 +138,9 @@ pub fn decode(body: Str) -> Observation {
   }
 
   // A layer is used too, unless one that isn't known may cover more.
-  claim every group in sections(body).groups {
+  claim every group in observed {
     if sky.read(group) is some(layer) and result.sky is none {
-      not layer.is_total() and any other in sections(body).groups {
+      not layer.is_total() and any other in observed {
         sky.is_placeholder(other) or (result.unread.has(other) and sky.is_garbled_layer(other))
       }
     }
@@ -110,11 +161,19 @@ pub fn decode(body: Str) -> Observation {
   }
 
   Sections { groups, remarks, stray } = sections(body)
-  var observation = read_groups(groups)
+  (readings, end) = read_groups(groups)
+  var observation = readings
   spec words = grammar.observed_words(body.bytes)
+  prove observed == groups[..end]
+  prove observation.is_given_by(groups)
+  prove if observation.temperature is some(tenths) {
+    any group in observed {
+      grammar.degrees_in(group.bytes) is some(whole) and tenths == 10 * whole
+    }
+  }
+
   prove every topic: Topic {
-    (any group in groups { grammar.is_warning_group(group.bytes, topic) })
-      == grammar.reports(body.bytes, topic)
+    grammar.reports(groups, topic) == grammar.reports(words, topic)
   } by {
     grammar.joining_keeps_warnings(groups, words, topic)
   }
@@ -127,11 +186,14 @@ pub fn decode(body: Str) -> Observation {
   }
 
   // A layer that isn't known may cover more than those that are.
-  hides_a_layer = groups.any(group => sky.is_placeholder(group))
+  hides_a_layer = groups[..end].any(group => sky.is_placeholder(group))
     or observation.unread.any(group => sky.is_garbled_layer(group))
   if hides_a_layer and observation.sky?.is_total() == false { observation.sky = none }
 
-  for group in stray.words() { observation.unread.push(group) }
+  spec unread_before = observation.unread
+  observation.unread.append(unread_after_end(groups[end..], stray))
+  prove every group in unread_before { observation.unread.has(group) }
+  prove every group in groups[end..] { observation.unread.has(group) or is_passed_over(group) }
   prove every word in stray.bytes.word_list() {
     any group in observation.unread { group.bytes == word }
   }
@@ -156,19 +218,31 @@ pub fn decode(body: Str) -> Observation {
   observation
 }
 
+fn unread_after_end(groups: [Text], stray: Str) -> List<Text> {
+  claim every group in groups { result.has(group) or is_passed_over(group) }
+  claim every word in stray.bytes.word_list() {
+    any group in result { group.bytes == word }
+  }
+
+  var unread = groups.filter(group => not is_passed_over(group))
+  for group in stray.words() { unread.push(group) }
+  unread
+}
+
 proof fn joining_adds_no_reading(observation: Observation, groups: [[u8]], words: [[u8]]) {
   require grammar.are_groups_of(groups, words), observation.is_given_by(groups)
   claim observation.is_given_by(words)
 }
 
 data Sections {
-  groups: List<Text>,  // The observation itself.
-  remarks: List<Str>,  // These include any forecast.
+  groups: List<Text>,  // The observation, and any forecast or remarks whose mark can't be read.
+  remarks: List<Str>,  // These include any marked forecast.
   stray: Str,  // What follows an "=" belongs to another report, which may be another station's.
 }
 
 fn sections(body: Str) -> Sections {
   claim grammar.are_groups_of(result.groups, grammar.observed_words(body.bytes))
+  claim grammar.spaced(result.groups) == grammar.spaced(grammar.observed_words(body.bytes))
   claim result.remarks == body.cut('=').0.words().list()[grammar.observed_words(body.bytes).size..]
   claim result.stray == (body.cut('=').1 else "")
 
@@ -192,6 +266,7 @@ fn ends_observation(group: Str) -> Bool {
 
 fn rejoined(words: [Str]) -> List<Text> {
   claim grammar.are_groups_of(result, words)
+  claim grammar.spaced(result) == grammar.spaced(words)
 
   var groups = List<Text>()
   for at, word in words {
@@ -200,6 +275,10 @@ fn rejoined(words: [Str]) -> List<Text> {
         or (i == at - 1 and at < words.size and visibility.is_split(words[i], words[at]))
     }
 
+    invariant grammar.spaced(groups) + waiting(words, at) == grammar.spaced(words[..at])
+
+    prove grammar.spaced(words[..at + 1]) == grammar.spaced(words[..at]) + word + " "
+    prove if at > 0 and visibility.is_split(words[at - 1], word) { waiting(words, at + 1) == "" }
     if at > 0 and visibility.is_split(words[at - 1], word) {
       groups.push("{words[at - 1]} {word}")
     } else if not visibility.is_split(word, words.get(at + 1) else "") {
@@ -210,36 +289,85 @@ fn rejoined(words: [Str]) -> List<Text> {
   groups
 }
 
+// The whole miles just before this word, which aren't in a group until their fraction is.
+spec fn waiting(words: [Str], at: Int) -> [u8] {
+  if 0 < at < words.size and visibility.is_split(words[at - 1], words[at]) {
+    words[at - 1] + " "
+  } else {
+    ""
+  }
+}
+
 spec fn Observation.has_layer_of(self, group: Str) -> Bool {
   if sky.read(group) is some(layer) { @sky is some(cover) and Int(cover) >= Int(layer) }
 }
 
-fn read_groups(groups: [Text]) -> Observation {
+// Also returns where the observation ends. The pressure is its last group, so an unread one after
+// that may be the garbled or unknown mark of a forecast, as in TEMP0 TSRA.
+fn read_groups(groups: [Text]) -> (Observation, Int) {
+  spec observed = groups[..result.1]
+  claim result.1 == observed_count(groups)
   claim every topic: Topic {
-    weather.warns_of(result.weather, topic)
-      == any group in groups { grammar.is_warning_group(group.bytes, topic) }
+    weather.warns_of(result.0.weather, topic) == grammar.reports(observed, topic)
   }
 
-  claim result.is_given_by(groups)
-  claim if result.temperature is some(tenths) { tenths % 10 == 0 }
-  claim every group in groups { result.accounts_for(group) and result.makes_use_of(group) }
-  claim every group in groups { result.has_layer_of(group) }
-  claim every group in result.unread { groups.has(group) }
+  claim result.0.is_given_by(observed) and result.0.has_only_weather_of(observed)
+  claim if result.0.temperature is some(tenths) { tenths % 10 == 0 }
+  claim every group in observed {
+    result.0.accounts_for(group) and result.0.makes_use_of(group)
+  }
 
-  var observation = Observation {}
+  claim every group in observed { result.0.has_layer_of(group) }
+  claim every group in result.0.unread { observed.has(group) }
+
+  var observation = Observation {}, is_after_pressure = false
   for at, group in groups {
     invariant every topic: Topic {
-      weather.warns_of(observation.weather, topic)
-        == any done in groups[..at] { grammar.is_warning_group(done.bytes, topic) }
+      weather.warns_of(observation.weather, topic) == grammar.reports(groups[..at], topic)
     }
 
-    if not observation.read(group) { observation.unread.push(group) }
+    invariant is_after_pressure == any done in groups[..at] { grammar.is_pressure(done.bytes) }
+    invariant (observation.wind is not none) == any done in groups[..at] { is_wind(done) }
+    invariant (observation.visibility is not none)
+      == any done in groups[..at] { is_visibility(done) }
+    invariant (observation.temperature is not none)
+      == any done in groups[..at] { is_temperature(done) }
+    invariant every i in 0..at { not is_unread_after_pressure(groups, i) }
+    invariant observation.is_given_by(groups[..at])
+      and observation.has_only_weather_of(groups[..at])
+    invariant every done in groups[..at] {
+      observation.accounts_for(done)
+        and observation.makes_use_of(done)
+        and observation.has_layer_of(done)
+    }
+
+    invariant every unread in observation.unread { groups[..at].has(unread) }
+
+    if not observation.read(group) and not is_passed_over(group) {
+      prove not gives_reading(group, groups[..at])
+      if is_after_pressure {
+        prove is_unread_after_pressure(groups, at)
+        proof ends_at(groups, at)
+        return (observation, at)
+      }
+
+      observation.unread.push(group)
+    }
+
+    if is_pressure(group) { is_after_pressure = true }
   }
 
-  observation
+  proof ends_at(groups, groups.size)
+  (observation, groups.size)
 }
 
-// Returns false if the group wasn't understood. That includes a second group for the same reading.
+proof fn ends_at(groups: [Text], end: Int) {
+  require end == groups.size or is_unread_after_pressure(groups, end)
+  require every at in 0..end { not is_unread_after_pressure(groups, at) }
+  claim observed_count(groups) == end
+}
+
+// Returns false if the group gave no reading. That includes a second group for the same one.
 fn Observation.read(edit self, group: Str) -> Bool {
   claim every topic: Topic {
     weather.warns_of(@weather, topic)
@@ -248,6 +376,16 @@ fn Observation.read(edit self, group: Str) -> Bool {
 
   claim @makes_use_of(group) and @has_layer_of(group)
   claim if result { @accounts_for(group) }
+  claim @weather == old @weather + (weather.read(group) else [])
+  claim (@wind is none) == (old @wind is none and not is_wind(group))
+  claim (@visibility is none) == (old @visibility is none and not is_visibility(group))
+  claim (@temperature is none) == (old @temperature is none and not is_temperature(group))
+  claim result
+    == (weather.read(group) is not none
+      or sky.read(group) is not none
+      or (is_wind(group) and old @wind is none)
+      or (is_visibility(group) and old @visibility is none)
+      or (is_temperature(group) and old @temperature is none))
 
   if @wind is none and wind.read(group) is some(reading) {
     @wind = reading
@@ -263,11 +401,13 @@ fn Observation.read(edit self, group: Str) -> Bool {
   } else if @temperature is none and temperature.read(group) is some(reading) {
     @temperature = reading
   } else {
-    return is_placeholder(group) or is_only_for_pilots(group)
+    return false
   }
 
   true
 }
+
+fn is_passed_over(group: Str) -> Bool { is_placeholder(group) or is_only_for_pilots(group) }
 
 fn is_placeholder(group: Str) -> Bool {
   wind.is_placeholder(group)
@@ -280,14 +420,18 @@ fn is_placeholder(group: Str) -> Bool {
 // Pressure, conditions on a runway or in one direction, shifts in the wind, recent weather and the
 // maintenance mark.
 fn is_only_for_pilots(group: Str) -> Bool {
-  is_pressure =
-    group is "A////" | "Q////" or has_number_after("A", group) or has_number_after("Q", group)
-  is_pressure
+  is_pressure(group)
     or is_about_runway(group)
     or visibility.is_directional(group)
     or wind.is_variation(group)
     or weather.is_recent(group)
     or group == "$"
+}
+
+fn is_pressure(group: Str) -> Bool {
+  claim result == grammar.is_pressure(group.bytes)
+
+  group is "A////" | "Q////" or has_number_after("A", group) or has_number_after("Q", group)
 }
 
 const trend_marks = ascii_set("/UDN")

@@ -61,7 +61,9 @@ pub fn reply(request: Request, station: Station, status: Filing, history: Histor
       and written.is_spelled_out(unicode.trim(request.name).bytes)
       and written.drops_only_what_it_must(request.length)
       and (every topic: Topic {
-        if grammar.reports(body.bytes, topic) { describe.protects(written, topic, request.length) }
+        if grammar.reports(observation.observed_groups(body), topic) {
+          describe.protects(written, topic, request.length)
+        }
       })
       and (every topic: Topic {
         if describe.has_reading(newest, topic) { written.shows_or_omits(topic) }
