@@ -250,3 +250,23 @@ test "remarks that have lost their RMK don't spoil the sky" {
     expect reply.ends_with(`"missing":["weather"],"unread":["AO2","SLP120"]}`)
   })
 }
+
+const fine = "18010KT 10SM SCT040 25/18 A2990"
+const storm = "27020G35KT 2SM +TSRA BKN020CB 21/19 A2992"
+
+test "a report that first came cut short gives way to the whole one, and can't come back" {
+  with_server(() => {
+    expect field(reply_at("1200", "27020G35KT 2SM +T"), "status") == "new"
+    whole = reply_at("1200", storm)
+    expect field(whole, "status") == "corrected"
+    expect field(whole, "caption").starts_with("Thunderstorms")
+
+    power_loss()
+    start([])
+    for (body, status) in [("27020G35KT 2SM", "older"), (storm, "repeat"), (fine, "conflict")] {
+      reply = send("b", request("KORD 281200Z {body}", length: 120))
+      expect field(reply, "status") == status
+      expect field(reply, "caption") == field(whole, "caption")
+    }
+  })
+}
