@@ -53,3 +53,48 @@ test "of two reports for one time, one with groups beats one with none, whicheve
   _ = history.file(second)
   expect history.latest == real
 }
+
+const long = "27020G35KT 1 1/2SM +TSRA BKN020CB 21/19 A2992 RMK AO2"
+
+const trailers = [
+  "",
+  "=",
+  " = KJFK 061751Z 18010KT 10SM SCT040 25/18 A2990 RMK AO2 SLP120 T02500180",
+]
+
+// The history of a station that was sent these, and what became of each after the first.
+fn filed(reports: [Report]) -> (History, List<Filing>) {
+  var history = History(reports[0]), filings = List<Filing>()
+  for report in reports[1..] { filings.push(history.file(report)) }
+  (history, filings)
+}
+
+test "wherever a report is cut, the whole one is kept, as the newest or as the previous" {
+  text = each("", "AUTO ", "RTD ", "COR ", "CCB AUTO ") + long
+  (whole, trailer) = (sent(text + each(trailers)), each(trailers))
+  next = Report { ..whole, observed: whole.observed + 1h }
+  for at in 0..text.size {
+    cut = sent(text[..at] + trailer)
+    expect filed([cut, whole, cut]) == (History(whole), [:corrected, :older])
+    for order in [[cut, whole, next], [cut, next, whole], [whole, next, cut], [next, cut, whole]] {
+      expect filed(order).0 == History { latest: next, previous: whole }
+    }
+  }
+}
+
+test "a longer report isn't newer if it only adds another's groups, or differs before it goes on" {
+  (first, second) = each(
+    ("TS 22/10", "TS 22/10 = KJFK 061751Z RA"),
+    ("TS 22/10 = KJFK 061751Z", "TS 22/10 = KJFK 061751Z RA"),
+    ("TS 22/10", "RA 22/10 A2992"),
+    ("TS 22/10", "10SM TS 22/10"),
+  )
+  (kept, other) = each((sent(first), sent(second)), (sent(second), sent(first)))
+  expect filed([kept, other]) == (History(kept), [:conflict])
+}
+
+test "a longer report doesn't replace one with a later time or revision" {
+  later = each(made(3, 0, "TS"), made(2, 1, "TS"))
+  (history, filings) = filed([later, made(2, 0, "TS 22/10")])
+  expect (history.latest, filings) == (later, [:older])
+}

@@ -142,7 +142,7 @@ test "each station is compared with its own previous report, if that's recent" {
 type Airport = chicago | new_york
 type Hour = Int where 3 <= it <= 8
 
-data Sent { airport: Airport, hour: Hour, is_correction: Bool, is_stormy: Bool }
+data Sent { airport: Airport, hour: Hour, is_correction: Bool, is_stormy: Bool, is_whole: Bool }
 
 type Action = send(Sent) | lose_power
 type Actions = List<Action> where it.size <= 12
@@ -152,21 +152,26 @@ type Actions = List<Action> where it.size <= 12
 fn Sent.text(self) -> Text {
   station = if @airport is :chicago { "KORD" } else { "KJFK" }
   mark = if @is_correction { "COR " } else { "" }
-  "{station} 010{@hour}00Z {mark}{if @is_stormy { "TS" } else { "XX9" }} {5 * @hour}/ RMK AO1"
+  remarks = if @is_whole { "RMK AO1 SLP120" } else { "RMK AO1 SL" }
+  "{station} 010{@hour}00Z {mark}{if @is_stormy { "TS" } else { "XX9" }} {5 * @hour}/ {remarks}"
 }
 
 fn Sent.order(self) -> (Int, Bool) { (@hour, @is_correction) }
 
-// Of the reports that tie, the first one stays.
+// Of the reports that tie, the first one stays, or the whole of it if that has come.
 fn newest_of(reports: [Sent]) -> Sent? {
-  reports.first_where(one => reports.all(other => other.order() <= one.order()))
+  first = try reports.first_where(one => reports.all(other => other.order() <= one.order()))
+  whole = Sent { ..first, is_whole: true }
+  if reports.has(whole) { whole } else { first }
 }
 
 fn expected_status(sent: Sent, earlier: [Sent]) -> Text {
   newest = newest_of(earlier) else return "new"
   if sent.order() < newest.order() { return "older" }
   if sent.order() == newest.order() {
-    return if sent == newest { "repeat" } else { "conflict" }
+    if sent == newest { return "repeat" }
+    if sent.is_stormy != newest.is_stormy { return "conflict" }
+    return if sent.is_whole { "corrected" } else { "older" }
   }
 
   if sent.hour == newest.hour { "corrected" } else { "new" }
