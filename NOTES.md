@@ -3,7 +3,6 @@
 ## Open questions
 - **What if a thunderstorm or freezing rain doesn't fit even by itself?** The length wins. The caption then shows no routine detail and no name either, so it may be empty, and the reply lists what was left out.
 - **Which month is a report from?** It gives only a day and a time, so the server's clock decides. A report that's replayed a whole month late can't be told from a new one. If the clock is ever set far ahead, the reports filed meanwhile shut out real ones until that time comes.
-- **Which of two different reports with the same time is newer?** A marked correction beats the original. If nothing tells them apart, as with two that both say COR, the first one stays and the sender is told of the conflict. So a second COR that adds a thunderstorm isn't shown, and nor is the whole of a report that first came cut short. Letting the last one win would show them, but a replay could then bring back the older one.
 - **Who may send reports?** The spec has no sign-in, so anyone who can reach the port may, and all clients share one history for each station. Stations are never forgotten, so 50,000 made-up ones shut out new ones until the data is deleted.
 - **Should a report that's sent early outrank one that's made after it?** Their times decide. If the 18:00 report comes at 17:50, a special one for a thunderstorm at 17:55 is `older`, and the caption says that the storms have passed. Refusing early reports would avoid that, but their senders would have to try again.
 - **How old may a report on the air be?** Any age. Reports don't expire, so a reply may describe a storm from weeks ago, and only `observed` says when. And a NIL for a later time replaces even a fresh storm with "No readings available".
@@ -16,7 +15,7 @@
 3. A thunderstorm or freezing rain is never dropped to make room for routine details.
 4. A fact is dropped only when shorter wordings can't make room for it.
 5. A missing reading is never shown as zero, or as calm, clear or a change in the weather.
-6. An older report never replaces a newer one, even after a restart.
+6. An older or cut-short report never replaces a newer or whole one, even after a restart.
 7. If a group of the observation can't be read, we're told which, and the rest is still used.
 8. Nothing that follows an unread group after the pressure is captioned. That group ends the observation, so rules 3 and 7 stop there.
 
@@ -27,7 +26,7 @@ Captions:
 - Facts go in order of interest. If a routine one doesn't fit, a shorter one further down may still be shown.
 - A shorter wording may lose a detail, such as "light" or the wind's direction. Only a warning ever loses "heavy" or "nearby".
 - There's one fact for each topic, so of rain and drizzle, only the more notable is named.
-- A report with nothing to say, such as NIL, is captioned "No readings available". A real report for the same time beats a NIL or a bare heading, even one that's marked as a correction.
+- A report with nothing to say, such as NIL, is captioned "No readings available". A real report for the same time beats a NIL, a bare heading or a heading that was cut short, even one that's marked as a correction.
 
 Decoding:
 - Remarks and forecasts aren't captioned or listed as unread. Nor are pressure, runway conditions, recent weather, or the variation in wind and visibility. A runway group with other text in it, as after a lost space, is unread.
@@ -45,4 +44,5 @@ Comparing:
 - Fog is said to have lifted only if the visibility is known, and is 1 km or more.
 
 Time:
+- A report only counts as cut short beside one with the same time and revision, whose text, apart from the heading and any second report, begins with all of its own. So a later report or a correction takes over even if it has less in it.
 - A day and time up to 24 hours ahead of the clock is this month's or next's. Any further ahead, it's taken for the last month that had it.

@@ -33,12 +33,14 @@ Each request and each reply is one line of JSON, in UTF-8, that ends with a newl
 
 | Reply | |
 |-|-|
-| `status` | What became of your report: `new`, `corrected`, `repeat`, `older`, or `conflict` if it has the same time as the newest and isn't marked as a later correction. |
+| `status` | What became of your report: `new`, `corrected`, `repeat`, `older`, or `conflict` if it has the same time as the newest and nothing says which came later. |
 | `station`, `observed` | The station's **newest** report. The fields below describe that one, even if yours was older. |
 | `caption` | The text to show. It's empty if nothing that may be shown fits. |
 | `omitted` | The topics that there was no room for, most important first. src/fact.stet lists them. |
 | `missing` | Which of `wind`, `visibility`, `weather`, `sky` and `temperature` aren't known. |
 | `unread` | The groups that couldn't be read, in capitals. One that comes after the pressure may be the garbled mark of a forecast, as in `Q1013 TEMP0 TSRA`, so the readings and weather that follow it are listed here too, and aren't captioned. |
+
+Of two reports for one time, a marked correction beats the original, and CCB beats CCA or COR. Of two with the same mark, or none, the longer is newer if it begins with all of the other's text, so a report that came cut short is `corrected` by the whole one. Otherwise the first stays. So a second COR that differs is a `conflict`: mark it CCB to get it shown.
 
 A refusal is `{"error":"…","message":"…"}`:
 
@@ -62,7 +64,7 @@ These hold of each reply, starting from the text of the station's saved reports.
 - **Missing readings.** A caption gives a wind, a gust, a visibility, a sky or a temperature only if a group of the observation spells one out. "Calm" needs a reported speed of zero, and "clear" needs SKC, CLR, NCD or FEW. `missing` lists just the readings that weren't decoded.
 - **Changes.** A change in wind, visibility or temperature needs that reading in both reports, at most three hours apart. Weather "starting" needs the earlier report to be complete, its end needs the newer one to be, and "changing to" needs both. A report isn't complete if it has an unread group or a group of two to four slashes, has neither sky nor temperature, or remarks on a missing sensor. "Fog has lifted" also needs a visibility. Which remarks are about a sensor is only tested, and so is whether the change really happened.
 - **Unread groups.** Each group of the observation is listed in `unread`, or is decoded, or is a placeholder or only for pilots. All that follows an "=" is listed. From an unread group after the pressure up to the remarks or a marked forecast, nothing gives weather or a reading or takes the sky away, and all is listed but placeholders and what's only for pilots. Within the observation, a wind, visibility, temperature or weather that can be read is decoded whatever the other groups are, though of two winds, visibilities or temperatures only one is. So is the sky, unless a layer is missing or garbled. Here it's the decoder that says which groups can be read or passed over, and so where the observation ends. Apart from warnings, that's only tested.
-- **The newest report.** A station's newest report is replaced exactly when one comes with a later time, or with a later revision for the same time. That it never goes back is also checked before each save.
+- **The newest report.** A station's newest report is replaced exactly when one comes with a later time, or a later revision for the same time, or the same time and revision and a text that begins with all of its own and goes on. The previous report never goes back either. That the newest never goes back is also checked before each save.
 - **What's sent.** Each answer to a line that was read is the JSON of a refusal, or of the reply for that request and for the station's history just after its report was filed. So an older report is answered with the newest one's caption.
 
 The proofs assume that Stet's libraries, such as the store, work as their authors say. They don't rule out a panic, or say that a request is answered.

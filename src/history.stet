@@ -21,15 +21,19 @@ pub History is store.Row
 pub fn History.new(first: Report) -> History { History { latest: first, previous: none } }
 
 pub fn History.file(edit self, report: Report) -> Filing {
-  // **Newest.** A report takes over exactly when it has a later time, or is a later revision.
-  spec is_later = report.observed > old @latest.observed
-    or (report.observed == old @latest.observed and report.revision > old @latest.revision)
+  // **Newest.** A report takes over exactly when it has a later time or revision, or completes it.
+  spec is_later = report.outranks(old @latest)
   claim @latest == if is_later { report } else { old @latest }
   claim (result is :new | :corrected) == is_later
 
-  // The report that it's compared with never goes back in time either.
+  // Unless it's a correction, a report for the same time takes none of the newest one's text away.
+  claim if @latest.observed == old @latest.observed and @latest.revision <= old @latest.revision {
+    @latest.body.starts_with((old @latest).body.cut('=').0.trim_end())
+  }
+
+  // The report that it's compared with never goes back either.
   claim if old @previous is some(earlier) {
-    @previous is some(later) and later.observed >= earlier.observed
+    @previous is some(later) and (later == earlier or later.outranks(earlier))
   }
 
   if report.observed > @latest.observed {
@@ -45,12 +49,12 @@ pub fn History.file(edit self, report: Report) -> Filing {
     return :older
   }
 
-  if report.revision > @latest.revision {
+  if report.is_newer_than(@latest) {
     @latest = report
     return :corrected
   }
 
-  if report.revision < @latest.revision {
+  if @latest.is_newer_than(report) {
     :older
   } else if report == @latest {
     :repeat

@@ -19,11 +19,26 @@ pub data Report {
 }
 
 pub fn Report.is_newer_than(self, other: Report) -> Bool {
-  claim result
-    == (@observed > other.observed or (@observed == other.observed and @revision > other.revision))
+  claim result == @outranks(other)
 
+  if (@observed, @revision) == (other.observed, other.revision) { return @completes(other) }
   (@observed, @revision) > (other.observed, other.revision)
 }
+
+// It has a later time, or a later revision for the same time, or is more of the same report.
+pub spec fn Report.outranks(self, other: Report) -> Bool {
+  (own, others) = (@body.cut('=').0.trim_end().bytes, other.body.cut('=').0.trim_end().bytes)
+  if @observed != other.observed { return @observed > other.observed }
+  if @revision != other.revision { return @revision > other.revision }
+  others.is_prefix_of(own) and own != others
+}
+
+// This compares text and not groups, since a report may be cut short in the middle of one.
+fn Report.completes(self, other: Report) -> Bool {
+  @own_text().strip_prefix(other.own_text()) is some(rest) and not rest.is_empty()
+}
+
+fn Report.own_text(self) -> Str { @body.cut('=').0.trim_end() }
 
 fn is_station(code: Str) -> Bool {
   code.size == 4 and code[0] is 'A'..='Z' and code.bytes.all(c => c is 'A'..='Z' | '0'..='9')
@@ -67,6 +82,11 @@ fn is_modifier(group: Str) -> Bool {
   group is "AUTO" | "RTD" | "NIL" or correction_number(group) is not none
 }
 
+// What's left of a modifier when the report is cut short inside it, such as AU.
+fn begins_modifier(group: Str) -> Bool {
+  ["AUTO", "RTD", "NIL", "COR", "CCA"].any(modifier => modifier.starts_with(group))
+}
+
 // Most countries mark any correction COR. Some count them as CCA, CCB and so on.
 fn correction_number(group: Str) -> Int? {
   if group == "COR" { return 1 }
@@ -75,9 +95,9 @@ fn correction_number(group: Str) -> Int? {
 }
 
 // An original is 0, and its corrections count up from there. NIL, or a heading with no groups after
-// it, only stands in for a report that hasn't come, so it's -1.
+// it, only stands in for a report that hasn't come, so it's -1. So is a heading that was cut short.
 fn revision_of(modifiers: [Str], groups: [Str]) -> Int {
-  if groups.is_empty() { return -1 }
+  if groups.is_empty() or (groups is [only] and begins_modifier(only)) { return -1 }
   modifiers.filter_map(group => correction_number(group)).max()
     else if modifiers.has("NIL") { -1 } else { 0 }
 }

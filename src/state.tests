@@ -7,7 +7,7 @@ fn made(hour: Int, revision: Int = 0, body: Str = "") -> Report {
 // Whether the rules allow this edit, when KORD's newest report is a correction from hour 5.
 fn is_allowed(make_edit: fn(edit State)) -> Bool {
   var before = State {}
-  before.stations.put("KORD", History(made(5, 1)))
+  before.stations.put("KORD", History(made(5, 1, "TS 22/10")))
   var after = copy before, tx = saved_state.fake_tx("", Moment.epoch())
   make_edit(edit after)
   saved_state.run_rules(before, after, edit tx)
@@ -15,9 +15,9 @@ fn is_allowed(make_edit: fn(edit State)) -> Bool {
 }
 
 test "the store refuses any change that loses a newer report" {
-  newer = each(made(6), made(5, 2))
+  newer = each(made(6), made(5, 2), made(5, 1, "TS 22/10 A2992"))
   expect is_allowed(state => state.stations.put("KORD", History(newer)))
-  not_newer = each(made(4, 2), made(5, 0), made(5, 1, "RA"))
+  not_newer = each(made(4, 2), made(5, 0), made(5, 1, "RA"), made(5, 1, "TS 2"))
   expect not is_allowed(state => state.stations.put("KORD", History(not_newer)))
   expect not is_allowed(state => { _ = state.stations.remove("KORD") })
 }
