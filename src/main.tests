@@ -275,3 +275,22 @@ test "a report that first came cut short gives way to the whole one, and can't c
     }
   })
 }
+
+test "a storm isn't said to have passed because a report dated just after it was sent early" {
+  with_server(() => {
+    _ = reply_at("1200", fine)
+    for clock in ["1155", "1145"] {
+      reply = reply_at(clock, storm)
+      expect field(reply, "status") == "older"
+      expect field(reply, "caption")
+        == "77°F, partly cloudy, south wind at 12 mph, visibility 10 miles"
+    }
+
+    earlier = reply_at("1144", storm)
+    expect field(earlier, "status") == "older"
+    expect field(earlier, "caption").contains("storms have passed")
+
+    _ = reply_at("1155", storm, "KJFK")
+    expect field(reply_at("1200", fine, "KJFK"), "caption").contains("storms have passed")
+  })
+}
