@@ -36,6 +36,22 @@ pub fn History.file(edit self, report: Report) -> Filing {
     @previous is some(later) and (later == earlier or later.outranks(earlier))
   }
 
+  // The newest may have been sent 15 minutes early, so what comes after it, dated within that time,
+  // may really be newer. It never becomes the past that the newest is said to have changed from.
+  spec age = old @latest.observed - report.observed
+  claim if 0s <= age <= 15m { @previous?.observed == (old @previous)?.observed }
+
+  // Otherwise the next newest is kept, in its best version.
+  spec is_next_newest = match old @previous {
+    some(earlier) => report.outranks(earlier) and (age > 15m or report.observed == earlier.observed)
+    none => age > 15m
+  }
+
+  claim if age < 0s { @previous == old @latest }
+  claim if age >= 0s {
+    @previous == if is_next_newest { report } else { old @previous }
+  }
+
   if report.observed > @latest.observed {
     @previous = @latest
     @latest = report

@@ -98,3 +98,30 @@ test "a longer report doesn't replace one with a later time or revision" {
   (history, filings) = filed([later, made(2, 0, "TS 22/10")])
   expect (history.latest, filings) == (later, [:older])
 }
+
+fn made_before_noon(minutes: Int, revision: Int = 0, body: Str = "") -> Report {
+  Report { observed: made(12).observed - 1m * minutes, revision, body }
+}
+
+test "a late report from just before the newest is only kept if it improves on the one that is" {
+  kept = made_before_noon(10, 0, "TS 22")
+  (late, is_kept) = each(
+    (made_before_noon(10, 1, "RA"), true),
+    (made_before_noon(10, 0, "TS 22/10"), true),
+    (made_before_noon(10, 0, "TS"), false),
+    (made_before_noon(10, 0, "RA 22/10"), false),
+    (made_before_noon(5, 1, "TS 22/10"), false),
+    (made_before_noon(16, 1, "TS 22/10"), false),
+  )
+  (history, filings) = filed([kept, made(12), late])
+  expect filings == [:new, :older]
+  expect history == History { latest: made(12), previous: if is_kept { late } else { kept } }
+}
+
+test "a late report takes the place of the hour before only if it's over 15 minutes old" {
+  for minutes in 1..60 {
+    late = made_before_noon(minutes)
+    expect filed([made(11), made(12), late]).0.previous
+      == if minutes > 15 { late } else { made(11) }
+  }
+}
