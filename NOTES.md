@@ -4,7 +4,6 @@
 - **What if a thunderstorm or freezing rain doesn't fit even by itself?** The length wins. The caption then shows no routine detail and no name either, so it may be empty, and the reply lists what was left out.
 - **Which month is a report from?** It gives only a day and a time, so the server's clock decides. A report that's replayed a whole month late can't be told from a new one. If the clock is ever set far ahead, the reports filed meanwhile shut out real ones until that time comes.
 - **Who may send reports?** The spec has no sign-in, so anyone who can reach the port may, and all clients share one history for each station. Stations are never forgotten, so 50,000 made-up ones shut out new ones until the data is deleted.
-- **Should a report that's sent early outrank one that's made after it?** Their times decide. If the 18:00 report comes at 17:50, a special one for a thunderstorm at 17:55 is `older`, and the caption says that the storms have passed. Refusing early reports would avoid that, but their senders would have to try again.
 - **How old may a report on the air be?** Any age. Reports don't expire, so a reply may describe a storm from weeks ago, and only `observed` says when. And a NIL for a later time replaces even a fresh storm with "No readings available".
 - **Should freezing rain nearby and freezing drizzle at the station both be named?** There's one phrase for them, so "VCFZRA FZDZ" names only the drizzle, and "VCFZRA -FZDZ" only the rain.
 - **Which groups are common enough to decode?** Winds past the code's limit, as in 27085GP99KT, are unread, so a hurricane's wind may be missing. So are wind shear, sea state and Australian rainfall, which keeps those reports from starting or ending weather.
@@ -37,7 +36,7 @@ Decoding:
 - If a cloud layer's amount is missing or garbled, the sky is missing, unless another layer covers it all. An unread group is taken for a layer if it begins with an amount or VV, or is some letters and then a height.
 
 Comparing:
-- The previous report is the next newest by its time, whenever it arrived. It's used only if it's at most three hours older than the newest.
+- The previous report is the next newest by its time. But one that arrives after the newest, and is dated 15 minutes or less before it, isn't kept, unless it revises or completes the one that is. The previous report is used only if it's at most three hours older than the newest.
 - A change is mentioned from 3°C, from 10 knots, or when visibility halves or doubles, by 400 m or more, with the lower figure at 5 km or less.
 - Weather is said to have started or ended only if the report without it is known to be complete, so "changing to" needs both to be. A report isn't if it has an unread group, has a group of two to four slashes, gives neither sky nor temperature, or remarks on a missing sensor, which includes any MISG or UNAVBL. If such a report lists no weather, the weather counts as missing.
 - Nothing is said to be "changing to" another kind if either report has unidentified precipitation (UP).

@@ -7,7 +7,7 @@ A TCP server that turns airport weather reports (METAR and SPECI) into short on-
     stet build
     tmp/main --listen 127.0.0.1:9000 --data data
 
-Each station's two newest reports are saved in the `--data` folder. There's no sign-in, so listen only where your own systems can reach it. The machine's clock has to be right, since it supplies each report's month.
+Each station's newest report, and the one that it's compared with, are saved in the `--data` folder. There's no sign-in, so listen only where your own systems can reach it. The machine's clock has to be right, since it supplies each report's month.
 
 To try it from bash:
 
@@ -42,6 +42,8 @@ Each request and each reply is one line of JSON, in UTF-8, that ends with a newl
 
 Of two reports for one time, a marked correction beats the original, and CCB beats CCA or COR. Of two with the same mark, or none, the longer is newer if it begins with all of the other's text, so a report that came cut short is `corrected` by the whole one. Otherwise the first stays. So a second COR that differs is a `conflict`: mark it CCB to get it shown.
 
+Times decide which report is newest, even if one was sent early. If the 12:00 report comes at 11:50, a special report of a thunderstorm at 11:55 is `older`, and **that storm goes unshown** until a newer report has it. It isn't said to have passed either, since a report that arrives after the newest, dated 15 minutes or less before it, isn't kept for comparing.
+
 A refusal is `{"error":"…","message":"…"}`:
 
 | Error | |
@@ -64,7 +66,8 @@ These hold of each reply, starting from the text of the station's saved reports.
 - **Missing readings.** A caption gives a wind, a gust, a visibility, a sky or a temperature only if a group of the observation spells one out. "Calm" needs a reported speed of zero, and "clear" needs SKC, CLR, NCD or FEW. `missing` lists just the readings that weren't decoded.
 - **Changes.** A change in wind, visibility or temperature needs that reading in both reports, at most three hours apart. Weather "starting" needs the earlier report to be complete, its end needs the newer one to be, and "changing to" needs both. A report isn't complete if it has an unread group or a group of two to four slashes, has neither sky nor temperature, or remarks on a missing sensor. "Fog has lifted" also needs a visibility. Which remarks are about a sensor is only tested, and so is whether the change really happened.
 - **Unread groups.** Each group of the observation is listed in `unread`, or is decoded, or is a placeholder or only for pilots. All that follows an "=" is listed. From an unread group after the pressure up to the remarks or a marked forecast, nothing gives weather or a reading or takes the sky away, and all is listed but placeholders and what's only for pilots. Within the observation, a wind, visibility, temperature or weather that can be read is decoded whatever the other groups are, though of two winds, visibilities or temperatures only one is. So is the sky, unless a layer is missing or garbled. Here it's the decoder that says which groups can be read or passed over, and so where the observation ends. Apart from warnings, that's only tested.
-- **The newest report.** A station's newest report is replaced exactly when one comes with a later time, or a later revision for the same time, or the same time and revision and a text that begins with all of its own and goes on. The previous report never goes back either. That the newest never goes back is also checked before each save.
+- **The newest report.** A station's newest report is replaced exactly when one comes with a later time, or a later revision for the same time, or the same time and revision and a text that begins with all of its own and goes on. That it never goes back is also checked before each save.
+- **The previous report.** When a later time takes over, the newest report becomes the previous one. An older report takes that place exactly when it's newer than the previous one, if there is one, and either has that one's time or is dated over 15 minutes before the newest.
 - **What's sent.** Each answer to a line that was read is the JSON of a refusal, or of the reply for that request and for the station's history just after its report was filed. So an older report is answered with the newest one's caption.
 
 The proofs assume that Stet's libraries, such as the store, work as their authors say. They don't rule out a panic, or say that a request is answered.
@@ -75,5 +78,5 @@ The proofs assume that Stet's libraries, such as the store, work as their author
 - That well-formed routine groups are recognized, that garbled ones aren't, and that `unread` lists nothing else. The tests use reports that were written by hand, mixed and damaged, and no real feed.
 - The figures and units, including every temperature and speed, and that no wind or visibility is rounded to zero.
 - The wording of each kind of weather and sky, the ranking of routine facts, and how large a change has to be.
-- Which report is kept as the previous one, and the reply's `status`. The server is compared with a plain list of all that was sent.
+- The reply's `status`. The server is compared with a plain list of all that was sent.
 - The protocol, including the refusal of a line that's too long, that each request gets its reply, and that reports survive crashes, power failures and clients that send at once.

@@ -1,6 +1,6 @@
-// One station's two newest reports, whatever order they arrived in.
+// One station's newest report, and the one before it that it's compared with.
 import server/store
-import ./report { Report }
+import ./report { max_early, Report }
 
 // Some stations report every three hours. After a longer gap, a difference isn't news.
 const max_gap = 3h
@@ -59,9 +59,7 @@ pub fn History.file(edit self, report: Report) -> Filing {
   }
 
   if report.observed < @latest.observed {
-    // A late report can still be the best one to compare the newest with.
-    if @previous is some(previous) and not report.is_newer_than(previous) { return :older }
-    @previous = report
+    if @is_better_to_compare(report) { @previous = report }
     return :older
   }
 
@@ -77,6 +75,14 @@ pub fn History.file(edit self, report: Report) -> Filing {
   } else {
     :conflict
   }
+}
+
+// A late report can still be the best one to compare the newest with, unless the newest may have
+// been sent early, before this one was made.
+fn History.is_better_to_compare(self, late: Report) -> Bool {
+  is_surely_earlier = @latest.observed - late.observed > max_early
+  previous = @previous else return is_surely_earlier
+  late.is_newer_than(previous) and (is_surely_earlier or late.observed == previous.observed)
 }
 
 // The report to compare the newest with.

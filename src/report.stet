@@ -4,7 +4,7 @@ import ./refusal { refusal }
 
 // Some stations send a report a few minutes before the time on it. Any more than this is refused,
 // since a report from the future would shut out the real ones until its time came.
-const max_early = 15m
+pub const max_early = 15m
 
 // A day and time that will come within this long is taken for a mistake, and not for last month's.
 const lookahead = 24h
