@@ -294,3 +294,20 @@ test "a storm isn't said to have passed because a report dated just after it was
     expect field(reply_at("1200", fine, "KJFK"), "caption").contains("storms have passed")
   })
 }
+
+test "a hurricane has a wind" {
+  with_server(() => {
+    hurricane = "27085GP99KT 1/4SM +RA OVC004 25/25 A2790"
+    reply = reply_at("1200", hurricane, "KMIA")
+    expect field(reply, "caption")
+      == "Gusts to 115+ mph, west wind at 98 mph, heavy rain, visibility 1/4 mile, 77°F, overcast"
+    expect reply.ends_with(`"missing":[],"unread":[]}`)
+    expect field(send("a", request("KMIA 281200Z {hurricane}", length: 14)), "caption")
+      == "Gusts 115+ mph"
+
+    _ = reply_at("1100", "27020MPS")
+    expect field(reply_at("1200", "270P49MPS"), "caption") == "West wind at 111+ mph"
+    expect field(reply_at("1200", "270P49MPS", units: "metric"), "caption")
+      == "West wind at 180+ km/h"
+  })
+}
