@@ -1,4 +1,4 @@
-import ./helpers { said, unread }
+import ./helpers { said, said_after, unread }
 
 test "winds, in both units" {
   (group, us, metric) = each(
@@ -65,4 +65,62 @@ test "each direction has its point of the compass" {
   group = "{each(first, last).zero_pad(3)}10KT"
   expect said(group) == "{word} wind at 12 mph"
   expect said(group, length: 14) == "Wind {letters} 12 mph"
+}
+
+// Each unit's mark for a speed past its limit, and how that's shown in miles and in kilometers.
+const limits = [("P99", "KT", "115+ mph", "185+ km/h"), ("P49", "MPS", "111+ mph", "180+ km/h")]
+
+test "a speed or a gust past the limit is read, and keeps its plus in every wording" {
+  (mark, code, in_miles, in_km) = each(limits)
+  (units, shown) = each((Units.us, in_miles), (Units.uk, in_miles), (Units.metric, in_km))
+  direction = each("270", "VRB", "///")
+  for speeds in [mark, "{mark}G{mark}", "00G{mark}", "40G{mark}"] {
+    group = direction + speeds + code
+    expect unread(group) == []
+    expect said(group, units).contains(shown)
+    for length in 1..60 {
+      caption = said(group, units, length)
+      expect caption.count(shown[..3]) == caption.count(shown)
+      if length >= "Gusts {shown}".size { expect caption.contains(shown) }
+    }
+  }
+}
+
+test "a speed past the limit, beside one in figures" {
+  (group, caption) = each(
+    ("270P99G120KT", "Gusts to 138 mph, west wind at 115+ mph"),
+    ("270P99G100KT", "West wind at 115+ mph"),
+    ("270P99GP99KT", "West wind at 115+ mph"),
+    ("270100GP99KT", "Gusts to 115+ mph, west wind at 115 mph"),
+    ("270105GP99KT", "Gusts to 115+ mph, west wind at 121 mph"),
+    ("27030GP49MPS", "Gusts to 111+ mph, west wind at 67 mph"),
+  )
+  expect said(group) == caption
+}
+
+test "no other speed has a P, and no gust is under the limit when the wind is past it" {
+  group = each(
+    "270P49KT",
+    "270P99MPS",
+    "270P99KMH",
+    "270P98KT",
+    "270P100KT",
+    "270PP99KT",
+    "27020GP49KT",
+    "270P99G85KT",
+  )
+  expect said(group) == "No readings available"
+  expect unread(group) == [group]
+}
+
+test "no change is said to or from a speed past the limit" {
+  past = each("270P99KT", "270P49MPS", "270P99G130KT")
+  other = each("00000KT", "27020KT", "27085GP99KT", "270150KT", "270P99KT", "270P49MPS")
+  expect said_after(past, other) == said(other)
+  expect said_after(other, past) == said(past)
+}
+
+test "a gust past the limit doesn't hide a change in the steady wind" {
+  expect said_after("27040KT", "27085GP99KT") == "West wind increasing to 98 mph, gusts to 115+ mph"
+  expect said_after("27085GP99KT", "27040KT") == "West wind easing to 46 mph"
 }
