@@ -6,7 +6,7 @@
 - **Who may send reports?** The spec has no sign-in, so anyone who can reach the port may, and all clients share one history for each station. Stations are never forgotten, so 50,000 made-up ones shut out new ones until the data is deleted.
 - **How old may a report on the air be?** Any age. Reports don't expire, so a reply may describe a storm from weeks ago, and only `observed` says when. And a NIL for a later time replaces even a fresh storm with "No readings available".
 - **Should freezing rain nearby and freezing drizzle at the station both be named?** There's one phrase for them, so "VCFZRA FZDZ" names only the drizzle, and "VCFZRA -FZDZ" only the rain.
-- **Which groups are common enough to decode?** Winds past the code's limit, as in 27085GP99KT, are unread, so a hurricane's wind may be missing. So are wind shear, sea state and Australian rainfall, which keeps those reports from starting or ending weather.
+- **Which groups are common enough to decode?** Wind shear, sea state and Australian rainfall are unread, which keeps those reports from starting or ending weather.
 
 ## Rules that must always hold
 1. A caption is never longer than the length we asked for.
@@ -32,12 +32,14 @@ Decoding:
 - From the first unread group after the pressure to the remarks or a marked forecast, nothing gives or spoils a reading. All of it is listed as unread, apart from placeholders and what's only for pilots. Weather after the pressure with no unread group between does count, so a forecast whose mark is lost altogether may be captioned. So may one after a garbled or missing pressure.
 - A temperature in tenths in the remarks is used if it agrees with the main group, even if an unread group comes between them.
 - A garbled group is never guessed at, even if it looks like a thunderstorm. It's listed as unread, as are impossible readings, weather that makes no sense, such as shallow snow, and a second wind, visibility or temperature.
+- As a speed or a gust, P99KT means at least 100 knots, and P49MPS at least 50 m/s. They're rounded down and always have a plus, as in "115+ mph". If the speed and the gust are both past the limit, only the speed is given.
 - A second report in one request is all listed as unread, and isn't filed. It begins after an "=", or at a different station and time.
 - If a cloud layer's amount is missing or garbled, the sky is missing, unless another layer covers it all. An unread group is taken for a layer if it begins with an amount or VV, or is some letters and then a height.
 
 Comparing:
 - The previous report is the next newest by its time. But one that arrives after the newest, and is dated 15 minutes or less before it, isn't kept, unless it revises or completes the one that is. The previous report is used only if it's at most three hours older than the newest.
 - A change is mentioned from 3°C, from 10 knots, or when visibility halves or doubles, by 400 m or more, with the lower figure at 5 km or less.
+- No change in wind is said to or from a speed of P99KT or P49MPS. If only the gust is one of those, the steady speeds are still compared.
 - Weather is said to have started or ended only if the report without it is known to be complete, so "changing to" needs both to be. A report isn't if it has an unread group, has a group of two to four slashes, gives neither sky nor temperature, or remarks on a missing sensor, which includes any MISG or UNAVBL. If such a report lists no weather, the weather counts as missing.
 - Nothing is said to be "changing to" another kind if either report has unidentified precipitation (UP).
 - Fog is said to have lifted only if the visibility is known, and is 1 km or more.

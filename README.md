@@ -64,7 +64,7 @@ These hold of each reply, starting from the text of the station's saved reports.
 - **Warnings.** If the observation has a well-formed group for a thunderstorm, a tornado, a funnel cloud, or freezing rain, drizzle or unknown precipitation, then from 29 characters up the caption names it. With less room, either it's named, or the caption has no name and nothing but other warnings. No warning is decoded without such a group. There's one phrase for tornadoes and funnel clouds, and one for all that freezes. That it picks the right one of those, and is right to say "nearby" or "heavy", is only tested.
 - **Dropping facts.** Each topic that has a reading is shown or listed in `omitted`. It's left out only if it wouldn't fit beside what's shown, with it and those facts in their shortest wordings, or if it's routine and a warning didn't fit.
 - **Missing readings.** A caption gives a wind, a gust, a visibility, a sky or a temperature only if a group of the observation spells one out. "Calm" needs a reported speed of zero, and "clear" needs SKC, CLR, NCD or FEW. `missing` lists just the readings that weren't decoded.
-- **Changes.** A change in wind, visibility or temperature needs that reading in both reports, at most three hours apart. Weather "starting" needs the earlier report to be complete, its end needs the newer one to be, and "changing to" needs both. A report isn't complete if it has an unread group or a group of two to four slashes, has neither sky nor temperature, or remarks on a missing sensor. "Fog has lifted" also needs a visibility. Which remarks are about a sensor is only tested, and so is whether the change really happened.
+- **Changes.** A change in wind, visibility or temperature needs that reading in both reports, at most three hours apart, and neither wind speed may be past the code's limit, as P99KT is. Weather "starting" needs the earlier report to be complete, its end needs the newer one to be, and "changing to" needs both. A report isn't complete if it has an unread group or a group of two to four slashes, has neither sky nor temperature, or remarks on a missing sensor. "Fog has lifted" also needs a visibility. Which remarks are about a sensor is only tested, and so is whether the change really happened.
 - **Unread groups.** Each group of the observation is listed in `unread`, or is decoded, or is a placeholder or only for pilots. All that follows an "=" is listed. From an unread group after the pressure up to the remarks or a marked forecast, nothing gives weather or a reading or takes the sky away, and all is listed but placeholders and what's only for pilots. Within the observation, a wind, visibility, temperature or weather that can be read is decoded whatever the other groups are, though of two winds, visibilities or temperatures only one is. So is the sky, unless a layer is missing or garbled. Here it's the decoder that says which groups can be read or passed over, and so where the observation ends. Apart from warnings, that's only tested.
 - **The newest report.** A station's newest report is replaced exactly when one comes with a later time, or a later revision for the same time, or the same time and revision and a text that begins with all of its own and goes on. That it never goes back is also checked before each save.
 - **The previous report.** When a later time takes over, the newest report becomes the previous one. An older report takes that place exactly when it's newer than the previous one, if there is one, and either has that one's time or is dated over 15 minutes before the newest.
@@ -76,7 +76,7 @@ The proofs assume that Stet's libraries, such as the store, work as their author
 
 - Reading a report's heading: its station, its time and month, its revision, and where its body begins. So is noticing a second report that has no "=" before it.
 - That well-formed routine groups are recognized, that garbled ones aren't, and that `unread` lists nothing else. The tests use reports that were written by hand, mixed and damaged, and no real feed.
-- The figures and units, including every temperature and speed, and that no wind or visibility is rounded to zero.
+- The figures and units, including every temperature and speed, the plus on a speed that's past the limit, and that no wind or visibility is rounded to zero.
 - The wording of each kind of weather and sky, the ranking of routine facts, and how large a change has to be.
 - The reply's `status`. The server is compared with a plain list of all that was sent.
 - The protocol, including the refusal of a line that's too long, that each request gets its reply, and that reports survive crashes, power failures and clients that send at once.

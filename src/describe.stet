@@ -65,7 +65,10 @@ pub spec fn has_grounds(text: [u8], topic: Topic, now: Observation, before: Obse
       and is_made_of(text, vocabulary.of_temperature(true))
     :wind | :gusts => now.wind is some(reading)
       and (topic is :wind or reading.gust is not none)
-      and is_made_of(text, vocabulary.of_wind(reading, before.wind is not none))
+      and is_made_of(
+        text,
+        vocabulary.of_wind(reading, vocabulary.can_compare(reading, before.wind)),
+      )
     :visibility => now.visibility is not none
       and is_made_of(text, vocabulary.of_visibility(before.visibility is not none))
     :sky => now.sky is some(cover) and is_made_of(text, vocabulary.of_sky(cover))
@@ -83,7 +86,7 @@ pub spec fn has_grounds(text: [u8], topic: Topic, now: Observation, before: Obse
 pub spec fn has_reading(now: Observation, topic: Topic) -> Bool {
   match topic {
     :temperature => now.temperature is not none
-    :wind => now.wind is some(reading) and (reading.speed > 0 or reading.gust is none)
+    :wind => now.wind is some(reading) and (reading.speed.rate > 0 or reading.gust is none)
     :gusts => now.wind is some(reading) and reading.gust is not none
     :visibility => now.visibility is not none
     :sky => now.sky is not none

@@ -147,8 +147,16 @@ pub proof fn joining_keeps_blanks(groups: [[u8]], words: [[u8]]) {
 pub spec fn gives_wind(word: [u8]) -> Bool {
   word.size >= 7
     and (word[..3] is "VRB" | "///" or are_digits(word[..3]))
-    and are_digits(word[3..5])
+    and has_speed_at(word, 3)
     and (word.ends_with("KT") or word.ends_with("MPS") or word.ends_with("KMH"))
+}
+
+// Figures, or the mark for a speed that's past the limit of the word's unit.
+spec fn has_speed_at(word: [u8], at: Int) -> Bool {
+  0 <= at <= word.size - 3
+    and (are_digits(word[at..at + 2])
+      or (word[at..at + 3] == "P99" and word.ends_with("KT"))
+      or (word[at..at + 3] == "P49" and word.ends_with("MPS")))
 }
 
 pub spec fn gives_calm(word: [u8]) -> Bool {
@@ -156,8 +164,7 @@ pub spec fn gives_calm(word: [u8]) -> Bool {
 }
 
 pub spec fn gives_gust(word: [u8]) -> Bool {
-  gives_wind(word)
-    and any at in 5..word.size - 2 { word[at] == 'G' and are_digits(word[at + 1..at + 3]) }
+  gives_wind(word) and any at in 5..word.size - 2 { word[at] == 'G' and has_speed_at(word, at + 1) }
 }
 
 pub spec fn gives_visibility(word: [u8]) -> Bool {

@@ -66,10 +66,15 @@ pub spec fn directions() -> [[u8]] {
     + ["N", "NE", "E", "SE", "S", "SW", "W", "NW"]
 }
 
+// A change in the wind needs both speeds to be known, and one past the code's limit isn't.
+pub spec fn can_compare(wind: Wind, before: Wind?) -> Bool {
+  before is some(earlier) and not earlier.speed.is_past_limit and not wind.speed.is_past_limit
+}
+
 pub spec fn of_wind(wind: Wind, was_known: Bool) -> [[u8]] {
   directions()
     + ["variable", "wind", "at", "to", "mph", "km/h"]
-    + (if wind.speed == 0 and wind.gust is none { ["calm", "winds"] } else { [] })
+    + (if wind.speed.rate == 0 and wind.gust is none { ["calm", "winds"] } else { [] })
     + (if wind.gust is not none { ["gusts"] } else { [] })
     + if was_known { ["increasing", "easing", "now"] } else { [] }
 }

@@ -6,12 +6,16 @@ import ./vocabulary { is_made_of, is_worded_from }
 
 // Speeds are in meters per hour, which holds each of the reported units exactly.
 const knot = 1_852
-const speed_units: [(Str, Int); 3] = [("KT", knot), ("MPS", 3_600), ("KMH", 1_000)]
+const meter_per_second = 3_600
+const speed_units: [(Str, Int); 3] = [("KT", knot), ("MPS", meter_per_second), ("KMH", 1_000)]
 
 const notable_change = 10 * knot
 
 // The strongest gust on record was 220 knots.
-type Speed = Int where 0 <= it <= 250 * knot
+type Rate = Int where 0 <= it <= 250 * knot
+
+// Past the code's limit, as in P99KT, the rate is only the least that it can be.
+pub data Speed { rate: Rate, is_past_limit: Bool }
 
 table Point | word: Str   | letters: Str {
   north     | "north"     | "N"
@@ -28,10 +32,12 @@ type Direction = from(Point) | variable | unknown
 
 pub type Wind { direction: Direction, pub readonly speed: Speed, pub readonly gust: Speed? }
 
-// Whether the word has this wind's speed in it, as 00 only for a calm, and its gust if it has one.
+// Whether the word has this wind's speed in it, as 00 only for a calm and with a P only past the
+// limit, and its gust if it has one.
 pub spec fn Wind.is_given_by(self, word: [u8]) -> Bool {
   grammar.gives_wind(word)
-    and (@speed == 0) == grammar.gives_calm(word)
+    and (@speed.rate == 0) == grammar.gives_calm(word)
+    and @speed.is_past_limit == (word[3] == 'P')
     and (@gust is none or grammar.gives_gust(word))
 }
 
@@ -43,8 +49,9 @@ pub fn read(group: Str) -> Wind? {
   (steady, peak) = digits[3..].cut('G')
   speed = try read_speed(steady, unit)
   gust = try read_speed(peak else steady, unit)
-  if gust < speed { return none }
-  Wind { direction, speed, gust: if gust > speed { gust } else { none } }
+  if gust.rate < speed.rate and not gust.is_past_limit { return none }
+  may_be_faster = gust.rate > speed.rate or (gust.is_past_limit and not speed.is_past_limit)
+  Wind { direction, speed, gust: if may_be_faster { gust } else { none } }
 }
 
 // Whether the group says that the speed wasn't measured.
@@ -76,17 +83,23 @@ fn read_direction(text: Str) -> Direction? {
 }
 
 fn read_speed(digits: Str, unit: Int) -> Speed? {
+  if digits == "P99" and unit == knot { return Speed { rate: 100 * knot, is_past_limit: true } }
+  if digits == "P49" and unit == meter_per_second {
+    return Speed { rate: 50 * meter_per_second, is_past_limit: true }
+  }
+
   if digits.size is not 2 | 3 { return none }
-  Speed.of(unit * try digits.parse_digits(10))
+  Speed { rate: try Rate.of(unit * try digits.parse_digits(10)), is_past_limit: false }
 }
 
 fn spoken(speed: Speed, units: Units) -> Text {
   claim is_made_of(result.bytes, ["mph", "km/h"])
 
-  if units.uses_miles {
-    "{nearest(speed * 1_000, 1_609_344)} mph"
+  (millimeters, name) = if units.uses_miles { (1_609_344, "mph") } else { (1_000_000, "km/h") }
+  if speed.is_past_limit {
+    "{speed.rate * 1_000 / millimeters}+ {name}"  // Rounding down keeps it true.
   } else {
-    "{nearest(speed, 1_000)} km/h"
+    "{nearest(speed.rate * 1_000, millimeters)} {name}"
   }
 }
 
@@ -105,13 +118,13 @@ pub fn facts(wind: Wind, before: Wind?, units: Units) -> List<Fact> {
   }
 
   claim every fact in result {
-    is_worded_from(fact, vocabulary.of_wind(wind, before is not none))
+    is_worded_from(fact, vocabulary.of_wind(wind, vocabulary.can_compare(wind, before)))
   }
 
   claim if wind.gust is not none { result[0].topic is :gusts }
-  claim if wind.speed > 0 or wind.gust is none { result[result.size - 1].topic is :wind }
+  claim if wind.speed.rate > 0 or wind.gust is none { result[result.size - 1].topic is :wind }
 
-  spec words = vocabulary.of_wind(wind, before is not none)
+  spec words = vocabulary.of_wind(wind, vocabulary.can_compare(wind, before))
   var found = List<Fact>()
   if wind.gust is some(gust) {
     speed = spoken(gust, units)
@@ -120,23 +133,23 @@ pub fn facts(wind: Wind, before: Wind?, units: Units) -> List<Fact> {
     proof vocabulary.joined("gusts", speed.bytes, words)
     found.push(Fact {
       topic: :gusts,
-      interest: interest(gust / knot),
+      interest: interest(gust.rate / knot),
       wordings: ["gusts to {speed}", "gusts {speed}"],
     })
 
-    if wind.speed == 0 { return found }  // It would be odd to call that calm.
+    if wind.speed.rate == 0 { return found }  // It would be odd to call that calm.
   }
 
   var steady = Fact {
     topic: :wind,
-    interest: interest(wind.speed / knot),
+    interest: interest(wind.speed.rate / knot),
     wordings: wordings(wind, units),
   }
 
   prove every fact in found { is_worded_from(fact, words) }
   prove every word in vocabulary.of_wind(wind, false) { words.has(word) }
   prove is_worded_from(steady, words)
-  if before is some(earlier) and (wind.speed - earlier.speed).abs() >= notable_change {
+  if before is some(earlier) and is_notable_change(earlier.speed, wind.speed) {
     steady.note_change(wording_of_change(wind, earlier, units))
   }
 
@@ -144,14 +157,21 @@ pub fn facts(wind: Wind, before: Wind?, units: Units) -> List<Fact> {
   found + [steady]
 }
 
+// A speed past the limit isn't known, so neither is how much it changed.
+fn is_notable_change(before: Speed, now: Speed) -> Bool {
+  not before.is_past_limit
+    and not now.is_past_limit
+    and (now.rate - before.rate).abs() >= notable_change
+}
+
 fn wordings(wind: Wind, units: Units) -> Wordings {
-  claim if wind.speed > 0 or wind.gust is none {
+  claim if wind.speed.rate > 0 or wind.gust is none {
     every wording in result { is_made_of(wording.bytes, vocabulary.of_wind(wind, false)) }
   }
 
   spec words = vocabulary.of_wind(wind, false)
   proof vocabulary.joined("calm", "winds", words)
-  if wind.speed == 0 { return ["calm winds", "calm"] }
+  if wind.speed.rate == 0 { return ["calm winds", "calm"] }
   speed = spoken(wind.speed, units)
   full = "{subject(wind.direction)} at {speed}"
   proof vocabulary.linked(subject(wind.direction).bytes, "at", speed.bytes, words)
@@ -166,17 +186,17 @@ fn wordings(wind: Wind, units: Units) -> Wordings {
 }
 
 fn wording_of_change(wind: Wind, before: Wind, units: Units) -> Text {
-  claim if wind.speed > 0 or wind.gust is none {
+  claim if wind.speed.rate > 0 or wind.gust is none {
     is_made_of(result.bytes, vocabulary.of_wind(wind, true))
   }
 
   spec words = vocabulary.of_wind(wind, true)
-  proof if wind.speed == 0 and wind.gust is none {
+  proof if wind.speed.rate == 0 and wind.gust is none {
     vocabulary.linked("winds", "now", "calm", words)
   }
 
-  if wind.speed == 0 { return "winds now calm" }
-  verb = if wind.speed > before.speed { "increasing" } else { "easing" }
+  if wind.speed.rate == 0 { return "winds now calm" }
+  verb = if wind.speed.rate > before.speed.rate { "increasing" } else { "easing" }
   proof vocabulary.linked(subject(wind.direction).bytes, verb.bytes, "to", words)
   proof vocabulary.joined(
     subject(wind.direction) + " " + verb + " to",
