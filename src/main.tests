@@ -311,3 +311,12 @@ test "a hurricane has a wind" {
       == "West wind at 180+ km/h"
   })
 }
+
+test "routine groups for pilots don't make the weather missing" {
+  with_server(() => {
+    _ = reply_at("1100", "16010KT 3000 FZRA BKN030 M01/M02 Q1013 RF00.4/000.4")
+    reply = reply_at("1200", "16010KT 3000 BKN030 M01/M02 Q1013 WS ALL RWY W09/S5 RF00.0/000.4")
+    expect field(reply, "caption").contains("freezing rain has ended")
+    expect reply.ends_with(`"missing":[],"unread":[]}`)
+  })
+}
