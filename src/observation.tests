@@ -53,8 +53,15 @@ const layers: List<Text> = ["CLR", "FEW020", "BKN008CB", "VV002"]
 
 const pressures: List<Text> = ["A2992", "Q1013", "A////", "Q////"]
 
-const passed_over: List<Text> =
-  pressures + ["240V300", "R28L/2400FT", "1500SW", "RETS", "/////KT", "////", "/////"]
+const routine_extras: List<Text> = [
+  "WS R34L", "WS R09", "WS RWY34L", "WS RWY27", "WS ALL RWY", "WS R//", "WS RWY//C",
+  "W09/S5", "WM01/H12", "W15/H7", "W15/H175", "W///S5", "W09/S/", "W///H///",
+  "RF00.4/012.6", "RF//.//012.6", "RF//./////./", "RF//////////", "RF00.4//////", "RF/////012.6",
+]
+
+const passed_over: List<Text> = pressures
+  + routine_extras
+  + ["240V300", "R28L/2400FT", "1500SW", "RETS", "/////KT", "////", "/////"]
 
 const well_formed: List<Text> =
   winds + visibilities + temperatures + weathers + layers + passed_over
@@ -112,4 +119,26 @@ test "a stray character anywhere in a group makes it unread, and spoils no other
       }
     }
   }
+}
+
+test "wind shear, sea state and rainfall change nothing, wherever they stand" {
+  extra = each(routine_extras)
+  groups = ["18012KT", "1 1/2SM", "OVC004", "M01/M02", "Q1013", "TS"] + each([], ["TEMP0", "FZRA"])
+  for at in 0..=groups.size {
+    expect decode((groups[..at] + [extra] + groups[at..]).join(" ")) == decode(groups.join(" "))
+  }
+}
+
+test "wind shear, sea state or rainfall that has other text joined on is unread" {
+  (extra, other) = (each(routine_extras), each("TS", "+FZRA", "X", "9999"))
+  for joined in [extra + other, other + extra] {
+    expect decode("{joined} OVC010").unread.join(" ") == joined
+  }
+}
+
+test "a part of a wind shear group is unread, and doesn't take the next group with it" {
+  part = each("WS", "WS WS", "WS ALL", "WS RWY", "WS R3", "ALL RWY", "R34L", "RWY34L", "R34L WS")
+  expect decode("{part} TS").unread.join(" ") == part
+  expect decode("{part} TS").weather == decode("TS").weather
+  expect decode("WS R16 {part}").unread.join(" ") == part
 }
