@@ -6,7 +6,6 @@
 - **Who may send reports?** The spec has no sign-in, so anyone who can reach the port may, and all clients share one history for each station. Stations are never forgotten, so 50,000 made-up ones shut out new ones until the data is deleted.
 - **How old may a report on the air be?** Any age. Reports don't expire, so a reply may describe a storm from weeks ago, and only `observed` says when. And a NIL for a later time replaces even a fresh storm with "No readings available".
 - **Should freezing rain nearby and freezing drizzle at the station both be named?** There's one phrase for them, so "VCFZRA FZDZ" names only the drizzle, and "VCFZRA -FZDZ" only the rain.
-- **Which groups are common enough to decode?** Wind shear, sea state and Australian rainfall are unread, which keeps those reports from starting or ending weather.
 
 ## Rules that must always hold
 1. A caption is never longer than the length we asked for.
@@ -29,6 +28,7 @@ Captions:
 
 Decoding:
 - Remarks and forecasts aren't captioned or listed as unread. Nor are pressure, runway conditions, recent weather, or the variation in wind and visibility. A runway group with other text in it, as after a lost space, is unread.
+- Wind shear (WS R34L, WS RWY34L, WS ALL RWY), sea state (W09/S5, WM01/H12) and Australian rainfall (RF00.4/012.6) are passed over too, also with slashes for figures. A lone WS, or any of them with other text joined on, is unread.
 - From the first unread group after the pressure to the remarks or a marked forecast, nothing gives or spoils a reading. All of it is listed as unread, apart from placeholders and what's only for pilots. Weather after the pressure with no unread group between does count, so a forecast whose mark is lost altogether may be captioned. So may one after a garbled or missing pressure.
 - A temperature in tenths in the remarks is used if it agrees with the main group, even if an unread group comes between them.
 - A garbled group is never guessed at, even if it looks like a thunderstorm. It's listed as unread, as are impossible readings, weather that makes no sense, such as shallow snow, and a second wind, visibility or temperature.

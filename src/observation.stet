@@ -3,6 +3,7 @@ import json { Json }
 import ./fact { Topic }
 import ./grammar
 import ./sky { Cover }
+import ./supplement
 import ./temperature { Temperature }
 import ./visibility { Visibility }
 import ./weather { Condition }
@@ -37,7 +38,7 @@ spec fn is_unread_after_pressure(groups: [Text], at: Int) -> Bool {
   0 <= at < groups.size
     and (any earlier in groups[..at] { grammar.is_pressure(earlier.bytes) })
     and not gives_reading(groups[at], groups[..at])
-    and not is_passed_over(groups[at])
+    and not is_passed_over(groups, at)
 }
 
 // There may be any amount of weather and cloud, but only one of each other reading.
@@ -84,8 +85,7 @@ spec fn Observation.has_only_weather_of(self, groups: [Text]) -> Bool {
   }
 }
 
-// The group is listed as unread, or its reading was taken, or it's of a kind that has none to take.
-// A cloud layer's reading may give way to another's.
+// The group is listed as unread, or its reading was taken. A layer's may give way to another's.
 spec fn Observation.accounts_for(self, group: Str) -> Bool {
   @unread.has(group)
     or (@wind is not none and @wind == wind.read(group))
@@ -96,7 +96,6 @@ spec fn Observation.accounts_for(self, group: Str) -> Bool {
       and (tenths - rounded).abs() <= 5)
     or weather.read(group) is not none
     or sky.read(group) is not none
-    or is_passed_over(group)
 }
 
 // If the group can be read, there's a reading of its kind, whatever the other groups are.
@@ -110,6 +109,7 @@ spec fn Observation.makes_use_of(self, group: Str) -> Bool {
 }
 
 pub fn decode(body: Str) -> Observation {
+  spec all = sections(body).groups
   spec observed = observed_groups(body)
 
   // It has each warning that the observation reports, and no other.
@@ -128,9 +128,10 @@ pub fn decode(body: Str) -> Observation {
   claim result.has_only_weather_of(observed)
 
   // **Unread groups.** None is dropped in silence, and none spoils the rest of the observation.
-  claim every group in observed { result.accounts_for(group) and result.makes_use_of(group) }
-  claim every group in sections(body).groups[observed.size..] {
-    result.unread.has(group) or is_passed_over(group)
+  claim every group in observed { result.makes_use_of(group) }
+  claim every at in 0..observed.size { result.accounts_for(all[at]) or is_passed_over(all, at) }
+  claim every at in observed.size..all.size {
+    result.unread.has(all[at]) or is_passed_over(all, at)
   }
 
   claim every word in (body.cut('=').1 else "").bytes.word_list() {
@@ -191,9 +192,12 @@ pub fn decode(body: Str) -> Observation {
   if hides_a_layer and observation.sky?.is_total() == false { observation.sky = none }
 
   spec unread_before = observation.unread
-  observation.unread.append(unread_after_end(groups[end..], stray))
+  observation.unread.append(unread_after_end(groups, end, stray))
   prove every group in unread_before { observation.unread.has(group) }
-  prove every group in groups[end..] { observation.unread.has(group) or is_passed_over(group) }
+  prove every at in end..groups.size {
+    observation.unread.has(groups[at]) or is_passed_over(groups, at)
+  }
+
   prove every word in stray.bytes.word_list() {
     any group in observation.unread { group.bytes == word }
   }
@@ -218,13 +222,17 @@ pub fn decode(body: Str) -> Observation {
   observation
 }
 
-fn unread_after_end(groups: [Text], stray: Str) -> List<Text> {
-  claim every group in groups { result.has(group) or is_passed_over(group) }
+fn unread_after_end(groups: [Text], end: Size, stray: Str) -> List<Text> {
+  claim every at in end..groups.size { result.has(groups[at]) or is_passed_over(groups, at) }
   claim every word in stray.bytes.word_list() {
     any group in result { group.bytes == word }
   }
 
-  var unread = groups.filter(group => not is_passed_over(group))
+  var unread = List<Text>()
+  for at in end..groups.size {
+    if not is_passed_over(groups, at) { unread.push(groups[at]) }
+  }
+
   for group in stray.words() { unread.push(group) }
   unread
 }
@@ -313,11 +321,14 @@ fn read_groups(groups: [Text]) -> (Observation, Int) {
 
   claim result.0.is_given_by(observed) and result.0.has_only_weather_of(observed)
   claim if result.0.temperature is some(tenths) { tenths % 10 == 0 }
-  claim every group in observed {
-    result.0.accounts_for(group) and result.0.makes_use_of(group)
+  claim every at in 0..result.1 {
+    result.0.accounts_for(groups[at]) or is_passed_over(groups, at)
   }
 
-  claim every group in observed { result.0.has_layer_of(group) }
+  claim every group in observed {
+    result.0.makes_use_of(group) and result.0.has_layer_of(group)
+  }
+
   claim every group in result.0.unread { observed.has(group) }
 
   var observation = Observation {}, is_after_pressure = false
@@ -335,15 +346,17 @@ fn read_groups(groups: [Text]) -> (Observation, Int) {
     invariant every i in 0..at { not is_unread_after_pressure(groups, i) }
     invariant observation.is_given_by(groups[..at])
       and observation.has_only_weather_of(groups[..at])
+    invariant every i in 0..at {
+      observation.accounts_for(groups[i]) or is_passed_over(groups, i)
+    }
+
     invariant every done in groups[..at] {
-      observation.accounts_for(done)
-        and observation.makes_use_of(done)
-        and observation.has_layer_of(done)
+      observation.makes_use_of(done) and observation.has_layer_of(done)
     }
 
     invariant every unread in observation.unread { groups[..at].has(unread) }
 
-    if not observation.read(group) and not is_passed_over(group) {
+    if not observation.read(group) and not is_passed_over(groups, at) {
       prove not gives_reading(group, groups[..at])
       if is_after_pressure {
         prove is_unread_after_pressure(groups, at)
@@ -407,7 +420,14 @@ fn Observation.read(edit self, group: Str) -> Bool {
   true
 }
 
-fn is_passed_over(group: Str) -> Bool { is_placeholder(group) or is_only_for_pilots(group) }
+// Whether the group at this position is of a kind that has no reading to take.
+fn is_passed_over(groups: [Text], at: Int) -> Bool {
+  require 0 <= at < groups.size
+
+  is_placeholder(groups[at])
+    or is_only_for_pilots(groups[at])
+    or supplement.is_in_wind_shear(groups, at)
+}
 
 fn is_placeholder(group: Str) -> Bool {
   wind.is_placeholder(group)
@@ -417,14 +437,16 @@ fn is_placeholder(group: Str) -> Bool {
     or temperature.is_placeholder(group)
 }
 
-// Pressure, conditions on a runway or in one direction, shifts in the wind, recent weather and the
-// maintenance mark.
+// Pressure, conditions on a runway or in one direction, shifts in the wind, recent weather, sea
+// state, rainfall and the maintenance mark.
 fn is_only_for_pilots(group: Str) -> Bool {
   is_pressure(group)
     or is_about_runway(group)
     or visibility.is_directional(group)
     or wind.is_variation(group)
     or weather.is_recent(group)
+    or supplement.is_sea_state(group)
+    or supplement.is_rainfall(group)
     or group == "$"
 }
 
