@@ -16,6 +16,7 @@
 6. An older or cut-short report never replaces a newer or whole one, even after a restart.
 7. If a group of the observation can't be read, we're told which, and the rest is still used.
 8. Nothing that follows an unread group after the pressure is captioned. That group ends the observation, so rules 3 and 7 stop there.
+9. Weather at the station is never called nearby, or worded as weaker because a weaker group for it stands beside it.
 
 ## Other rules that a user would notice
 Captions:

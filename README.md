@@ -61,7 +61,8 @@ These hold of each reply, starting from the text of the station's saved reports.
 
 - **Length.** A caption is never longer than the length that was asked for.
 - **Whole words.** A caption is the whole name or none of it, and then figures and whole words from the list. It never stops at the name. That the figures are right, and that the words are in a sensible order, is only tested.
-- **Warnings.** If the observation has a well-formed group for a thunderstorm, a tornado, a funnel cloud, or freezing rain, drizzle or unknown precipitation, then from 29 characters up the caption names it. With less room, either it's named, or the caption has no name and nothing but other warnings. No warning is decoded without such a group. There's one phrase for tornadoes and funnel clouds, and one for all that freezes. That it picks the right one of those, and is right to say "nearby" or "heavy", is only tested.
+- **Warnings.** If the observation has a well-formed group for a thunderstorm, a tornado, a funnel cloud, or freezing rain, drizzle or unknown precipitation, then from 29 characters up the caption names it. With less room, either it's named, or the caption has no name and nothing but other warnings. No warning is decoded without such a group. There's one phrase for tornadoes and funnel clouds, and one for all that freezes. That it picks the right one of those is only tested.
+- **At the station or nearby.** Weather is decoded as nearby only from a group with VC, and never if it's what falls in a thunderstorm's group. It's light only if its group has a minus. A kind of weather that's named is worded from its strongest group, and that wording ends in "nearby" only if the group is. That "light" and "heavy" go with the right strengths, and that nothing adds "nearby" elsewhere in the caption, is only tested.
 - **Dropping facts.** Each topic that has a reading is shown or listed in `omitted`. It's left out only if it wouldn't fit beside what's shown, with it and those facts in their shortest wordings, or if it's routine and a warning didn't fit.
 - **Missing readings.** A caption gives a wind, a gust, a visibility, a sky or a temperature only if a group of the observation spells one out. "Calm" needs a reported speed of zero, and "clear" needs SKC, CLR, NCD or FEW. `missing` lists just the readings that weren't decoded.
 - **Changes.** A change in wind, visibility or temperature needs that reading in both reports, at most three hours apart, and neither wind speed may be past the code's limit, as P99KT is. Weather "starting" needs the earlier report to be complete, its end needs the newer one to be, and "changing to" needs both. A report isn't complete if it has an unread group or a group of two to four slashes, has neither sky nor temperature, or remarks on a missing sensor. "Fog has lifted" also needs a visibility. Which remarks are about a sensor is only tested, and so is whether the change really happened.

@@ -81,8 +81,13 @@ pub spec fn is_warning_group(word: [u8], warning: Topic) -> Bool {
 
 // A weather group is an optional sign, an optional VC, and then codes.
 pub spec fn codes_in(word: [u8]) -> [u8] {
-  unsigned = if word.size > 0 and word[0] is '+' | '-' { word[1..] } else { word }
-  if unsigned.starts_with("VC") { unsigned[2..] } else { unsigned }
+  if is_in_vicinity(word) { unsigned(word)[2..] } else { unsigned(word) }
+}
+
+pub spec fn is_in_vicinity(word: [u8]) -> Bool { unsigned(word).starts_with("VC") }
+
+spec fn unsigned(word: [u8]) -> [u8] {
+  if word.size > 0 and word[0] is '+' | '-' { word[1..] } else { word }
 }
 
 pub spec fn are_weather_codes(codes: [u8]) -> Bool {

@@ -400,6 +400,7 @@ fn Observation.read(edit self, group: Str) -> Bool {
       or (is_visibility(group) and old @visibility is none)
       or (is_temperature(group) and old @temperature is none))
 
+  proof gives_one_kind(group)
   if @wind is none and wind.read(group) is some(reading) {
     @wind = reading
   } else if @visibility is none and visibility.read(group) is some(reading) {
@@ -418,6 +419,20 @@ fn Observation.read(edit self, group: Str) -> Bool {
   }
 
   true
+}
+
+proof fn gives_one_kind(group: Str) {
+  claim if is_wind(group) { not is_visibility(group) and not is_temperature(group) }
+  claim if is_visibility(group) { not is_temperature(group) }
+  claim if is_wind(group) or is_visibility(group) or is_temperature(group) {
+    weather.read(group) is none
+  }
+
+  claim if is_wind(group) or is_visibility(group) or is_temperature(group) {
+    sky.read(group) is none
+  }
+
+  claim weather.read(group) is none or sky.read(group) is none
 }
 
 // Whether the group at this position is of a kind that has no reading to take.

@@ -129,6 +129,18 @@ pub fn read(group: Str) -> List<Condition>? {
       == (result is some(conditions) and warns_of(conditions, topic))
   }
 
+  // Only VC makes weather nearby, and in a thunderstorm's group, what falls is at the station.
+  claim every condition in result else [] {
+    (condition.strength is :nearby)
+      == (grammar.is_in_vicinity(group.bytes)
+        and (condition.kind is :thunderstorm | :tornado | :funnel_cloud
+          or not grammar.is_warning_group(group.bytes, :thunderstorm)))
+  }
+
+  claim every condition in result else [] {
+    if condition.strength is :light { group.starts_with("-") }
+  }
+
   (sign, unsigned) = match group.get(0) {
     some('-') => (Strength.light, group[1..])
     some('+') => (Strength.heavy, group[1..])
@@ -141,6 +153,8 @@ pub fn read(group: Str) -> List<Condition>? {
   // In a thunderstorm's group, VC is about the storm, and the sign is about what falls from it.
   // Heavy is only said of the first of those, which is the main one.
   has_thunder = kinds.has(:thunderstorm)
+  prove has_thunder == grammar.is_warning_group(group.bytes, :thunderstorm)
+  prove is_nearby == grammar.is_in_vicinity(group.bytes)
   main = kinds.first_where(kind => kind is not :thunderstorm)
   kinds.map(kind => {
     strength: Strength = if kind is :thunderstorm | :funnel_cloud {
@@ -162,6 +176,7 @@ pub fn read(group: Str) -> List<Condition>? {
 
 fn read_kinds(codes: Str) -> List<Kind>? {
   claim if result is not none { grammar.are_weather_codes(codes.bytes) }
+  claim if result is some(kinds) { not kinds.has(:tornado) }  // Only the sign makes one.
   claim every topic: Topic {
     if grammar.are_weather_codes(codes.bytes) {
       grammar.has_warning_code(codes.bytes, topic)
@@ -240,6 +255,10 @@ fn Condition.wordings(self) -> Wordings {
 
   claim every wording in result { is_weather_wording(wording.bytes, @kind.topic, false, false) }
 
+  claim every wording in result {
+    if wording.ends_with("nearby") { @strength is :nearby }
+  }
+
   (full, short) = (@kind.full, @kind.short)
   proof names_are_whole(@kind)
   proof vocabulary.qualified(full.bytes, "nearby", @kind.topic, false, false)
@@ -267,6 +286,22 @@ proof fn names_are_whole(kind: Kind) {
   claim is_weather_wording(kind.short.bytes, kind.topic, false, false) by { cases kind }
 }
 
+// Claims use this and not the table of strengths, so a slip there is caught.
+spec fn rank(strength: Strength) -> Int {
+  match strength {
+    :nearby => 0
+    :light => 1
+    :moderate => 2
+    :heavy => 3
+  }
+}
+
+spec fn is_strongest_of_its_kind(condition: Condition, conditions: [Condition]) -> Bool {
+  every other in conditions {
+    if other.kind == condition.kind { rank(other.strength) <= rank(condition.strength) }
+  }
+}
+
 // There's one fact for each topic, so rain with drizzle is just rain.
 pub fn facts(conditions: [Condition]) -> List<Fact> {
   claim every condition in conditions {
@@ -275,6 +310,13 @@ pub fn facts(conditions: [Condition]) -> List<Fact> {
 
   claim every fact in result {
     any condition in conditions { fact.topic == condition.kind.topic }
+  }
+
+  // A kind of weather is worded from its strongest group, so never as nearby if it's also here.
+  claim every fact in result {
+    any condition in conditions {
+      fact.wordings == condition.wordings() and is_strongest_of_its_kind(condition, conditions)
+    }
   }
 
   claim warning_room(result) - 2 <= 29

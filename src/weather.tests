@@ -1,4 +1,4 @@
-import ./helpers { said, unread }
+import ./helpers { said, said_after, unread }
 
 test "weather groups" {
   (body, caption) = each(
@@ -121,4 +121,55 @@ test "a word that stands for a missing reading isn't taken for weather" {
   word = each("MISG", "MISS")
   expect said("{word} CLR 22/10") == "72°F, clear skies"
   expect unread("{word} CLR 22/10") == [word]
+}
+
+test "a storm or snow at the station isn't called nearby" {
+  rest = "77°F, mostly cloudy, south wind at 12 mph, visibility 5 miles"
+  expect said("18010KT 5SM -TSRA BKN040CB 25/20 A2990") == "Thunderstorms, light rain, {rest}"
+  expect said("18010KT 5SM VCTS TS BKN040CB 25/20 A2990") == "Thunderstorms, {rest}"
+  expect said("18010KT 5SM VCSN +SN OVC010 M01/M02 A2990").starts_with("Heavy snow, 30°F")
+}
+
+// The codes for each kind of weather, without a sign.
+fn all_codes() -> List<Text> { kinds.map(((group, _, _)) => group.trim_prefix("+")) }
+
+test "nothing is called nearby without a VC, or light without a minus, at any length" {
+  (sign, thunder_code) = (each("-", "", "+"), each("", "TS"))
+  for codes in all_codes() {
+    body = "{sign}{thunder_code}{codes} OVC010"
+    for before in ["", "OVC010", "PL OVC010"] {
+      for length in [8, 12, 16, 20, 30, 500] {
+        caption = said_after(before, body, length: length).lower_ascii()
+        expect not caption.contains("nearby")
+        expect sign == "-" or not caption.contains("light")
+      }
+    }
+  }
+}
+
+test "what falls from a nearby thunderstorm is at the station" {
+  sign = each("-", "", "+")
+  for codes in all_codes().filter(codes => codes is not "TS" | "FC") {
+    expect read("{sign}VCTS{codes}")?.last() == read("{sign}{codes}")?.last()
+  }
+}
+
+// From the weakest to the strongest.
+const strengths = ["VC", "-", "", "+"]
+
+test "a weaker group changes nothing that's said of a stronger one for the same weather" {
+  (weaker, stronger) = each((0, 1), (0, 2), (0, 3), (1, 2), (1, 3), (2, 3))
+  showers = [("RA", "SHRA"), ("SHRA", "RA"), ("SN", "SHSN"), ("SHSN", "SN"), ("SH", "RA")]
+  for (codes, like) in all_codes().map(codes => (codes, codes))
+      + showers.map(((a, b)) => ("{a}", "{b}")) {
+    (weak, strong) = (strengths[weaker] + codes, strengths[stronger] + like)
+    for before in ["", "OVC010"] {
+      for length in [12, 500] {
+        alone = said_after(before, "{strong} OVC010", length: length)
+        for both in ["{weak} {strong}", "{strong} {weak}", "{weak} {strong} {weak}"] {
+          expect said_after(before, "{both} OVC010", length: length) == alone
+        }
+      }
+    }
+  }
 }
