@@ -1,11 +1,7 @@
 # Notes
 
 ## Open questions
-- **What if a thunderstorm or freezing rain doesn't fit even by itself?** The length wins. The caption then shows no routine detail and no name either, so it may be empty, and the reply lists what was left out.
-- **Which month is a report from?** It gives only a day and a time, so the server's clock decides. A report that's replayed a whole month late can't be told from a new one. If the clock is ever set far ahead, the reports filed meanwhile shut out real ones until that time comes.
-- **Who may send reports?** The spec has no sign-in, so anyone who can reach the port may, and all clients share one history for each station. Stations are never forgotten, so 50,000 made-up ones shut out new ones until the data is deleted.
-- **How old may a report on the air be?** Any age. Reports don't expire, so a reply may describe a storm from weeks ago, and only `observed` says when. And a NIL for a later time replaces even a fresh storm with "No readings available".
-- **Should freezing rain nearby and freezing drizzle at the station both be named?** There's one phrase for them, so "VCFZRA FZDZ" names only the drizzle, and "VCFZRA -FZDZ" only the rain.
+- **Should weather nearby hide a lesser kind of the same topic at the station?** It does, since each topic has one phrase. "VCFG BCFG" says only "Fog nearby", and "VCSN -SG" only "Snow nearby". Rule 9 is taken to be about each kind, because "VCFZRA -FZDZ" was settled that way. Always choosing what's at the station would lose the dust storm in "VCDS DU".
 
 ## Rules that must always hold
 1. A caption is never longer than the length we asked for.
@@ -21,10 +17,11 @@
 ## Other rules that a user would notice
 Captions:
 - Tornadoes, funnel clouds, and freezing drizzle or other freezing precipitation are protected as thunderstorms and freezing rain are.
+- The length wins over a warning. If one doesn't fit, the caption has no routine detail and no name either, so it may be empty.
 - The name is shown if there's room for it beside every warning, or when there are none, beside the leading fact. It's never abbreviated, and it does take room from lesser facts.
 - Facts go in order of interest. If a routine one doesn't fit, a shorter one further down may still be shown.
 - A shorter wording may lose a detail, such as "light" or the wind's direction. Only a warning ever loses "heavy" or "nearby".
-- There's one fact for each topic, so of rain and drizzle, only the more notable is named.
+- There's one fact for each topic, so of rain and drizzle, only the more notable is named. All that freezes is one topic, so "VCFZRA FZDZ" names only the drizzle, and "VCFZRA -FZDZ" only the rain.
 - A report with nothing to say, such as NIL, is captioned "No readings available". A real report for the same time beats a NIL, a bare heading or a heading that was cut short, even one that's marked as a correction.
 
 Decoding:
@@ -47,4 +44,4 @@ Comparing:
 
 Time:
 - A report only counts as cut short beside one with the same time and revision, whose text, apart from the heading and any second report, begins with all of its own. So a later report or a correction takes over even if it has less in it.
-- A day and time up to 24 hours ahead of the clock is this month's or next's. Any further ahead, it's taken for the last month that had it.
+- A day and time up to 24 hours ahead of the clock is this month's or next's. Any further ahead, it's taken for the last month that had it. So a report that's replayed a whole month late can't be told from a new one, and if the clock is ever set far ahead, the reports filed meanwhile shut out real ones until that time comes.

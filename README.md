@@ -7,7 +7,7 @@ A TCP server that turns airport weather reports (METAR and SPECI) into short on-
     stet build
     tmp/main --listen 127.0.0.1:9000 --data data
 
-Each station's newest report, and the one that it's compared with, are saved in the `--data` folder. There's no sign-in, so listen only where your own systems can reach it. The machine's clock has to be right, since it supplies each report's month.
+Each station's newest report, and the one that it's compared with, are saved in the `--data` folder. There's no sign-in, so listen only where your own systems can reach it. All clients share one history for each station, and stations are never forgotten, so 50,000 made-up ones shut out new ones until the data is deleted. The machine's clock has to be right, since it supplies each report's month.
 
 To try it from bash:
 
@@ -43,6 +43,8 @@ Each request and each reply is one line of JSON, in UTF-8, that ends with a newl
 Of two reports for one time, a marked correction beats the original, and CCB beats CCA or COR. Of two with the same mark, or none, the longer is newer if it begins with all of the other's text, so a report that came cut short is `corrected` by the whole one. Otherwise the first stays. So a second COR that differs is a `conflict`: mark it CCB to get it shown.
 
 Times decide which report is newest, even if one was sent early. If the 12:00 report comes at 11:50, a special report of a thunderstorm at 11:55 is `older`, and **that storm goes unshown** until a newer report has it. It isn't said to have passed either, since a report that arrives after the newest, dated 15 minutes or less before it, isn't kept for comparing.
+
+Reports don't expire, so a reply may describe a storm from weeks ago, and only `observed` says when. A NIL for a later time is the newest report, and replaces even a fresh storm with "No readings available".
 
 A refusal is `{"error":"…","message":"…"}`:
 
