@@ -55,7 +55,14 @@ fn main() {
 
   // The longest requests, filled with weather and with groups that can't be read.
   room = max_line_size - request("KERI", now, "").size
-  for (station, filler) in [("KERI", "TS "), ("KERJ", "TS"), ("KERK", "TS X 1 ")] {
+  fillers = [
+    ("KERI", "TS "),
+    ("KERJ", "TS"),
+    ("KERK", "TS X 1 "),
+    ("KERL", "TS WS ALL RWY WS R34L W09/S5 RF00.4/012.6 "),
+    ("KERM", "TS Q1013 WS +FC 22/10 "),
+  ]
+  for (station, filler) in fillers {
     body = filler.repeat(room / filler.size).pad_end(room)
     lines = [request(station, now - 1h, body), request(station, now, body)]
     check(port, lines, "new", "Erie: Thunderstorms")
