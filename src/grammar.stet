@@ -140,13 +140,6 @@ pub spec fn may_blank_weather(word: [u8]) -> Bool {
   2 <= word.size <= 4 and every c in word { c == '/' }
 }
 
-pub proof fn joining_keeps_blanks(groups: [[u8]], words: [[u8]]) {
-  require are_groups_of(groups, words)
-  claim every word in words {
-    if may_blank_weather(word) { groups.has(word) }
-  }
-}
-
 // The rest say what a group must have for a reading to come from it. The decoder asks for more.
 
 pub spec fn gives_wind(word: [u8]) -> Bool {

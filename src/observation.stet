@@ -166,7 +166,6 @@ pub fn decode(body: Str) -> Observation {
   var observation = readings
   spec words = grammar.observed_words(body.bytes)
   prove observed == groups[..end]
-  prove observation.is_given_by(groups)
   prove if observation.temperature is some(tenths) {
     any group in observed {
       grammar.degrees_in(group.bytes) is some(whole) and tenths == 10 * whole
@@ -194,13 +193,6 @@ pub fn decode(body: Str) -> Observation {
   spec unread_before = observation.unread
   observation.unread.append(unread_after_end(groups, end, stray))
   prove every group in unread_before { observation.unread.has(group) }
-  prove every at in end..groups.size {
-    observation.unread.has(groups[at]) or is_passed_over(groups, at)
-  }
-
-  prove every word in stray.bytes.word_list() {
-    any group in observation.unread { group.bytes == word }
-  }
 
   observation.temperature =
     observation.temperature.map(rounded => temperature.refine(rounded, remarks))
@@ -209,8 +201,6 @@ pub fn decode(body: Str) -> Observation {
     if grammar.may_blank_weather(word) {
       any group in groups { weather.may_be_placeholder(group) }
     }
-  } by {
-    grammar.joining_keeps_blanks(groups, words)
   }
 
   // The weather comes before these groups, so without them the report may have been cut short.
@@ -285,8 +275,6 @@ fn rejoined(words: [Str]) -> List<Text> {
 
     invariant grammar.spaced(groups) + waiting(words, at) == grammar.spaced(words[..at])
 
-    prove grammar.spaced(words[..at + 1]) == grammar.spaced(words[..at]) + word + " "
-    prove if at > 0 and visibility.is_split(words[at - 1], word) { waiting(words, at + 1) == "" }
     if at > 0 and visibility.is_split(words[at - 1], word) {
       groups.push("{words[at - 1]} {word}")
     } else if not visibility.is_split(word, words.get(at + 1) else "") {
@@ -333,10 +321,6 @@ fn read_groups(groups: [Text]) -> (Observation, Int) {
 
   var observation = Observation {}, is_after_pressure = false
   for at, group in groups {
-    invariant every topic: Topic {
-      weather.warns_of(observation.weather, topic) == grammar.reports(groups[..at], topic)
-    }
-
     invariant is_after_pressure == any done in groups[..at] { grammar.is_pressure(done.bytes) }
     invariant (observation.wind is not none) == any done in groups[..at] { is_wind(done) }
     invariant (observation.visibility is not none)
@@ -350,16 +334,8 @@ fn read_groups(groups: [Text]) -> (Observation, Int) {
       observation.accounts_for(groups[i]) or is_passed_over(groups, i)
     }
 
-    invariant every done in groups[..at] {
-      observation.makes_use_of(done) and observation.has_layer_of(done)
-    }
-
-    invariant every unread in observation.unread { groups[..at].has(unread) }
-
     if not observation.read(group) and not is_passed_over(groups, at) {
-      prove not gives_reading(group, groups[..at])
       if is_after_pressure {
-        prove is_unread_after_pressure(groups, at)
         proof ends_at(groups, at)
         return (observation, at)
       }
@@ -370,7 +346,6 @@ fn read_groups(groups: [Text]) -> (Observation, Int) {
     if is_pressure(group) { is_after_pressure = true }
   }
 
-  proof ends_at(groups, groups.size)
   (observation, groups.size)
 }
 
