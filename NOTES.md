@@ -2,6 +2,7 @@
 
 ## Open questions
 - **Should weather nearby hide a lesser kind of the same topic at the station?** It does, since each topic has one phrase. "VCFG BCFG" says only "Fog nearby", and "VCSN -SG" only "Snow nearby". Rule 9 is taken to be about each kind, because "VCFZRA -FZDZ" was settled that way. Always choosing what's at the station would lose the dust storm in "VCDS DU".
+- **Does rule 8 reach into marked remarks?** It's taken to stop at them, so in "22/10 A2992 XX9 RMK T02170100" the tenths still refine the temperature, by half a degree at most.
 
 ## Rules that must always hold
 1. A caption is never longer than the length we asked for.
@@ -25,10 +26,10 @@ Captions:
 - A report with nothing to say, such as NIL, is captioned "No readings available". A real report for the same time beats a NIL, a bare heading or a heading that was cut short, even one that's marked as a correction.
 
 Decoding:
-- Remarks and forecasts aren't captioned or listed as unread. Nor are pressure, runway conditions, recent weather, or the variation in wind and visibility. A runway group with other text in it, as after a lost space, is unread.
+- Marked remarks and forecasts aren't captioned or listed as unread. Nor are pressure, runway conditions, recent weather, or the variation in wind and visibility. A runway group with other text in it, as after a lost space, is unread.
 - Wind shear (WS R34L, WS RWY34L, WS ALL RWY), sea state (W09/S5, WM01/H12) and Australian rainfall (RF00.4/012.6) are passed over too, also with slashes for figures. A lone WS, or any of them with other text joined on, is unread.
 - From the first unread group after the pressure to the remarks or a marked forecast, nothing gives or spoils a reading. All of it is listed as unread, apart from placeholders and what's only for pilots. Weather after the pressure with no unread group between does count, so a forecast whose mark is lost altogether may be captioned. So may one after a garbled or missing pressure.
-- A temperature in tenths in the remarks is used if it agrees with the main group, even if an unread group comes between them.
+- A temperature in tenths in the remarks is used if it agrees with the main group.
 - A garbled group is never guessed at, even if it looks like a thunderstorm. It's listed as unread, as are impossible readings, weather that makes no sense, such as shallow snow, and a second wind, visibility or temperature.
 - As a speed or a gust, P99KT means at least 100 knots, and P49MPS at least 50 m/s. They're rounded down and always have a plus, as in "115+ mph". If the speed and the gust are both past the limit, only the speed is given.
 - A second report in one request is all listed as unread, and isn't filed. It begins after an "=", or at a different station and time.

@@ -42,7 +42,7 @@ Each request and each reply is one line of JSON, in UTF-8, that ends with a newl
 
 Of two reports for one time, a marked correction beats the original, and CCB beats CCA or COR. Of two with the same mark, or none, the longer is newer if it begins with all of the other's text, so a report that came cut short is `corrected` by the whole one. Otherwise the first stays. So a second COR that differs is a `conflict`: mark it CCB to get it shown.
 
-Times decide which report is newest, even if one was sent early. If the 12:00 report comes at 11:50, a special report of a thunderstorm at 11:55 is `older`, and **that storm goes unshown** until a newer report has it. It isn't said to have passed either, since a report that arrives after the newest, dated 15 minutes or less before it, isn't kept for comparing.
+Times decide which report is newest, even if one was sent early. If the 12:00 report comes at 11:50, a special report of a thunderstorm at 11:55 is `older`, and **that storm goes unshown** until a newer report has it. It doesn't lead to "storms have passed" either, since a report that arrives after the newest, dated 15 minutes or less before it, isn't kept for comparing.
 
 Reports don't expire, so a reply may describe a storm from weeks ago, and only `observed` says when. A NIL for a later time is the newest report, and replaces even a fresh storm with "No readings available".
 
@@ -64,7 +64,7 @@ These hold of each reply, starting from the text of the station's saved reports.
 - **Length.** A caption is never longer than the length that was asked for.
 - **Whole words.** A caption is the whole name or none of it, and then figures and whole words from the list. It never stops at the name. That the figures are right, and that the words are in a sensible order, is only tested.
 - **Warnings.** If the observation has a well-formed group for a thunderstorm, a tornado, a funnel cloud, or freezing rain, drizzle or unknown precipitation, then from 29 characters up the caption names it. With less room, either it's named, or the caption has no name and nothing but other warnings. No warning is decoded without such a group. There's one phrase for tornadoes and funnel clouds, and one for all that freezes. That it picks the right one of those is only tested.
-- **At the station or nearby.** Weather is decoded as nearby only from a group with VC, and never if it's what falls in a thunderstorm's group. It's light only if its group has a minus. A kind of weather that's named is worded from its strongest group, and that wording ends in "nearby" only if the group is. That "light" and "heavy" go with the right strengths, and that nothing adds "nearby" elsewhere in the caption, is only tested.
+- **At the station or nearby.** Weather is decoded as nearby only from a group with VC, and never if it's what falls in a thunderstorm's group. It's light only if its group has a minus. Each kind is worded from the strongest that was decoded of it, and that wording ends in "nearby" only if none of that kind is at the station. That a plus is decoded as heavy, that "light" and "heavy" go with the right strengths, and that no later step adds "nearby" to the caption, is only tested.
 - **Dropping facts.** Each topic that has a reading is shown or listed in `omitted`. It's left out only if it wouldn't fit beside what's shown, with it and those facts in their shortest wordings, or if it's routine and a warning didn't fit.
 - **Missing readings.** A caption gives a wind, a gust, a visibility, a sky or a temperature only if a group of the observation spells one out. "Calm" needs a reported speed of zero, and "clear" needs SKC, CLR, NCD or FEW. `missing` lists just the readings that weren't decoded.
 - **Changes.** A change in wind, visibility or temperature needs that reading in both reports, at most three hours apart, and neither wind speed may be past the code's limit, as P99KT is. Weather "starting" needs the earlier report to be complete, its end needs the newer one to be, and "changing to" needs both. A report isn't complete if it has an unread group or a group of two to four slashes, has neither sky nor temperature, or remarks on a missing sensor. "Fog has lifted" also needs a visibility. Which remarks are about a sensor is only tested, and so is whether the change really happened.

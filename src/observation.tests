@@ -34,6 +34,11 @@ test "remarks and forecasts aren't taken for observations" {
   expect decode("{each("RMK", "TEMPO", "BECMG", "NOSIG", "FM1200")} 22/10 XYZ") == Observation {}
 }
 
+test "marked remarks still count after an unread group has ended the observation" {
+  observation = decode("22/10 A2992 XX9 TS RMK AO2 T02170100")
+  expect observation == Observation { temperature: 217, unread: ["XX9", "TS"] }
+}
+
 test "a second report on the same line is unread" {
   expect decode("A2992= KJFK 061751Z 22/10") == Observation { unread: ["KJFK", "061751Z", "22/10"] }
 }
