@@ -1,8 +1,7 @@
 # Notes
 
 ## Open questions
-- **Should weather nearby hide a lesser kind of the same topic at the station?** It does, since each topic has one phrase. "VCFG BCFG" says only "Fog nearby", and "VCSN -SG" only "Snow nearby". Rule 9 is taken to be about each kind, because "VCFZRA -FZDZ" was settled that way. Always choosing what's at the station would lose the dust storm in "VCDS DU".
-- **Does rule 8 reach into marked remarks?** It's taken to stop at them, so in "22/10 A2992 XX9 RMK T02170100" the tenths still refine the temperature, by half a degree at most.
+- **Who gets a roundup's spare room first?** The ticket says "as now", where the leading facts get the first offer. That's taken to mean the order in which the facts were chosen, and not the list's, so a storm late in the list gets its fuller wording before a cloud early in it.
 
 ## Rules that must always hold
 1. A caption is never longer than the length we asked for.
@@ -12,24 +11,36 @@
 5. A missing reading is never shown as zero, or as calm, clear or a change in the weather.
 6. An older or cut-short report never replaces a newer or whole one, even after a restart.
 7. If a group of the observation can't be read, we're told which, and the rest is still used.
-8. Nothing that follows an unread group after the pressure is captioned. That group ends the observation, so rules 3 and 7 stop there.
-9. Weather at the station is never called nearby, or worded as weaker because a weaker group for it stands beside it.
+8. Nothing that follows an unread group after the pressure is captioned. That group ends the observation, so rules 3 and 7 stop there. This rule stops at marked remarks, whose tenths of a degree still count.
+9. Weather at the station is never called nearby, or worded as weaker because a weaker group for it stands beside it. This is about each kind of weather, and not each topic.
+10. In a roundup, weather appears only in its own station's part, after that station's whole name, and never from a stale report.
+11. In a roundup, no station's warning is dropped for any station's routine details.
+12. A roundup keeps rules 1, 2, 4 and 5, and changes nothing that's saved.
 
 ## Other rules that a user would notice
 Captions:
 - Tornadoes, funnel clouds, and freezing drizzle or other freezing precipitation are protected as thunderstorms and freezing rain are.
-- The length wins over a warning. If one doesn't fit, the caption has no routine detail and no name either, so it may be empty.
-- The name is shown if there's room for it beside every warning, or when there are none, beside the leading fact. It's never abbreviated, and it does take room from lesser facts.
+- The length wins over a warning. If one doesn't fit, the caption has no routine detail, so it may be empty. A report's caption then has no name either.
+- In a report's caption, the name is shown if there's room for it beside every warning, or when there are none, beside the leading fact. It's never abbreviated, and it does take room from lesser facts.
 - Facts go in order of interest. If a routine one doesn't fit, a shorter one further down may still be shown.
 - A shorter wording may lose a detail, such as "light" or the wind's direction. Only a warning ever loses "heavy" or "nearby".
-- There's one fact for each topic, so of rain and drizzle, only the more notable is named. All that freezes is one topic, so "VCFZRA FZDZ" names only the drizzle, and "VCFZRA -FZDZ" only the rain.
+- There's one fact for each topic, so of rain and drizzle, only the more notable is named. All that freezes is one topic, so "VCFZRA FZDZ" names only the drizzle, and "VCFZRA -FZDZ" only the rain. Likewise "VCFG BCFG" says only "Fog nearby", and "VCSN -SG" only "Snow nearby".
 - A report with nothing to say, such as NIL, is captioned "No readings available". A real report for the same time beats a NIL, a bare heading or a heading that was cut short, even one that's marked as a correction.
+
+Roundups:
+- A station's facts, changes, wordings and their order are those of its own caption. Each fact is taken if it fits with everything in its shortest wording, counting the name and separator that it brings.
+- Every station's warnings are offered first. If one doesn't fit, the other warnings are still offered, but no station gets a routine fact. A name never gives way, so one long name on a stormy station can leave the caption empty.
+- Routine facts go in turns: every station's first fact, then every station's second, and so on. Warnings count as a station's first facts, and a fact that doesn't fit uses up its turn.
+- Among the warnings, and within a turn, the more interesting fact goes first. Ties go by the list's order.
+- Spare room goes to fuller wordings, which are offered in the order that the facts were taken.
+- A station is stale as soon as its newest report is more than `max_age` old, with no rounding to the minute. The report that it's compared with may be older.
+- Names are shown as given, even if two are the same or one has a "|" in it.
 
 Decoding:
 - Marked remarks and forecasts aren't captioned or listed as unread. Nor are pressure, runway conditions, recent weather, or the variation in wind and visibility. A runway group with other text in it, as after a lost space, is unread.
 - Wind shear (WS R34L, WS RWY34L, WS ALL RWY), sea state (W09/S5, WM01/H12) and Australian rainfall (RF00.4/012.6) are passed over too, also with slashes for figures. A lone WS, or any of them with other text joined on, is unread.
 - From the first unread group after the pressure to the remarks or a marked forecast, nothing gives or spoils a reading. All of it is listed as unread, apart from placeholders and what's only for pilots. Weather after the pressure with no unread group between does count, so a forecast whose mark is lost altogether may be captioned. So may one after a garbled or missing pressure.
-- A temperature in tenths in the remarks is used if it agrees with the main group.
+- A temperature in tenths in the remarks is used if it agrees with the main group, even after an unread group.
 - A garbled group is never guessed at, even if it looks like a thunderstorm. It's listed as unread, as are impossible readings, weather that makes no sense, such as shallow snow, and a second wind, visibility or temperature.
 - As a speed or a gust, P99KT means at least 100 knots, and P49MPS at least 50 m/s. They're rounded down and always have a plus, as in "115+ mph". If the speed and the gust are both past the limit, only the speed is given.
 - A second report in one request is all listed as unread, and isn't filed. It begins after an "=", or at a different station and time.
