@@ -42,12 +42,7 @@ pub fn write(name: Str, facts: [Fact], length: Length) -> Caption {
   // **Shorter wordings first.**
   claim result.drops_only_what_it_must(length)
 
-  ranked = facts.sorted_by(fact => -fact.interest)
-  warnings = ranked.filter(fact => fact.topic.is_warning)
-  routine = ranked.filter(fact => not fact.topic.is_warning)
-
-  prove least_room(warnings) == warning_room(ranked)
-  prove warning_room(ranked) == warning_room(facts)
+  (warnings, routine) = rank(facts)
 
   // The name has to leave room for every warning, or if there are none, for the leading fact.
   heading = heading_for(
@@ -78,6 +73,20 @@ pub fn write(name: Str, facts: [Fact], length: Length) -> Caption {
 
   text = join(heading, phrases)
   Caption { heading, phrases, omitted, text }
+}
+
+// The warnings and the routine facts, each with the most interesting first.
+pub fn rank(facts: [Fact]) -> (List<Fact>, List<Fact>) {
+  claim every fact in result.0 { facts.has(fact) and fact.topic.is_warning }
+  claim every fact in result.1 { facts.has(fact) and not fact.topic.is_warning }
+  claim every fact in facts { result.0.has(fact) or result.1.has(fact) }
+  claim least_room(result.0) == warning_room(facts)
+
+  ranked = facts.sorted_by(fact => -fact.interest)
+  warnings = ranked.filter(fact => fact.topic.is_warning)
+  prove least_room(warnings) == warning_room(ranked)
+  prove warning_room(ranked) == warning_room(facts)
+  (warnings, ranked.filter(fact => not fact.topic.is_warning))
 }
 
 // The text is just the heading and the phrases, and it never stops at the name.

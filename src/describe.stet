@@ -44,7 +44,8 @@ pub fn write(
     has_grounds(phrase.text.bytes, phrase.fact.topic, now, before)
   }
 
-  caption.write(name, facts(now, before, gap, units), length)
+  found = facts(now, before, gap, units)
+  caption.write(name, if found.is_empty() { [no_readings] } else { found }, length)
 }
 
 // The warning is shown, or else there are under 29 characters, and only other warnings have any.
@@ -104,7 +105,8 @@ spec fn covers(found: [Fact], conditions: [weather.Condition]) -> Bool {
   }
 }
 
-fn facts(now: Observation, before: Observation, gap: Duration, units: Units) -> List<Fact> {
+// Everything that could be said, which may be nothing.
+pub fn facts(now: Observation, before: Observation, gap: Duration, units: Units) -> List<Fact> {
   claim every topic: Topic {
     if has_reading(now, topic) {
       any fact in result { fact.topic == topic }
@@ -114,8 +116,7 @@ fn facts(now: Observation, before: Observation, gap: Duration, units: Units) -> 
   claim warning_room(result) - 2 <= 29
   claim every fact in result { is_grounded(fact, now, before) }
 
-  found = weather_facts(now, before) + routine_facts(now, before, gap, units)
-  if found.is_empty() { [no_readings] } else { found }
+  weather_facts(now, before) + routine_facts(now, before, gap, units)
 }
 
 fn routine_facts(now: Observation, before: Observation, gap: Duration, units: Units) -> List<Fact> {

@@ -6,7 +6,7 @@ import ./describe
 import ./fact { Topic }
 import ./grammar
 import ./history { Filing, History }
-import ./observation { Reading }
+import ./observation { Observation, Reading }
 import ./refusal { refusal }
 import ./report { Station }
 import ./units { Units }
@@ -39,6 +39,14 @@ pub fn parse_request(line: [u8]) -> Request {
 spec fn body_to_compare(history: History) -> Str {
   previous = history.previous else return ""
   if history.latest.observed - previous.observed <= 3h { previous.body } else { "" }
+}
+
+// What the newest report is compared with, and how much older that is. It may have no readings.
+pub fn earlier_observation(history: History) -> (Observation, Duration) {
+  claim result.0 == observation.decode(body_to_compare(history))
+
+  previous = history.recent_previous() else return (observation.decode(""), 0s)
+  (observation.decode(previous.body), history.latest.observed - previous.observed)
 }
 
 pub fn reply(request: Request, station: Station, status: Filing, history: History) -> Reply {
@@ -74,12 +82,7 @@ pub fn reply(request: Request, station: Station, status: Filing, history: Histor
   }
 
   now = observation.decode(history.latest.body)
-  (before, gap) = match history.recent_previous() {
-    some(previous) =>
-      (observation.decode(previous.body), history.latest.observed - previous.observed)
-    none => (observation.decode(""), 0s)
-  }
-
+  (before, gap) = earlier_observation(history)
   name = unicode.trim(request.name)
   written = describe.write(name, now, before, gap, request.units, request.length)
   Reply {
