@@ -3,7 +3,7 @@
 import ./fact { Fact, Topic }
 
 const separator = ", "
-const separator_width = 2
+pub const separator_width = 2
 
 pub type Length = Int where it >= 1
 
@@ -195,7 +195,7 @@ fn add_what_fits(
 
 // Every fact is offered its short wordings before any is offered its fullest, so that the caption
 // reads evenly. The leading facts get the first offer.
-fn lengthen(heading: Str, edit phrases: List<Phrase>, length: Length) {
+pub fn lengthen(heading: Str, edit phrases: List<Phrase>, length: Length) {
   claim phrases.size == old phrases.size
   claim every fact: Fact {
     if is_shown(old phrases, fact) { is_shown(phrases, fact) }
@@ -226,13 +226,13 @@ spec fn taken(heading: Str, phrases: [Phrase]) -> Int {
 }
 
 // This counts a separator after every phrase, though the last has none.
-fn room_taken(heading: Str, phrases: [Phrase]) -> Int {
+pub fn room_taken(heading: Str, phrases: [Phrase]) -> Int {
   claim result == taken(heading, phrases)
 
   heading.char_count() + phrases.sum(phrase => phrase.text.char_count() + separator_width)
 }
 
-fn join(heading: Str, phrases: [Phrase]) -> Text {
+pub fn join(heading: Str, phrases: [Phrase]) -> Text {
   claim result.bytes == spelled(heading, phrases)
   claim result.char_count() == taken(heading, phrases) - if phrases.is_empty() { 0 } else { 2 }
 

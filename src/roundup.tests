@@ -1,0 +1,141 @@
+import ./fact { Topic }
+
+const thunder = Fact {
+  topic: :thunderstorm,
+  interest: 110,
+  wordings: ["thunderstorms", "T-storms", "thunder"],
+}
+
+const ice = Fact { topic: :freezing_rain, interest: 100, wordings: ["freezing rain", "icy rain"] }
+const snow = Fact { topic: :snow, interest: 78, wordings: ["heavy snow"] }
+const cold = Fact { topic: :temperature, interest: 50, wordings: ["31°F"] }
+const cloud = Fact { topic: :sky, interest: 30, wordings: ["mostly cloudy", "cloudy"] }
+
+fn text_of(towns: [(Str, [Fact])], length: Length) -> Text {
+  write(towns.map(((name, facts)) => Town { name, facts }), length).text
+}
+
+test "parts keep the list's order, and a town with nothing to say takes no room" {
+  expect text_of([("Erie", [cloud, cold]), ("Gary", []), ("Zürich", [snow, ice])], Int.max_value())
+    == "Erie: 31°F, mostly cloudy | Zürich: Freezing rain, heavy snow"
+  expect text_of([("Erie", [cold]), ("Gary", []), ("Zürich", [cold])], 25)
+    == "Erie: 31°F | Zürich: 31°F"
+  expect text_of([("Gary", [])], Int.max_value()) == ""
+}
+
+test "a name never gives way, and never stands alone" {
+  expect text_of([("Erie", [thunder])], 13) == "Erie: Thunder"
+  expect text_of([("Erie", [thunder])], 12) == ""
+}
+
+test "if a warning doesn't fit, other warnings are still offered, but nothing routine is" {
+  expect text_of([("Ada", [cold]), ("International Falls", [thunder]), ("Ely", [ice, cold])], 27)
+    == "Ely: Freezing rain"
+}
+
+test "a stormy town waits for a later turn" {
+  expect text_of([("Erie", [thunder, snow]), ("Gary", [cloud])], 28)
+    == "Erie: Thunder | Gary: Cloudy"
+}
+
+test "a fact that doesn't fit uses up its turn" {
+  expect text_of([("Erie", [snow, cold]), ("Gary", [cloud])], 12) == "Gary: Cloudy"
+  expect text_of([("Erie", [snow, cold]), ("Gary", [cloud])], 11) == "Erie: 31°F"
+}
+
+test "interest decides among warnings and within a turn, and ties go by the list" {
+  expect text_of([("Erie", [ice]), ("Gary", [thunder])], 14) == "Gary: T-storms"
+  expect text_of([("Erie", [cold]), ("Gary", [snow])], 16) == "Gary: Heavy snow"
+  expect text_of([("Gary", [ice]), ("Erie", [ice])], 14) == "Gary: Icy rain"
+  expect text_of([("Gary", [cold]), ("Erie", [cold])], 14) == "Gary: 31°F"
+}
+
+test "spare room goes first to the fact that was taken first" {
+  expect text_of([("Erie", [cloud]), ("Gary", [ice])], 36) == "Erie: Cloudy | Gary: Freezing rain"
+}
+
+// A slow model follows the rules one by one, and measures each caption by writing it out.
+
+type Small = Int where 1 <= it <= 4
+type Room = Int where 1 <= it <= 150
+type Drawn = List<(Bool, Small, Small, Small)> where it.size <= 5
+type Region = List<(Small, Drawn)> where it.size <= 6
+
+// Few interests make for many ties. Each wording is marked with its fact's place in the list.
+fn towns_of(region: Region) -> List<Town> {
+  region.map(((name_size, drawn)) => Town {
+    name: "Ñ".repeat(name_size * name_size),
+    facts: List.filled_by(drawn.size, at => {
+      (is_severe, interest, count, size) = drawn[at]
+      Fact {
+        topic: if is_severe and size <= 2 { Topic.thunderstorm } else { :rain },
+        interest,
+        wordings: List.filled_by(count, level => "{at}{"é".repeat(size * (count - level))}"),
+      }
+    }),
+  })
+}
+
+data Said { town: Int, turn: Int, fact: Fact, text: Text }
+
+fn spell(towns: [Town], said: [Said]) -> Text {
+  var parts = List<Text>()
+  for at, town in towns {
+    own = said.filter(one => one.town == at).sorted_by(one => one.turn).map(one => one.text)
+    if not own.is_empty() { parts.push("{town.name}: {own.join(", ")}") }
+  }
+
+  parts.join(" | ")
+}
+
+// Returns what's said, and what's left out.
+fn write_slowly(towns: [Town], length: Int) -> (List<Said>, List<Said>) {
+  var waiting = List<Said>(), said = List<Said>(), left = List<Said>()
+  for town in 0..towns.size {
+    for turn, phrase in caption.write("", towns[town].facts, Int.max_value()).phrases {
+      wordings = phrase.fact.wordings
+      waiting.push(Said { town, turn, fact: phrase.fact, text: wordings[wordings.size - 1] })
+    }
+  }
+
+  for next in waiting.sorted_by(one => {
+    (if one.fact.topic.is_warning { -1 } else { one.turn }, -one.fact.interest, one.town, one.turn)
+  }) {
+    is_allowed = next.fact.topic.is_warning or not left.any(one => one.fact.topic.is_warning)
+    if is_allowed and spell(towns, said + [next]).char_count() <= length {
+      said.push(next)
+    } else {
+      left.push(next)
+    }
+  }
+
+  for level in [3, 2, 1, 0] {
+    for at in 0..said.size {
+      var fuller = copy said
+      fuller[at].text = said[at].fact.wordings.get(level) else continue
+      if spell(towns, fuller).char_count() <= length { said = fuller }
+    }
+  }
+
+  (said, left)
+}
+
+test "any roundup agrees with the rules followed slowly" (region: Region, length: Room) {
+  towns = towns_of(region)
+  (said, left) = write_slowly(towns, length)
+  written = write(towns, length)
+  expect written.text == spell(towns, said)
+  for at, part in written.parts {
+    expect part.omitted
+      == left.filter(one => one.town == at).sorted_by(one => one.turn).map(one => one.fact)
+  }
+}
+
+test "routine facts never change which warnings are shown" (region: Region, length: Room) {
+  towns = towns_of(region)
+  bare = towns.map(town => Town { ..town, facts: town.facts.filter(fact => fact.topic.is_warning) })
+  without = write(bare, length)
+  for at, part in write(towns, length).parts {
+    expect part.omitted.filter(fact => fact.topic.is_warning) == without.parts[at].omitted
+  }
+}
