@@ -11,7 +11,7 @@ import ./refusal { refusal }
 import ./report { Station }
 import ./units { Units }
 
-type Name = Text
+pub type Name = Text
   where not it.chars.any(c => c.is_unsafe_to_print()), "can't have control characters"
 
 pub data Request is Json { report: Text, name: Name = "", units: Units, length: Length }

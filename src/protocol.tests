@@ -1,4 +1,5 @@
 import time
+import ./helpers { body_of, pick, temperatures, visibilities, winds, Picks }
 import ./report
 
 // The reply to the second report, which comes an hour after the first.
@@ -35,8 +36,8 @@ test "a reply says what was left out, missing and unread" {
     == `{"station":"KORD","status":"new","observed":"2027-01-06T17:51:00.000Z","caption":"Erie: Icy rain, -1°C","omitted":["temperature_change","visibility","sky"],"missing":["wind"],"unread":["XX9"]}`
 }
 
-// Every word that a caption of the groups below may have, apart from numbers. It's written out here
-// so that a word that was cut can't be in it.
+// Every word that a caption of `body_of` may have, apart from numbers. It's written out here so
+// that a word that was cut can't be in it.
 const vocabulary = """
   saint louis thunderstorms t-storms thunder nearby freezing icy rain drizzle heavy light snow hail
   fog starting changing to has have ended passed lifted storms west wind w winds calm now at mph km/h
@@ -44,30 +45,7 @@ const vocabulary = """
   clear skies cloudy mostly overcast no readings available data
   """
 
-const winds = ["", "/////KT", "00000KT", "27015KT", "27040G65KT"]
-const visibilities = ["", "////", "M1/4SM", "1 1/2SM", "0800", "9999"]
-const storms = ["", "TS", "VCTS", "+TSRAGR"]
-const ices = ["", "-FZRA", "+FZDZ"]
-const others = ["", "//", "+SN", "FG", "X9"]
-const skies = ["", "//////", "CLR", "BKN010", "OVC004"]
-const temperatures = ["", "/////", "M25/M30", "05/01", "41/20"]
-
-type Picks = [u8; 7]
 type Room = Int where 1 <= it <= 120
-
-fn pick(groups: [Str], number: u8) -> Text { groups[Int(number) % groups.size] }
-
-fn body_of(picks: Picks) -> Text {
-  [
-    pick(winds, picks[0]),
-    pick(visibilities, picks[1]),
-    pick(storms, picks[2]),
-    pick(ices, picks[3]),
-    pick(others, picks[4]),
-    pick(skies, picks[5]),
-    pick(temperatures, picks[6]),
-  ].join(" ")
-}
 
 test "the rules hold of the text that goes on the air" (
   before: Picks,

@@ -27,6 +27,10 @@ pub State is saved_state.Stored {
   }
 }
 
+pub fn State.new() -> State { State {} }
+
+pub fn State.history(self, station: Station) -> History? { @stations.get(station) }
+
 // Returns what became of the report, and the station's history after that.
 pub fn State.file(edit self, station: Station, report: Report) -> (Filing, History) {
   spec known = (old @stations).row(station)
