@@ -320,3 +320,162 @@ test "routine groups for pilots don't make the weather missing" {
     expect reply.ends_with(`"missing":[],"unread":[]}`)
   })
 }
+
+// Each town is a station's code and then its name, if it has one.
+fn roundup_request(towns: [Str], length: Int, max_age: Int? = none) -> Text {
+  stations = towns.map(town => {
+    (station, name) = town.cut(' ')
+    listed = json.object().text("station", station)
+    if name is some(given) { listed.text("name", given).finish() } else { listed.finish() }
+  })
+
+  asked = json.object().raw_list("stations", stations).put("units", "us").put("length", length)
+  if max_age is some(minutes) { asked.put("max_age", minutes).finish() } else { asked.finish() }
+}
+
+fn round_up(towns: [Str], length: Int, max_age: Int? = none) -> Text {
+  send("a", roundup_request(towns, length, max_age))
+}
+
+fn roundup_caption(towns: [Str], length: Int) -> Text { field(round_up(towns, length), "caption") }
+
+// One field of each station's entry, as JSON.
+fn column(reply: Str, name: Str) -> List<Text> {
+  json.parse(reply).at("stations").items().map(entry => entry.at(name).json())
+}
+
+fn statuses(reply: Str) -> Text { column(reply, "status").join(" ").replace(`"`, "") }
+
+const rockford = "KRFD Rockford"
+const chicago = "KORD Chicago"
+const milwaukee = "KMKE Milwaukee"
+const madison = "KMSN Madison"
+
+// These reports are 10 minutes old.
+fn with_region(scenario: fn()) {
+  with_server(() => {
+    _ = file("feed", "KRFD 010850Z {fine}")
+    _ = file("feed", "KORD 010850Z {storm}")
+    _ = file("feed", "KMKE 010850Z 04008KT 5SM FZRA OVC010 M01/M02 A2985")
+    _ = file("feed", "KMSN 010850Z 00000KT 5SM +SN OVC010 M05/M06 A2990")
+    _ = file("feed", "KGYY 010850Z NIL")
+    scenario()
+  })
+}
+
+test "a roundup with room to spare has each station's whole caption" {
+  with_region(() => {
+    reply = round_up([rockford, chicago], 400)
+    expect field(reply, "caption")
+      == "Rockford: 77°F, partly cloudy, south wind at 12 mph, visibility 10 miles | Chicago: Thunderstorms, gusts to 40 mph, heavy rain, 70°F, west wind at 23 mph, visibility 2 miles, mostly cloudy"
+    expect statuses(reply) == "shown shown"
+    for list in ["omitted", "missing", "unread"] { expect column(reply, list) == ["[]", "[]"] }
+  })
+}
+
+test "every station's warnings come before any station's routine facts" {
+  with_region(() => {
+    towns = [rockford, milwaukee, chicago]
+    expect roundup_caption(towns, 55) == "Rockford: 77°F | Milwaukee: Icy rain | Chicago: Thunder"
+
+    both = round_up(towns, 38)
+    expect field(both, "caption") == "Milwaukee: Icy rain | Chicago: Thunder"
+    expect statuses(both) == "no_room shown shown"
+    expect column(both, "omitted")[0] == `["temperature","sky","wind","visibility"]`
+
+    one = round_up(towns, 37)
+    expect field(one, "caption") == "Chicago: Thunderstorms"
+    expect column(one, "omitted")[1].starts_with(`["freezing_rain",`)
+
+    neither = round_up(towns, 15)
+    expect (field(neither, "caption"), statuses(neither)) == ("", "no_room no_room no_room")
+  })
+}
+
+test "routine facts go in turns" {
+  with_region(() => {
+    expect roundup_caption([rockford, madison], 19) == "Madison: Heavy snow"
+    expect roundup_caption([rockford, madison], 36) == "Rockford: 77°F | Madison: Heavy snow"
+    expect roundup_caption([rockford, madison], 42) == "Rockford: 77°F | Madison: Heavy snow, 23°F"
+    expect roundup_caption([chicago, rockford], 33) == "Chicago: Thunder | Rockford: 77°F"
+  })
+}
+
+test "a stale storm takes no room" {
+  with_region(() => {
+    _ = file("feed", "KDPA 010720Z {storm}")
+    usual = round_up(["KDPA Wheaton", rockford], 16)
+    expect (field(usual, "caption"), statuses(usual)) == ("Rockford: 77°F", "stale shown")
+    expect column(usual, "observed")[0] == `"2027-03-01T07:20:00.000Z"`
+
+    patient = round_up(["KDPA Wheaton", rockford], 16, max_age: 120)
+    expect (field(patient, "caption"), statuses(patient)) == ("Wheaton: Thunder", "shown no_room")
+  })
+}
+
+test "asking about an unknown station doesn't file it" {
+  with_region(() => {
+    towns = ["KUGN", "KGYY Gary", "krfd"]
+    reply = round_up(towns, 10)
+    expect (field(reply, "caption"), statuses(reply)) == ("KRFD: 77°F", "unknown no_readings shown")
+    expect column(reply, "station") == [`"KUGN"`, `"KGYY"`, `"KRFD"`]
+    expect column(reply, "missing")[1] == `["wind","visibility","weather","sky","temperature"]`
+    expect round_up(towns, 10) == reply
+    expect field(file("a", "KUGN 010850Z {fine}"), "status") == "new"
+  })
+}
+
+test "a roundup compares with a report that's stale itself, even after a restart or a late report" {
+  with_region(() => {
+    _ = file("feed", "KPIA 010700Z {fine}")
+    _ = file("feed", "KPIA 010850Z /////KT 10SM -RA OVC040 XX9 24/18 A2990")
+    reply = round_up(["KPIA Peoria"], 100)
+    expect field(reply, "caption")
+      == "Peoria: Light rain starting, 75°F, overcast, visibility 10 miles"
+    expect (column(reply, "missing")[0], column(reply, "unread")[0]) == (`["wind"]`, `["XX9"]`)
+
+    power_loss()
+    start([])
+    expect send("b", roundup_request(["KPIA Peoria"], 100)) == reply
+    expect field(file("b", "KPIA 010630Z {storm}"), "status") == "older"
+    expect send("b", roundup_request(["KPIA Peoria"], 100)) == reply
+  })
+}
+
+test "a bad roundup is refused, and the stream goes on" {
+  with_region(() => {
+    codes = List.filled_by(21, at => "K{at.zero_pad(3)}")
+    good = roundup_request([chicago], 60)
+    with_field = [
+      `"report":"KUGN 010850Z TS"`,
+      `"name":"Region"`,
+      `"max_age":null`,
+      `"max_age":1.5`,
+      `"max_age":"90"`,
+      `"stations":[]`,
+    ]
+    for line in with_field.map(extra => "{good.trim_suffix("}")},{extra}}") + [
+      roundup_request([], 60),
+      roundup_request(codes.map(code => code[..]), 60),
+      roundup_request(["KORD", rockford, "kord"], 60),
+      roundup_request(["ORD"], 60),
+      roundup_request(["1ORD"], 60),
+      roundup_request(["KORD two\nlines"], 60),
+      roundup_request([chicago], 0),
+      roundup_request([chicago], 60, max_age: 0),
+      roundup_request([chicago], 60, max_age: 1_441),
+      `{"report":"KUGN 010850Z TS","units":"us","length":60,"max_age":90}`,
+      `{"stations":[{"station":"KORD","nmae":"Chicago"}],"units":"us","length":60}`,
+      `{"stations":[{"name":"Chicago"}],"units":"us","length":60}`,
+      `{"stations":["KORD"],"units":"us","length":60}`,
+      `{"stations":null,"units":"us","length":60}`,
+      `{"stations":[{"station":"KORD"}],"length":60}`,
+      `{"stations":[{"station":"KORD"}]`,
+    ] {
+      expect field(send("a", line), "error") == "bad_request"
+    }
+
+    expect statuses(round_up(["KUGN", chicago], Int.max_value(), max_age: 1_440)) == "unknown shown"
+    expect column(round_up(codes[..20].map(code => code[..]), 1, max_age: 1), "status").size == 20
+  })
+}

@@ -6,6 +6,7 @@ import ./describe
 import ./fact { Topic }
 import ./observation { Reading }
 import ./protocol { Name }
+import ./refusal { refusal }
 import ./report { Station }
 import ./roundup { Part, Town }
 import ./state { State }
@@ -43,6 +44,16 @@ pub data Entry {
 pub Entry is Json { writes_null = true }
 
 pub data Reply is Json { caption: Text, stations: List<Entry> }
+
+// Any line that has a report is a report's request, whatever else it has.
+pub fn is_request(line: [u8]) -> Bool {
+  fields = json.parse_object(line) else return false
+  fields.root().get("stations") is not none and fields.root().get("report") is none
+}
+
+pub fn parse_request(line: [u8]) -> Request {
+  json.decode_strict<Request>(line) catch e { fail refusal(:bad_request, "{e}") }
+}
 
 fn are_different(stations: [Listed]) -> Bool {
   Set.of(stations.map(listed => listed.code())).size == stations.size

@@ -1,4 +1,4 @@
-// Handles one connection. Each request gets one reply, in order, once its report is on disk.
+// Handles one connection. Each request gets one reply, in order, once any report in it is saved.
 import error
 import json
 import net
@@ -9,6 +9,7 @@ import ./history { Filing, History }
 import ./protocol { Reply }
 import ./refusal { refusal, Refusal }
 import ./report
+import ./roundup_protocol
 import ./state { database, State }
 
 // A long report with all its remarks has some 300 bytes.
@@ -20,6 +21,8 @@ pub const options: listener.Options = listener.Options {
   shutdown_timeout: 4s,
 }
 
+type Answer = report(Reply) | roundup(roundup_protocol.Reply)
+
 pub fn handle_connection(edit connection: listener.Connection) {
   claim before respond(request) {
     last listener.Connection.read_line(_, _) returned line and line == request
@@ -27,7 +30,7 @@ pub fn handle_connection(edit connection: listener.Connection) {
 
   // All that's sent is a line of JSON for a refusal, or for the latest reply.
   claim before listener.Connection.send(_, bytes) {
-    (last respond(_) returned reply and is_line_for(bytes, reply))
+    (last respond(_) returned answer and answer.is_sent_as(bytes))
       or any respond(_) failed refused { is_line_for(bytes, refused) }
   }
 
@@ -36,13 +39,17 @@ pub fn handle_connection(edit connection: listener.Connection) {
     line = connection.read_line(max_line_size)
     if line.trim().is_empty() { continue }
 
-    reply = respond(line) catch refused {
+    answer = respond(line) catch refused {
       connection.send("{json.encode(refused)}\n")
       if refused.error is :not_json { return }
       continue
     }
 
-    connection.send("{json.encode(reply)}\n")
+    match answer {
+      :report(reply) => connection.send("{json.encode(reply)}\n")
+      :roundup(reply) => connection.send("{json.encode(reply)}\n")
+    }
+
     connection.flush()  // The next request may wait for the disk, and this reply needn't.
   }
 }
@@ -51,7 +58,28 @@ spec fn is_line_for<T: json.Json>(bytes: [u8], value: T) -> Bool {
   bytes.ends_with("\n") and json.spells(bytes[..bytes.size - 1], value)
 }
 
-fn respond(line: [u8]) -> Reply fails Refusal {
+spec fn Answer.is_sent_as(self, bytes: [u8]) -> Bool {
+  match self {
+    :report(reply) => is_line_for(bytes, reply)
+    :roundup(reply) => is_line_for(bytes, reply)
+  }
+}
+
+fn respond(line: [u8]) -> Answer fails Refusal {
+  if roundup_protocol.is_request(line) {
+    :roundup(round_up(line))
+  } else {
+    :report(file_report(line))
+  }
+}
+
+// A report is on disk before it's answered, so the state on disk has all that this has to take in.
+fn round_up(line: [u8]) -> roundup_protocol.Reply fails Refusal {
+  request = roundup_protocol.parse_request(line)
+  roundup_protocol.reply(request, database.state().value, Clock.now())
+}
+
+fn file_report(line: [u8]) -> Reply fails Refusal {
   // The reply is for this line's request, and for the history that filing its report left saved.
   claim if succeeds {
     any protocol.parse_request(parsed_line) returned request {
