@@ -2,7 +2,9 @@
 // 09:00 UTC on 2027-03-01.
 import json
 import tasks
-import server/scenarios { power_loss, set_disk_fault, start, wait, write_bytes }
+import server/scenarios {
+  move_clock, power_loss, set_disk_fault, start, wait, write_bytes, write_bytes_until,
+}
 
 with scenarios
 
@@ -477,5 +479,58 @@ test "a bad roundup is refused, and the stream goes on" {
 
     expect statuses(round_up(["KUGN", chicago], Int.max_value(), max_age: 1_440)) == "unknown shown"
     expect column(round_up(codes[..20].map(code => code[..]), 1, max_age: 1), "status").size == 20
+  })
+}
+
+test "a roundup takes in what was sent just before it on its connection, and nothing sent after" {
+  with_server(() => {
+    set_disk_fault(:slow(1s))
+    asked = roundup_request([chicago], 16)
+    lines = [asked, request("KORD 010850Z 22/10"), asked, request("KORD 010855Z {storm}"), asked]
+    replies = write_bytes_until("a", "{lines.join("\n")}\n", 20s, reply => {
+      reply.bytes().count(byte => byte == '\n') == 5
+    })
+
+    captions = replies.bytes().utf8_lossy().lines().map(reply => field(reply, "caption"))
+    expect [captions[0], captions[2], captions[4]] == ["", "Chicago: 72°F", "Chicago: Thunder"]
+  })
+}
+
+test "a roundup takes in a report that was answered as a repeat of one still being saved" {
+  with_server(() => {
+    set_disk_fault(:slow(2s))
+    captions = simulate(only: [], () => tasks.map_index(3, i => {
+      _ = file("feed-{i}", "KORD 010850Z {storm}")
+      field(send("air-{i}", roundup_request([chicago], 16)), "caption")
+    }))
+
+    expect captions.all(caption => caption == "Chicago: Thunder")
+  })
+}
+
+test "whatever fails, a roundup takes in a report that was answered" {
+  with_server(() => {
+    _ = file("a", "KORD 010840Z 22/10")
+    reply = simulate(() => file("a", "KORD 010850Z {storm}"))
+    caption = field(send("b", roundup_request([chicago], 16, max_age: 1_440)), "caption")
+    was_answered = reply.contains(`"status":"new"`)
+    expect caption == "Chicago: Thunder" or (caption == "Chicago: 72°F" and not was_answered)
+  })
+}
+
+test "a roundup is answered while the disk is full, and shows nothing that wasn't saved" {
+  with_region(() => {
+    set_disk_fault(:full)
+    expect field(file("a", "KRFD 010855Z {storm}"), "error") == "unavailable"
+    expect roundup_caption([rockford], 17) == "Rockford: 77°F"
+  })
+}
+
+test "a station goes stale as the clock runs" {
+  with_region(() => {
+    move_clock(79m)
+    expect statuses(round_up([chicago], 60)) == "shown"
+    move_clock(1m)
+    expect statuses(round_up([chicago], 60)) == "stale"
   })
 }

@@ -47,6 +47,44 @@ fn check_crowd(port: net.Port, observed: Moment, body: Str, status: Str, caption
   })
 }
 
+// Twenty stations with the longest names and reports, asked for by twenty clients at once.
+fn check_largest_roundup(port: net.Port, now: Moment) {
+  stations = List.filled_by(20, i => "ZZ{i.zero_pad(2)}")
+  readings = "27025G45KT 1/4SM +FC +TSRAGRPLSNUP FZDZ BLSN SQ FG HZ FU VA DS OVC001 M10/M11"
+  room = max_line_size - request("ZZ00", now, readings).size
+  body = readings + " X".repeat(room / 2)
+  for observed in [now - 1h, now] {
+    check(
+      port,
+      stations.map(station => request(station, observed, body)),
+      "new",
+      "Tornado, T-storms, icy drizzle",
+    )
+  }
+
+  name = "N".repeat(172)
+  listed =
+    stations.map(station => json.object().text("station", station).text("name", name).finish())
+  line = json.object()
+    .raw_list("stations", listed)
+    .put("units", "us")
+    .put("length", Int.max_value())
+    .finish()
+  _ = tasks.map_index(20, _ => {
+    socket = net.connect("127.0.0.1", port)
+    var connection = listener.wrap_outgoing(socket.id(), 60s)
+    connection.send("{line}\n")
+    reply = json.parse(connection.read_line(1 << 20))
+    is_whole = reply.at("stations").items().all(entry => {
+      entry.at("omitted").items().count() == 0 and entry.at("unread").items().count() == room / 2
+    })
+
+    if not is_whole or reply.at("caption").text().count("{name}: Tornado, ") != 20 {
+      panic("unexpected roundup: {reply.at("caption").text()}")
+    }
+  })
+}
+
 fn main() {
   port = settings.port("PORT") else panic("PORT isn't set")
   now = Clock.now()
@@ -67,6 +105,8 @@ fn main() {
     lines = [request(station, now - 1h, body), request(station, now, body)]
     check(port, lines, "new", "Erie: Thunderstorms")
   }
+
+  check_largest_roundup(port, now)
 
   _ = exec.stop(first, :kill, 10s)
   second = start_server(port)
