@@ -45,9 +45,10 @@ pub Entry is Json { writes_null = true }
 
 pub data Reply is Json { caption: Text, stations: List<Entry> }
 
-// Any line that has a report is a report's request, whatever else it has.
+// Any line that has a report is a report's request, whatever else it has. A repeated field is
+// let through here, so that `parse_request` can say what's wrong.
 pub fn is_request(line: [u8]) -> Bool {
-  fields = json.parse_object(line) else return false
+  fields = json.parse_with(line, json.Options { allow_duplicates: true }) catch _ { return false }
   fields.root().get("stations") is not none and fields.root().get("report") is none
 }
 

@@ -1,5 +1,6 @@
 import time
 import ./helpers { body_of, Picks }
+import ./refusal { Refusal }
 import ./report
 
 fn noon() -> Moment { time.parse("2027-01-06T12:00:00Z") else panic("not a time") }
@@ -117,4 +118,10 @@ test "the rules hold of the roundup that goes on the air" (
       )
     }
   }
+}
+
+test "a roundup with a repeated field is refused as a roundup" {
+  line = `{"stations":[{"station":"KORD"}],"units":"us","length":5,"length":6}`
+  expect is_request(line)
+  expect parse_request(line) fails Refusal { error: :bad_request, .. }
 }
