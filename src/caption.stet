@@ -112,20 +112,20 @@ pub spec fn Caption.shows(self, topic: Topic) -> Bool {
   any phrase in @phrases { phrase.fact.topic == topic }
 }
 
-spec fn is_shown(phrases: [Phrase], fact: Fact) -> Bool {
+pub spec fn is_shown(phrases: [Phrase], fact: Fact) -> Bool {
   any phrase in phrases { phrase.fact == fact }
 }
 
-spec fn has_warning(facts: [Fact]) -> Bool {
+pub spec fn has_warning(facts: [Fact]) -> Bool {
   any fact in facts { fact.topic.is_warning }
 }
 
 // The room that these take at their shortest, with a comma and a space after each.
-spec fn tightest(heading: Str, phrases: [Phrase]) -> Int {
+pub spec fn tightest(heading: Str, phrases: [Phrase]) -> Int {
   heading.char_count() + phrases.sum(phrase => phrase.fact.shortest().char_count() + 2)
 }
 
-spec fn spelled(heading: Str, phrases: [Phrase]) -> [u8] {
+pub spec fn spelled(heading: Str, phrases: [Phrase]) -> [u8] {
   last = phrases.last() else return heading.bytes
   if phrases.size == 1 { return heading.bytes + with_capital(last.text.bytes) }
   spelled(heading, phrases[..phrases.size - 1]) + ", ".bytes + last.text.bytes
@@ -221,7 +221,7 @@ pub fn lengthen(heading: Str, edit phrases: List<Phrase>, length: Length) {
   }
 }
 
-spec fn taken(heading: Str, phrases: [Phrase]) -> Int {
+pub spec fn taken(heading: Str, phrases: [Phrase]) -> Int {
   heading.char_count() + phrases.sum(phrase => phrase.text.char_count() + 2)
 }
 

@@ -95,7 +95,7 @@ pub spec fn has_reading(now: Observation, topic: Topic) -> Bool {
   }
 }
 
-spec fn is_grounded(fact: Fact, now: Observation, before: Observation) -> Bool {
+pub spec fn is_grounded(fact: Fact, now: Observation, before: Observation) -> Bool {
   every wording in fact.wordings { has_grounds(wording.bytes, fact.topic, now, before) }
 }
 

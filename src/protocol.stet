@@ -36,7 +36,7 @@ pub fn parse_request(line: [u8]) -> Request {
 }
 
 // The previous report's body, unless it's more than three hours older than the newest.
-spec fn body_to_compare(history: History) -> Str {
+pub spec fn body_to_compare(history: History) -> Str {
   previous = history.previous else return ""
   if history.latest.observed - previous.observed <= 3h { previous.body } else { "" }
 }

@@ -1,7 +1,9 @@
 // Fits several stations' facts into one caption. As for one station, it chooses the facts by their
 // shortest wordings, and only then spends what's left on fuller ones. But a name never gives way.
-import ./caption { Length, Phrase }
-import ./fact { Fact }
+part proofs/roundup
+
+import ./caption { has_warning, is_shown, taken, tightest, Length, Phrase }
+import ./fact { Fact, Topic }
 
 const divider = " | "
 
@@ -28,37 +30,180 @@ data Choice {
 }
 
 pub fn write(towns: [Town], length: Length) -> Roundup {
+  // **Length.** It covers the names and dividers too.
+  claim result.text.char_count() <= length
+
+  // **Whole words, in their own part.** Each is a wording of one of that town's facts.
+  claim result.text.bytes == spelled(result.parts)
+  claim result.parts.size == towns.size
+  claim every at in 0..towns.size { result.parts[at].accounts_for(towns[at]) }
+
+  // **Warnings, and shorter wordings first.**
+  claim result.puts_warnings_first()
+  claim result.drops_only_what_it_must(length)
+
   (warnings, routine) = offers_in_order(towns)
   var choice = Choice {}
   choice.add_what_fits(towns, warnings, length)
   if choice.omitted.is_empty() {
     choice.add_what_fits(towns, routine, length)
   } else {
+    prove choice.omitted[0].fact.topic.is_warning
     choice.omitted.extend(routine)
+    prove choice.omitted[0].fact.topic.is_warning
   }
 
   caption.lengthen("", edit choice.phrases, length - choice.name_room)
   parts = choice.parts(towns)
+  prove every town in 0..towns.size {
+    every fact in parts[town].omitted {
+      if fact.topic.is_warning or not any part in parts { has_warning(part.omitted) } {
+        names_room(towns, choice.owners)
+            + room_brought(towns, choice.owners, town)
+            + tightest("", choice.phrases)
+            + fact.shortest().char_count()
+            - 1
+          > length
+      }
+    }
+  }
+
   text = join(parts)
   Roundup { parts, text }
 }
 
+// Each part that has a phrase is its whole name and then its phrases. The others aren't there.
+pub spec fn spelled(parts: [Part]) -> [u8] {
+  last = parts.last() else return []
+  earlier = spelled(parts[..parts.size - 1])
+  if last.phrases.is_empty() { return earlier }
+  own = last.name.bytes + ": ".bytes + caption.spelled("", last.phrases)
+  if earlier.is_empty() { own } else { earlier + " | ".bytes + own }
+}
+
+// It shows or omits each of this town's facts, and no other.
+pub spec fn Part.accounts_for(self, town: Town) -> Bool {
+  @name == town.name
+    and (every phrase in @phrases {
+      town.facts.has(phrase.fact) and phrase.fact.wordings.has(phrase.text)
+    })
+    and (every fact in @omitted { town.facts.has(fact) })
+    and every fact in town.facts { is_shown(@phrases, fact) or @omitted.has(fact) }
+}
+
+pub spec fn Part.shows(self, topic: Topic) -> Bool {
+  any phrase in @phrases { phrase.fact.topic == topic }
+}
+
+// If any town's warning is left out, no town has a routine fact.
+pub spec fn Roundup.puts_warnings_first(self) -> Bool {
+  if @omits_warning() {
+    every part in @parts {
+      every phrase in part.phrases { is_protected(phrase.fact) }
+    }
+  }
+}
+
+// This doesn't use the table of topics, so a slip there is caught.
+spec fn is_protected(fact: Fact) -> Bool { fact.topic is :tornado | :thunderstorm | :freezing_rain }
+
+// What's left out wouldn't fit with everything at its shortest, or is routine and a warning didn't.
+pub spec fn Roundup.drops_only_what_it_must(self, length: Int) -> Bool {
+  every part in @parts {
+    every fact in part.omitted {
+      if is_protected(fact) or not @omits_warning() {
+        lead_in = if part.phrases.is_empty() { part.name.char_count() + 2 } else { -1 }
+        least_room(@parts) + lead_in + fact.shortest().char_count() > length
+      }
+    }
+  }
+}
+
+spec fn Roundup.omits_warning(self) -> Bool {
+  any part in @parts {
+    any fact in part.omitted { is_protected(fact) }
+  }
+}
+
+// The room that the shown parts take at their shortest, with a divider after each.
+spec fn least_room(parts: [Part]) -> Int {
+  parts.sum(part => part.name_room() + tightest("", part.phrases))
+}
+
+// The name, its colon and a divider, less the comma that's counted after the last phrase.
+spec fn Part.name_room(self) -> Int {
+  if @phrases.is_empty() { 0 } else { @name.char_count() + 3 }
+}
+
 // The warnings, and then the routine facts in turns. The sorts are stable, so ties go by the list.
 fn offers_in_order(towns: [Town]) -> (List<Offer>, List<Offer>) {
-  var warnings = List<Offer>(), routine = List<Offer>()
-  for town in 0..towns.size {
-    (first, rest) = caption.rank(towns[town].facts)
-    for turn, fact in first { warnings.push(Offer { town, turn, fact }) }
-    for at, fact in rest { routine.push(Offer { town, turn: first.size + at, fact }) }
+  claim every offer in result.0 {
+    is_from(towns, offer.town, offer.fact) and offer.fact.topic.is_warning
   }
 
-  warnings.sort_by(offer => -offer.fact.interest)
-  routine.sort_by(offer => (offer.turn, -offer.fact.interest))
-  (warnings, routine)
+  claim every offer in result.1 {
+    is_from(towns, offer.town, offer.fact) and not offer.fact.topic.is_warning
+  }
+
+  claim every town in 0..towns.size {
+    every fact in towns[town].facts {
+      has_offer(result.0, town, fact) or has_offer(result.1, town, fact)
+    }
+  }
+
+  offers = offers_of(towns)
+  warnings = offers.filter(offer => offer.fact.topic.is_warning)
+  routine = offers.filter(offer => not offer.fact.topic.is_warning)
+  (
+    warnings.sorted_by(offer => -offer.fact.interest),
+    routine.sorted_by(offer => (offer.turn, -offer.fact.interest)),
+  )
+}
+
+// Town by town, each in the order of its own caption.
+fn offers_of(towns: [Town]) -> List<Offer> {
+  claim every offer in result { is_from(towns, offer.town, offer.fact) }
+  claim every town in 0..towns.size {
+    every fact in towns[town].facts { has_offer(result, town, fact) }
+  }
+
+  var offers = List<Offer>()
+  for town in 0..towns.size {
+    invariant every offer in offers { is_from(towns, offer.town, offer.fact) }
+    invariant every done in 0..town {
+      every fact in towns[done].facts { has_offer(offers, done, fact) }
+    }
+
+    (warnings, routine) = caption.rank(towns[town].facts)
+    facts = warnings + routine
+    own = List.filled_by(facts.size, turn => Offer { town, turn, fact: facts[turn] })
+    prove every fact in facts { has_offer(own, town, fact) }
+    offers.append(own)
+  }
+
+  offers
 }
 
 // Takes each fact that still fits in its shortest wording, with the name that it brings.
 fn Choice.add_what_fits(edit self, towns: [Town], offers: [Offer], length: Length) {
+  proved require @is_of(towns)
+  proved require every offer in offers { is_from(towns, offer.town, offer.fact) }
+  proved require every phrase in @phrases { phrase.text == phrase.fact.shortest() }
+  proved require @omitted.is_empty() and @name_room + taken("", @phrases) - 2 <= length
+  claim @is_of(towns)
+  claim every phrase in @phrases { phrase.text == phrase.fact.shortest() }
+  claim @name_room + taken("", @phrases) - 2 <= length
+  claim every town: Int, fact: Fact {
+    if (old self).shows(town, fact) { @shows(town, fact) }
+  }
+
+  claim every phrase in @phrases {
+    (old @phrases).has(phrase) or any offer in offers { offer.fact == phrase.fact }
+  }
+
+  claim every offer in offers { @shows(offer.town, offer.fact) or @omitted.has(offer) }
+  claim every offer in @omitted { offers.has(offer) and @length_with(towns, offer) > length }
+
   for offer in offers {
     text = offer.fact.shortest()
     name_room = @name_room + @room_for_name(towns, offer.town)
@@ -81,8 +226,42 @@ fn Choice.room_for_name(self, towns: [Town], town: Size) -> Int {
 
 // A town's facts were offered in the order of its own caption, so they stay in that order.
 fn Choice.parts(self, towns: [Town]) -> List<Part> {
+  proved require @is_of(towns)
+  claim result.size == towns.size
+  claim room_taken(result) == names_room(towns, @owners) + taken("", @phrases)
+  claim least_room(result) == names_room(towns, @owners) + tightest("", @phrases)
+  claim every town in 0..towns.size {
+    result[town].name == towns[town].name
+      and result[town].phrases.is_empty() == not @owners.has(town)
+  }
+
+  claim every town in 0..towns.size {
+    every phrase in result[town].phrases {
+      any at in 0..@phrases.size { @owners[at] == town and @phrases[at] == phrase }
+    }
+  }
+
+  claim every town in 0..towns.size {
+    every fact in result[town].omitted { has_offer(@omitted, town, fact) }
+  }
+
+  claim every at in 0..@phrases.size { result[@owners[at]].phrases.has(@phrases[at]) }
+  claim every offer in @omitted { result[offer.town].omitted.has(offer.fact) }
+
   var parts = towns.map(town => Part { name: town.name })
-  for at, phrase in @phrases { parts[@owners[at]].phrases.push(phrase) }
+  for at, phrase in @phrases {
+    invariant parts.size == towns.size
+    invariant every town in 0..towns.size {
+      parts[town].name == towns[town].name
+        and parts[town].phrases.is_empty() == not @owners[..at].has(town)
+    }
+
+    invariant room_taken(parts) == names_room(towns, @owners[..at]) + taken("", @phrases[..at])
+    invariant least_room(parts) == names_room(towns, @owners[..at]) + tightest("", @phrases[..at])
+
+    parts[@owners[at]].phrases.push(phrase)
+  }
+
   for offer in @omitted { parts[offer.town].omitted.push(offer.fact) }
   parts
 }
@@ -90,9 +269,16 @@ fn Choice.parts(self, towns: [Town]) -> List<Part> {
 fn heading(name: Str) -> Text { name + ": " }
 
 fn join(parts: [Part]) -> Text {
+  claim result.bytes == spelled(parts)
+  claim result.char_count() == max(room_taken(parts) - 3, 0)
+
   var text = ""
-  for part in parts {
+  for at, part in parts {
+    invariant text.bytes == spelled(parts[..at])
+    invariant room_taken(parts[..at]) == if text.is_empty() { 0 } else { text.char_count() + 3 }
+
     if part.phrases.is_empty() { continue }
+    proof heading_comes_first(heading(part.name), part.phrases)
     if not text.is_empty() { text.add(divider) }
     text.add(caption.join(heading(part.name), part.phrases))
   }

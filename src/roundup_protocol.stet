@@ -1,14 +1,18 @@
 // A request for a roundup of several stations, and its reply.
+part proofs/roundup_protocol
+
 import json { Json }
 import unicode
 import ./caption { Length }
 import ./describe
 import ./fact { Topic }
-import ./observation { Reading }
+import ./grammar
+import ./history { History }
+import ./observation { Observation, Reading }
 import ./protocol { Name }
 import ./refusal { refusal }
 import ./report { Station }
-import ./roundup { Part, Town }
+import ./roundup { Part, Roundup, Town }
 import ./state { State }
 import ./units { Units }
 
@@ -68,20 +72,144 @@ fn Listed.name_on_air(self) -> Text {
 }
 
 pub fn reply(request: Request, state: State, now: Moment) -> Reply {
+  spec count = request.stations.size
+
+  // **The caption.** It fits, keeps the rules, and has one part for each station that's shown.
+  claim result.caption.char_count() <= request.length
+  claim result.stations.size == count
+  claim any written: Roundup {
+    result.caption.bytes == roundup.spelled(written.parts)
+      and written.parts.size == count
+      and written.drops_only_what_it_must(request.length)
+      and written.puts_warnings_first()
+      and every at in 0..count {
+        is_answered(
+          request.stations[at],
+          result.stations[at],
+          written.parts[at],
+          state,
+          now,
+          request.max_age,
+        )
+      }
+  }
+
   var towns = List<Town>(), entries = List<Entry>()
-  for listed in request.stations {
+  for at, listed in request.stations {
+    invariant towns.size == at and entries.size == at
+    invariant every done in 0..at {
+      is_looked_up(request.stations[done], entries[done], towns[done], state, now, request.max_age)
+    }
+
     (town, entry) = look_up(listed, request, state, now)
     towns.push(town)
     entries.push(entry)
   }
 
   written = roundup.write(towns, request.length)
-  for at, part in written.parts { entries[at].note_outcome(part) }
-  Reply { caption: written.text, stations: entries }
+  stations = List.filled_by(entries.size, at => entries[at].with_outcome(written.parts[at]))
+  prove every at in 0..count {
+    is_answered(request.stations[at], stations[at], written.parts[at], state, now, request.max_age)
+  } by {
+    outcome_answers(
+      request.stations[at],
+      entries[at],
+      towns[at],
+      written.parts[at],
+      stations[at],
+      state,
+      now,
+      request.max_age,
+    )
+  }
+
+  Reply { caption: written.text, stations }
+}
+
+// The entry and the part are this station's, and say only what its own fresh report does.
+spec fn is_answered(
+  listed: Listed,
+  entry: Entry,
+  part: Part,
+  state: State,
+  now: Moment,
+  max_age: Int,
+) -> Bool {
+  opaque
+  is_named(listed, part.name)
+    and entry.omitted == part.omitted.map(fact => fact.topic)
+    and entry.is_about(listed, state, now, max_age)
+    and match fresh_history(listed, state, now, max_age) {
+      none => part.phrases.is_empty() and part.omitted.is_empty()
+      some(history) => is_true_to(part, history)
+        and entry.status
+          == if not part.phrases.is_empty() {
+            Status.shown
+          } else if part.omitted.is_empty() {
+            :no_readings
+          } else {
+            :no_room
+          }
+    }
+}
+
+spec fn is_named(listed: Listed, name: Str) -> Bool {
+  given = unicode.trim(listed.name)
+  name == if given == "" { listed.station.upper_ascii() } else { given }
+}
+
+// All but what depends on the room.
+spec fn Entry.is_about(self, listed: Listed, state: State, now: Moment, max_age: Int) -> Bool {
+  saved = state.saved(listed.code())
+  @station == listed.station.upper_ascii()
+    and @observed == saved?.latest.observed
+    and match fresh_history(listed, state, now, max_age) {
+      none => @status == (if saved is none { Status.unknown } else { :stale })
+        and @missing.is_empty()
+        and @unread.is_empty()
+      some(history) =>
+        @missing == newest_of(history).missing() and @unread == newest_of(history).unread
+    }
+}
+
+// The station's history, unless there's none or it's stale.
+spec fn fresh_history(listed: Listed, state: State, now: Moment, max_age: Int) -> History? {
+  history = try state.saved(listed.code())
+  if (now - history.latest.observed).micros() <= max_age * 60_000_000 { history } else { none }
+}
+
+spec fn newest_of(history: History) -> Observation { observation.decode(history.latest.body) }
+
+spec fn earlier_of(history: History) -> Observation {
+  observation.decode(protocol.body_to_compare(history))
+}
+
+// Each phrase has grounds in these reports, and each reading and warning is shown or omitted.
+spec fn is_true_to(part: Part, history: History) -> Bool {
+  (every phrase in part.phrases {
+    describe.has_grounds(
+      phrase.text.bytes,
+      phrase.fact.topic,
+      newest_of(history),
+      earlier_of(history),
+    )
+  })
+    and every topic: Topic {
+      if is_reported(history, topic) {
+        part.shows(topic) or any fact in part.omitted { fact.topic == topic }
+      }
+    }
+}
+
+spec fn is_reported(history: History, topic: Topic) -> Bool {
+  describe.has_reading(newest_of(history), topic)
+    or grammar.reports(observation.observed_groups(history.latest.body), topic)
 }
 
 // What a station has to say, and its entry as it stands if none of that is shown.
 fn look_up(listed: Listed, request: Request, state: State, now: Moment) -> (Town, Entry) {
+  claim is_looked_up(listed, result.1, result.0, state, now, request.max_age)
+
   station = listed.code()
   silent = Town { name: listed.name_on_air(), facts: [] }
   history = state.history(station) else return (silent, Entry { station, status: :unknown })
@@ -98,7 +226,7 @@ fn look_up(listed: Listed, request: Request, state: State, now: Moment) -> (Town
   (Town { ..silent, facts }, entry)
 }
 
-fn Entry.note_outcome(edit self, part: Part) {
-  if not part.phrases.is_empty() { @status = :shown }
-  @omitted = part.omitted.map(fact => fact.topic)
+fn Entry.with_outcome(self, part: Part) -> Entry {
+  status = if part.phrases.is_empty() { @status } else { :shown }
+  Entry { ..self, status, omitted: part.omitted.map(fact => fact.topic) }
 }

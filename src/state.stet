@@ -29,7 +29,14 @@ pub State is saved_state.Stored {
 
 pub fn State.new() -> State { State {} }
 
-pub fn State.history(self, station: Station) -> History? { @stations.get(station) }
+// The station's row, for claims in other modules.
+pub spec fn State.saved(self, station: Station) -> History? { @stations.row(station) }
+
+pub fn State.history(self, station: Station) -> History? {
+  claim result == @saved(station)
+
+  @stations.get(station)
+}
 
 // Returns what became of the report, and the station's history after that.
 pub fn State.file(edit self, station: Station, report: Report) -> (Filing, History) {

@@ -66,6 +66,15 @@ spec fn Answer.is_sent_as(self, bytes: [u8]) -> Bool {
 }
 
 fn respond(line: [u8]) -> Answer fails Refusal {
+  claim if succeeds {
+    match result {
+      :report(reply) => any file_report(sent) returned given { sent == line and given == reply }
+      :roundup(reply) => any round_up(sent) returned given { sent == line and given == reply }
+    }
+  }
+
+  claim if round_up called { file_report never called }
+
   if roundup_protocol.is_request(line) {
     :roundup(round_up(line))
   } else {
@@ -75,6 +84,18 @@ fn respond(line: [u8]) -> Answer fails Refusal {
 
 // A report is on disk before it's answered, so the state on disk has all that this has to take in.
 fn round_up(line: [u8]) -> roundup_protocol.Reply fails Refusal {
+  // It changes nothing that's saved.
+  claim never uses saved_state.Store except [saved_state.Database.state]
+
+  // The reply is for this line's request, and for what was saved as it was answered.
+  claim if succeeds {
+    any roundup_protocol.parse_request(parsed_line) returned request {
+      parsed_line == line and any saved_state.Database<State>.state(_) returned saved {
+        any Clock.now() returned now { result == roundup_protocol.reply(request, saved.value, now) }
+      }
+    }
+  }
+
   request = roundup_protocol.parse_request(line)
   roundup_protocol.reply(request, database.state().value, Clock.now())
 }
