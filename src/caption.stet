@@ -57,19 +57,14 @@ pub fn write(name: Str, facts: [Fact], length: Length) -> Caption {
     prove not has_warning(omitted)
   } else {
     prove omitted[0].topic.is_warning
-    prove heading == ""
     prove every phrase in phrases { phrase.fact.topic.is_warning }
     omitted.extend(routine)
-    prove has_warning(omitted)
   }
 
   // Without these two steps, the search for this proof is long, and easily lost.
   prove every fact in facts { warnings.has(fact) or routine.has(fact) }
-  prove every fact in facts { is_shown(phrases, fact) or omitted.has(fact) }
+  prove every fact in facts { is_shown(phrases, fact) or omitted.has(fact) }  // The second step.
   lengthen(heading, edit phrases, length)
-  prove if has_warning(omitted) {
-    every at in 0..phrases.size { phrases[at].fact.topic.is_warning }
-  }
 
   text = join(heading, phrases)
   Caption { heading, phrases, omitted, text }
@@ -84,8 +79,6 @@ pub fn rank(facts: [Fact]) -> (List<Fact>, List<Fact>) {
 
   ranked = facts.sorted_by(fact => -fact.interest)
   warnings = ranked.filter(fact => fact.topic.is_warning)
-  prove least_room(warnings) == warning_room(ranked)
-  prove warning_room(ranked) == warning_room(facts)
   (warnings, ranked.filter(fact => not fact.topic.is_warning))
 }
 

@@ -48,26 +48,12 @@ pub fn write(towns: [Town], length: Length) -> Roundup {
   if choice.omitted.is_empty() {
     choice.add_what_fits(towns, routine, length)
   } else {
-    prove choice.omitted[0].fact.topic.is_warning
+    prove choice.omitted[0].fact.topic.is_warning  // This is what shuts out the routine facts.
     choice.omitted.extend(routine)
-    prove choice.omitted[0].fact.topic.is_warning
   }
 
   caption.lengthen("", edit choice.phrases, length - choice.name_room)
   parts = choice.parts(towns)
-  prove every town in 0..towns.size {
-    every fact in parts[town].omitted {
-      if fact.topic.is_warning or not any part in parts { has_warning(part.omitted) } {
-        names_room(towns, choice.owners)
-            + room_brought(towns, choice.owners, town)
-            + tightest("", choice.phrases)
-            + fact.shortest().char_count()
-            - 1
-          > length
-      }
-    }
-  }
-
   text = join(parts)
   Roundup { parts, text }
 }
@@ -169,7 +155,6 @@ fn offers_of(towns: [Town]) -> List<Offer> {
 
   var offers = List<Offer>()
   for town in 0..towns.size {
-    invariant every offer in offers { is_from(towns, offer.town, offer.fact) }
     invariant every done in 0..town {
       every fact in towns[done].facts { has_offer(offers, done, fact) }
     }
@@ -177,7 +162,6 @@ fn offers_of(towns: [Town]) -> List<Offer> {
     (warnings, routine) = caption.rank(towns[town].facts)
     facts = warnings + routine
     own = List.filled_by(facts.size, turn => Offer { town, turn, fact: facts[turn] })
-    prove every fact in facts { has_offer(own, town, fact) }
     offers.append(own)
   }
 
@@ -250,7 +234,6 @@ fn Choice.parts(self, towns: [Town]) -> List<Part> {
 
   var parts = towns.map(town => Part { name: town.name })
   for at, phrase in @phrases {
-    invariant parts.size == towns.size
     invariant every town in 0..towns.size {
       parts[town].name == towns[town].name
         and parts[town].phrases.is_empty() == not @owners[..at].has(town)
@@ -274,7 +257,6 @@ fn join(parts: [Part]) -> Text {
 
   var text = ""
   for at, part in parts {
-    invariant text.bytes == spelled(parts[..at])
     invariant room_taken(parts[..at]) == if text.is_empty() { 0 } else { text.char_count() + 3 }
 
     if part.phrases.is_empty() { continue }

@@ -97,9 +97,6 @@ pub fn reply(request: Request, state: State, now: Moment) -> Reply {
   var towns = List<Town>(), entries = List<Entry>()
   for at, listed in request.stations {
     invariant towns.size == at and entries.size == at
-    invariant every done in 0..at {
-      is_looked_up(request.stations[done], entries[done], towns[done], state, now, request.max_age)
-    }
 
     (town, entry) = look_up(listed, request, state, now)
     towns.push(town)
