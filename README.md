@@ -1,6 +1,6 @@
 # Weather Codes to Captions
 
-A TCP server that turns airport weather reports (METAR and SPECI) into short on-air captions. It decodes the wind, visibility, weather, cloud and temperature, compares them with the station's previous report, and fits what viewers would care about most into the length that you ask for.
+A TCP server that turns airport weather reports (METAR and SPECI) into short on-air captions. It decodes the wind, visibility, weather, cloud and temperature, compares them with the station's previous report, and fits what viewers would care about most into the length that you ask for. It can also round up several stations in one caption.
 
 ## Running it
 
@@ -24,6 +24,8 @@ The reply, apart from its time, is:
 
 Each request and each reply is one line of JSON, in UTF-8, that ends with a newline. Every request gets one reply, in order, so you can stream them without waiting. Keep reading the replies as you go: once a few megabytes are unread, the server stops taking requests, and after a minute it closes the connection. Blank lines are ignored, and a connection may be silent for three hours.
 
+### A report
+
 | Request | |
 |-|-|
 | `report` | One report, from its station and time on. It may begin with METAR or SPECI. |
@@ -44,13 +46,46 @@ Of two reports for one time, a marked correction beats the original, and CCB bea
 
 Times decide which report is newest, even if one was sent early. If the 12:00 report comes at 11:50, a special report of a thunderstorm at 11:55 is `older`, and **that storm goes unshown** until a newer report has it. It doesn't lead to "storms have passed" either, since a report that arrives after the newest, dated 15 minutes or less before it, isn't kept for comparing.
 
-Reports don't expire, so a reply may describe a storm from weeks ago, and only `observed` says when. A NIL for a later time is the newest report, and replaces even a fresh storm with "No readings available".
+Reports don't expire, so a report's reply may describe a storm from weeks ago, and only `observed` says when. A NIL for a later time is the newest report, and replaces even a fresh storm with "No readings available".
+
+### A roundup
+
+A roundup has `stations` in place of `report` and `name`. It files nothing, and takes in every report that was answered before it, or sent earlier on its connection.
+
+    {"stations":[{"station":"KRFD","name":"Rockford"},{"station":"KORD","name":"Chicago"}],"units":"us","length":33,"max_age":90}
+
+With a fine day in Rockford and a storm in Chicago, the reply is this, on one line:
+
+    {"caption":"Rockford: 77°F | Chicago: Thunder","stations":[
+      {"station":"KRFD","status":"shown","observed":"2027-01-06T17:54:00.000Z","omitted":["sky","wind","visibility"],"missing":[],"unread":[]},
+      {"station":"KORD","status":"shown","observed":"2027-01-06T17:51:00.000Z","omitted":["gusts","rain","temperature","wind","visibility","sky"],"missing":[],"unread":[]}]}
+
+| Request | |
+|-|-|
+| `stations` | 1 to 20 different stations, in the caption's order. Each has a `station`, in either case, and may have a `name`. With no name, or a blank one, it goes by its code. |
+| `units` | As for a report. |
+| `length` | The most characters that the whole caption may have. **29 characters don't assure a roundup's warnings,** since a name never gives way, and each station needs room of its own. Look for them in `omitted`. |
+| `max_age` | Optional, and 90 by default. A station is stale if its newest report is dated more than this many minutes ago, from 1 to 1,440. |
+
+Every station's warnings are offered room first, and if one doesn't fit, no station gets a routine fact. Routine facts then go in turns: every station's first fact, then every station's second, and so on, with warnings counted as a station's first. Spare room goes to fuller wordings. With nothing to show, the caption is empty.
+
+The reply has an entry for each station, in the list's order. Its fields mean what they do in a report's reply, except that `status` is the first of these that applies:
+
+| Status | |
+|-|-|
+| `unknown` | No report is held. `observed` is null, and the three lists are empty. |
+| `stale` | The newest report is too old. `observed` is given, and the three lists are empty. |
+| `no_readings` | It has nothing to say, so `omitted` is empty. |
+| `no_room` | None of its facts is shown. |
+| `shown` | It has a part in the caption. |
+
+### Refusals
 
 A refusal is `{"error":"…","message":"…"}`:
 
 | Error | |
 |-|-|
-| `bad_request` | The JSON is malformed, or a field is missing, unknown or out of range. |
+| `bad_request` | The JSON is malformed, a field is missing, unknown or out of range, or a station is listed twice. |
 | `bad_report` | The report doesn't begin with a station and a time. |
 | `future` | The report is dated more than 15 minutes ahead. |
 | `unavailable` | The report couldn't be saved. It's safe to send it again. |
@@ -59,7 +94,7 @@ A refusal is `{"error":"…","message":"…"}`:
 
 ## What's proved
 
-These hold of each reply, starting from the text of the station's saved reports. src/grammar.stet says what a well-formed group is, and src/vocabulary.stet lists the words. Both are for claims alone, so a new code or word has to be added there too. The observation ends at the remarks, a marked forecast, or the first unread group after the pressure.
+These hold of each report's reply, starting from the text of the station's saved reports. src/grammar.stet says what a well-formed group is, and src/vocabulary.stet lists the words. Both are for claims alone, so a new code or word has to be added there too. The observation ends at the remarks, a marked forecast, or the first unread group after the pressure.
 
 - **Length.** A caption is never longer than the length that was asked for.
 - **Whole words.** A caption is the whole name or none of it, and then figures and whole words from the list. It never stops at the name. That the figures are right, and that the words are in a sensible order, is only tested.
@@ -71,7 +106,16 @@ These hold of each reply, starting from the text of the station's saved reports.
 - **Unread groups.** Each group of the observation is listed in `unread`, or is decoded, or is a placeholder or only for pilots. All that follows an "=" is listed. From an unread group after the pressure up to the remarks or a marked forecast, nothing gives weather or a reading or takes the sky away, and all is listed but placeholders and what's only for pilots. Within the observation, a wind, visibility, temperature or weather that can be read is decoded whatever the other groups are, though of two winds, visibilities or temperatures only one is. So is the sky, unless a layer is missing or garbled. Here it's the decoder that says which groups can be read or passed over, and so where the observation ends. Apart from warnings, that's only tested.
 - **The newest report.** A station's newest report is replaced exactly when one comes with a later time, or a later revision for the same time, or the same time and revision and a text that begins with all of its own and goes on. That it never goes back is also checked before each save.
 - **The previous report.** When a later time takes over, the newest report becomes the previous one. An older report takes that place exactly when it's newer than the previous one, if there is one, and either has that one's time or is dated over 15 minutes before the newest.
-- **What's sent.** Each answer to a line that was read is the JSON of a refusal, or of the reply for that request and for the station's history just after its report was filed. So an older report is answered with the newest one's caption.
+- **What's sent.** Each answer to a line that was read is the JSON of a refusal, or of the reply for that request. For a report, that's the reply for the station's history just after its report was filed. So an older report is answered with the newest one's caption.
+
+These hold of each roundup, starting from the saved reports and the clock as it's answered:
+
+- **Length and whole words.** The caption is never longer than was asked for. It's just the shown stations' parts, in the list's order, with " | " between them. A part is that station's whole name or its code, ": ", and then figures and whole words from the list. No name stands alone.
+- **Its own weather.** A part gives a reading, a topic of weather or a change only if that station's own reports have grounds for it, under the rules above on missing readings and changes. An unknown or stale station has no part.
+- **Warnings.** Each well-formed warning in a fresh station's observation, and each topic that has a reading, is shown or listed in `omitted`. If any station's warning is omitted, the caption has nothing but names and other warnings.
+- **Dropping facts.** A fact is left out only if it wouldn't fit beside what's shown, with the name that it brings and everything in its shortest wording, or if it's routine and a warning didn't fit.
+- **Entries.** Each station's `status`, `observed`, `missing` and `unread` are as described above. `no_readings` is never given to a station with a reading or weather.
+- **Nothing is saved.** Answering a roundup only reads the store.
 
 The proofs assume that Stet's libraries, such as the store, work as their authors say. They don't rule out a panic, or say that a request is answered.
 
@@ -81,5 +125,7 @@ The proofs assume that Stet's libraries, such as the store, work as their author
 - That well-formed routine groups are recognized, that garbled ones aren't, and that `unread` lists nothing else. The tests use reports that were written by hand, mixed and damaged, and no real feed.
 - The figures and units, including every temperature and speed, the plus on a speed that's past the limit, and that no wind or visibility is rounded to zero.
 - The wording of each kind of weather and sky, the ranking of routine facts, and how large a change has to be.
-- The reply's `status`. The server is compared with a plain list of all that was sent.
+- A roundup's turns, its ties, the order of each station's facts, and who gets the spare room. They're compared with a slow model, and a roundup of one station is compared with its own caption.
+- Which requests are roundups, which of those are refused, and that one takes in every report that was answered before it.
+- The `status` of a report's reply. The server is compared with a plain list of all that was sent.
 - The protocol, including the refusal of a line that's too long, that each request gets its reply, and that reports survive crashes, power failures and clients that send at once.
