@@ -109,7 +109,7 @@ pub spec fn is_shown(phrases: [Phrase], fact: Fact) -> Bool {
   any phrase in phrases { phrase.fact == fact }
 }
 
-pub spec fn has_warning(facts: [Fact]) -> Bool {
+spec fn has_warning(facts: [Fact]) -> Bool {
   any fact in facts { fact.topic.is_warning }
 }
 

@@ -2,7 +2,7 @@
 // shortest wordings, and only then spends what's left on fuller ones. But a name never gives way.
 part proofs/roundup
 
-import ./caption { has_warning, is_shown, taken, tightest, Length, Phrase }
+import ./caption { is_shown, taken, tightest, Length, Phrase }
 import ./fact { Fact, Topic }
 
 const divider = " | "
