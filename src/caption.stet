@@ -18,7 +18,7 @@ pub data Caption {
 }
 
 // Facts of the same interest stay in the order given. An empty name is left out.
-pub fn write(name: Str, facts: [Fact], length: Length) -> Caption {
+pub fn write(name: Str, facts: [Fact], length: Length, temperature_first: Bool = false) -> Caption {
   // **Length.** A caption is never longer than was asked for.
   claim result.text.char_count() <= length
 
@@ -42,7 +42,7 @@ pub fn write(name: Str, facts: [Fact], length: Length) -> Caption {
   // **Shorter wordings first.**
   claim result.drops_only_what_it_must(length)
 
-  (warnings, routine) = rank(facts)
+  (warnings, routine) = rank(facts, temperature_first)
 
   // The name has to leave room for every warning, or if there are none, for the leading fact.
   heading = heading_for(
@@ -65,21 +65,28 @@ pub fn write(name: Str, facts: [Fact], length: Length) -> Caption {
   prove every fact in facts { warnings.has(fact) or routine.has(fact) }
   prove every fact in facts { is_shown(phrases, fact) or omitted.has(fact) }  // The second step.
   lengthen(heading, edit phrases, length)
+  if temperature_first { put_temperature_first(edit phrases) }
 
   text = join(heading, phrases)
   Caption { heading, phrases, omitted, text }
 }
 
-// The warnings and the routine facts, each with the most interesting first.
-pub fn rank(facts: [Fact]) -> (List<Fact>, List<Fact>) {
+// The warnings and the routine facts, each with the most interesting first. A temperature that's
+// asked for first leads only the routine facts, so that it never takes a warning's room.
+pub fn rank(facts: [Fact], temperature_first: Bool) -> (List<Fact>, List<Fact>) {
   claim every fact in result.0 { facts.has(fact) and fact.topic.is_warning }
   claim every fact in result.1 { facts.has(fact) and not fact.topic.is_warning }
   claim every fact in facts { result.0.has(fact) or result.1.has(fact) }
   claim least_room(result.0) == warning_room(facts)
 
-  ranked = facts.sorted_by(fact => -fact.interest)
+  ranked = facts.sorted_by(fact => (not is_promoted(fact, temperature_first), -fact.interest))
   warnings = ranked.filter(fact => fact.topic.is_warning)
   (warnings, ranked.filter(fact => not fact.topic.is_warning))
+}
+
+// Whether it's offered room before the other routine facts, whatever their interest.
+pub fn is_promoted(fact: Fact, temperature_first: Bool) -> Bool {
+  temperature_first and fact.topic is :temperature
 }
 
 // The text is just the heading and the phrases, and it never stops at the name.
@@ -212,6 +219,17 @@ pub fn lengthen(heading: Str, edit phrases: List<Phrase>, length: Length) {
       }
     }
   }
+}
+
+// The sort is stable, so the other phrases stay in their order.
+pub fn put_temperature_first(edit phrases: List<Phrase>) {
+  phrases.sort_by(phrase => place(phrase.fact.topic))
+}
+
+table place(topic: Topic) -> Int {
+  :temperature        => 0
+  :temperature_change => 1
+  else                => 2
 }
 
 pub spec fn taken(heading: Str, phrases: [Phrase]) -> Int {

@@ -51,6 +51,39 @@ test "a name too long for the caption is left out whole" {
   expect write("Zürich", [cold], 12).text == "Zürich: 31°F"
 }
 
+const colder = Fact {
+  topic: :temperature_change,
+  interest: 50,
+  wordings: ["down 7° in an hour", "down 7°"],
+}
+
+test "a temperature that goes first is written ahead of a warning, but never takes its room" {
+  (length, text) = each(
+    (25, "Erie: 31°F, thunderstorms"),
+    (19, "Erie: 31°F, thunder"),
+    (18, "Erie: T-storms"),
+    (12, "T-storms"),
+    (6, ""),
+  )
+  expect write("Erie", [cold, wind, thunder], length, temperature_first: true).text == text
+}
+
+test "a change in temperature is written second, but waits for its room and its fuller wording" {
+  (length, text) = each(
+    (60, "31°F, down 7° in an hour, thunderstorms, west wind at 30 mph"),
+    (52, "31°F, down 7°, thunderstorms, west wind at 30 mph"),
+    (35, "31°F, down 7°, thunder, wind 30 mph"),
+    (26, "31°F, thunder, wind 30 mph"),
+    (22, "31°F, down 7°, thunder"),
+  )
+  expect write("", [cold, colder, wind, thunder], length, temperature_first: true).text == text
+}
+
+test "a temperature that goes first is omitted after the warnings, and before the rest" {
+  expect write("", [cold, colder, wind, thunder], 6, temperature_first: true).omitted
+    == [thunder, cold, wind, colder]
+}
+
 type Small = Int where 1 <= it <= 9
 type Room = Int where 1 <= it <= 70
 
@@ -59,6 +92,7 @@ test "any caption fits, is made of whole wordings, and drops only what it must" 
   given: [(Topic, Small, Small, Small)],
   name_size: u8,
   length: Room,
+  temperature_first: Bool,
 ) {
   facts = given.map(((topic, interest, a, b)) => Fact {
     topic,
@@ -67,7 +101,7 @@ test "any caption fits, is made of whole wordings, and drops only what it must" 
   })
 
   name = "Ñ".repeat(name_size % 20)
-  caption = write(name, facts, length)
+  caption = write(name, facts, length, temperature_first)
   expect caption.text.char_count() <= length
   expect caption.heading == "" or caption.heading == "{name}: "
   expect caption.text == caption.heading + caption.phrases.map(phrase => phrase.text).join(", ")

@@ -25,6 +25,7 @@ pub fn write(
   gap: Duration,
   units: Units,
   length: Length,
+  temperature_first: Bool = false,
 ) -> Caption {
   claim result.text.char_count() <= length
   claim result.is_spelled_out(name.bytes) and result.drops_only_what_it_must(length)
@@ -45,7 +46,12 @@ pub fn write(
   }
 
   found = facts(now, before, gap, units)
-  caption.write(name, if found.is_empty() { [no_readings] } else { found }, length)
+  caption.write(
+    name,
+    if found.is_empty() { [no_readings] } else { found },
+    length,
+    temperature_first,
+  )
 }
 
 // The warning is shown, or else there are under 29 characters, and only other warnings have any.

@@ -1,7 +1,7 @@
 // One thing that a caption could say.
 import json { Json }
 
-// A warning always comes before the other topics, and before the station's name.
+// A warning always gets its room before the other topics, and before the station's name.
 pub table Topic      | is_warning: Bool {
   tornado            | true
   thunderstorm       | true

@@ -534,3 +534,109 @@ test "a station goes stale as the clock runs" {
     expect statuses(round_up([chicago], 60)) == "stale"
   })
 }
+
+// The request with a `temperature_first`, whose value is given as JSON.
+fn with_first(line: Str, value: Str = "true") -> Text {
+  line.trim_suffix("}") + `,"temperature_first":` + value + "}"
+}
+
+const bitter = "KDEN 010850Z 33022G34KT 10SM CLR M17/M24 A2990"
+const no_temperature = "KGYY 010850Z 18010KT 10SM -RA OVC040 ///// A2990"
+
+fn ask_first(report: Str, name: Str, length: Int) -> Text {
+  send("a", with_first(request(report, name, length: length)))
+}
+
+fn caption_first(report: Str, name: Str, length: Int) -> Text {
+  field(ask_first(report, name, length), "caption")
+}
+
+test "the temperature goes first, for just the request that asks" {
+  with_server(() => {
+    expect caption_first(bitter, "Denver", 25) == "Denver: 1°F, gusts 39 mph"
+    reply = ask_first(bitter, "Denver", 24)
+    expect field(reply, "caption") == "Denver: 1°F, wind 25 mph"
+    expect reply.contains(`"omitted":["gusts","sky","visibility"]`)
+
+    usual = request(bitter, "Denver", length: 24)
+    for line in [usual, with_first(usual, "false")] {
+      expect field(send("a", line), "caption") == "Denver: Gusts to 39 mph"
+    }
+  })
+}
+
+test "the name gives way to a temperature that goes first" {
+  with_server(() => {
+    expect caption_first(bitter, "Denver", 11) == "Denver: 1°F"
+    expect caption_first(bitter, "Denver", 10) == "1°F, clear"
+    expect ask_first(bitter, "Denver", 2)
+      .contains(`"caption":"","omitted":["temperature","gusts","wind","sky","visibility"]`)
+  })
+}
+
+test "the temperature is written before a storm, and never in place of it" {
+  with_server(() => {
+    for (length, caption) in [
+      (
+        400,
+        "Chicago: 70°F, thunderstorms, gusts to 40 mph, heavy rain, west wind at 23 mph, visibility 2 miles, mostly cloudy",
+      ),
+      (22, "Chicago: 70°F, thunder"),
+      (21, "Chicago: T-storms"),
+      (16, "Chicago: Thunder"),
+      (13, "70°F, thunder"),
+      (12, "T-storms"),
+      (6, ""),
+    ] {
+      expect caption_first("KORD 010850Z {storm}", "Chicago", length) == caption
+    }
+  })
+}
+
+test "a change follows a temperature that goes first, if its own rank finds it room" {
+  with_server(() => {
+    _ = ask_first("KPIA 010750Z {fine}", "Peoria", 400)
+    wet = "KPIA 010850Z 18010KT 10SM +RA OVC040 21/18 A2990"
+    expect caption_first(wet, "Peoria", 400)
+      == "Peoria: 70°F, down 7° in an hour, heavy rain starting, overcast, south wind at 12 mph, visibility 10 miles"
+    expect caption_first(wet, "Peoria", 33) == "Peoria: 70°F, down 7°, heavy rain"
+    expect caption_first(wet, "Peoria", 24) == "Peoria: 70°F, heavy rain"
+  })
+}
+
+test "a station with no temperature has none to put first" {
+  with_server(() => {
+    reply = ask_first(no_temperature, "Gary", 400)
+    expect field(reply, "caption")
+      == "Gary: Light rain, overcast, south wind at 12 mph, visibility 10 miles"
+    expect reply.contains(`"missing":["temperature"]`)
+  })
+}
+
+test "the same reports are kept with or without temperature_first" (reports: [(Sent, Bool); 4]) {
+  with_server(() => {
+    sent = reports[..].map(((one, _)) => Sent { ..one, airport: :chicago })
+    for at, one in sent {
+      reply = send("a", with_first(request(one.text()), "{reports[at].1}"))
+      expect field(reply, "status") == expected_status(one, sent[..at])
+    }
+
+    power_loss()
+    start([])
+    newest = newest_of(sent) else panic("four were sent")
+    reply = send("b", request(newest.text(), units: "metric"))
+    expect field(reply, "status") == "repeat"
+    expect field(reply, "caption") == expected_caption(newest, sent)
+  })
+}
+
+test "a temperature_first that isn't true or false is refused, and its report isn't kept" {
+  with_server(() => {
+    line = request("KUGN 010850Z {fine}")
+    for value in [`"yes"`, "1", "null", `"true"`] {
+      expect field(send("a", with_first(line, value)), "error") == "bad_request"
+    }
+
+    expect field(send("a", line), "status") == "new"
+  })
+}

@@ -14,7 +14,13 @@ import ./units { Units }
 pub type Name = Text
   where not it.chars.any(c => c.is_unsafe_to_print()), "can't have control characters"
 
-pub data Request is Json { report: Text, name: Name = "", units: Units, length: Length }
+pub data Request is Json {
+  report: Text,
+  name: Name = "",
+  units: Units,
+  length: Length,
+  temperature_first: Bool = false,
+}
 
 // All but the status is about the station's newest report, which may not be the one that was sent.
 pub data Reply is Json {
@@ -84,7 +90,8 @@ pub fn reply(request: Request, station: Station, status: Filing, history: Histor
   now = observation.decode(history.latest.body)
   (before, gap) = earlier_observation(history)
   name = unicode.trim(request.name)
-  written = describe.write(name, now, before, gap, request.units, request.length)
+  written =
+    describe.write(name, now, before, gap, request.units, request.length, request.temperature_first)
   Reply {
     station,
     status,

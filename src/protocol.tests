@@ -3,13 +3,20 @@ import ./helpers { body_of, pick, temperatures, visibilities, winds, Picks }
 import ./report
 
 // The reply to the second report, which comes an hour after the first.
-fn reply_after(before: Str, body: Str, name: Name, units: Units, length: Length) -> Reply {
+fn reply_after(
+  before: Str,
+  body: Str,
+  name: Name,
+  units: Units,
+  length: Length,
+  temperature_first: Bool = false,
+) -> Reply {
   now = time.parse("2027-01-06T18:00:00Z") else panic("not a time")
   var history = History(report.parse("KORD 061651Z {before}", now).1)
   text = "KORD 061751Z {body}"
   (station, sent) = report.parse(text, now)
   status = history.file(sent)
-  reply(Request { report: text, name, units, length }, station, status, history)
+  reply(Request { report: text, name, units, length, temperature_first }, station, status, history)
 }
 
 const fair = "18012KT 10SM BKN040 24/19 A2980"
@@ -52,9 +59,11 @@ test "the rules hold of the text that goes on the air" (
   now: Picks,
   units: Units,
   length: Room,
+  temperature_first: Bool,
 ) {
   body = body_of(now)
-  caption = reply_after(body_of(before), body, "Saint Louis", units, length).caption.lower_ascii()
+  sent = reply_after(body_of(before), body, "Saint Louis", units, length, temperature_first)
+  caption = sent.caption.lower_ascii()
   expect caption.char_count() <= length
 
   words = caption.replace(",", "").replace(":", "").words().map(word => "{word}")
@@ -80,6 +89,33 @@ test "the rules hold of the text that goes on the air" (
 
   if pick(visibilities, now[1]) is "" | "////" { expect not caption.contains("vis") }
   expect not words.has("0")
+}
+
+test "a temperature that goes first leads, and gives way only to warnings and the name beside them" (
+  before: Picks,
+  now: Picks,
+  units: Units,
+) {
+  for length in 1..=60 {
+    usual = reply_after(body_of(before), body_of(now), "Erie", units, length)
+    sent =
+      reply_after(body_of(before), body_of(now), "Erie", units, length, temperature_first: true)
+    expect sent == Reply { ..usual, caption: sent.caption, omitted: sent.omitted }
+    expect sent.omitted.filter(topic => topic.is_warning)
+      == usual.omitted.filter(topic => topic.is_warning)
+
+    has_storm_or_ice = body_of(now).contains("TS") or body_of(now).contains("FZ")
+    if sent.missing.has(:temperature) {
+      expect sent == usual
+    } else if sent.omitted.has(:temperature) {
+      // The most that it needs is "Erie: -25°C, thunder, icy drizzle", or else "-25°C".
+      expect length < if has_storm_or_ice { 33 } else { 5 }
+      expect usual.omitted.has(:temperature)
+    } else {
+      lead = sent.caption.trim_prefix("Erie: ").cut(',').0
+      expect lead.ends_with("°F") or lead.ends_with("°C")
+    }
+  }
 }
 
 test "a damaged report still gets a caption that fits" (

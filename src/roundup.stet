@@ -159,7 +159,7 @@ fn offers_of(towns: [Town]) -> List<Offer> {
       every fact in towns[done].facts { has_offer(offers, done, fact) }
     }
 
-    (warnings, routine) = caption.rank(towns[town].facts)
+    (warnings, routine) = caption.rank(towns[town].facts, temperature_first: false)
     facts = warnings + routine
     own = List.filled_by(facts.size, turn => Offer { town, turn, fact: facts[turn] })
     offers.append(own)
