@@ -634,9 +634,52 @@ test "a temperature_first that isn't true or false is refused, and its report is
   with_server(() => {
     line = request("KUGN 010850Z {fine}")
     for value in [`"yes"`, "1", "null", `"true"`] {
-      expect field(send("a", with_first(line, value)), "error") == "bad_request"
+      for asked in [line, roundup_request([chicago], 60)] {
+        expect field(send("a", with_first(asked, value)), "error") == "bad_request"
+      }
     }
 
     expect field(send("a", line), "status") == "new"
+  })
+}
+
+fn round_up_first(towns: [Str], length: Int) -> Text {
+  send("a", with_first(roundup_request(towns, length)))
+}
+
+test "a roundup offers room to every temperature that goes first, and then goes on in turns" {
+  with_region(() => {
+    _ = file("feed", bitter)
+    towns = ["KDEN Denver", madison, rockford]
+    for (length, caption) in [
+      (44, "Denver: 1°F | Madison: 23°F | Rockford: 77°F"),
+      (56, "Denver: 1°F | Madison: 23°F, heavy snow | Rockford: 77°F"),
+      (70, "Denver: 1°F, gusts 39 mph | Madison: 23°F, heavy snow | Rockford: 77°F"),
+      (43, "Denver: 1°F | Madison: 23°F, heavy snow"),
+    ] {
+      expect field(round_up_first(towns, length), "caption") == caption
+    }
+
+    expect statuses(round_up_first(towns, 43)) == "shown shown no_room"
+
+    usual = roundup_request([madison], 19)
+    for line in [usual, with_first(usual, "false")] {
+      expect field(send("a", line), "caption") == "Madison: Heavy snow"
+    }
+  })
+}
+
+test "no station's warning is dropped for a temperature that goes first" {
+  with_region(() => {
+    for (length, caption) in [
+      (67, "Rockford: 77°F | Milwaukee: 30°F, icy rain | Chicago: 70°F, thunder"),
+      (55, "Rockford: 77°F | Milwaukee: Icy rain | Chicago: Thunder"),
+      (44, "Milwaukee: 30°F, icy rain | Chicago: Thunder"),
+      (38, "Milwaukee: Icy rain | Chicago: Thunder"),
+      (37, "Chicago: Thunderstorms"),
+      (15, ""),
+    ] {
+      expect field(round_up_first([rockford, milwaukee, chicago], length), "caption") == caption
+    }
   })
 }

@@ -2,7 +2,7 @@
 // shortest wordings, and only then spends what's left on fuller ones. But a name never gives way.
 part proofs/roundup
 
-import ./caption { is_shown, taken, tightest, Length, Phrase }
+import ./caption { is_promoted, is_shown, taken, tightest, Length, Phrase }
 import ./fact { Fact, Topic }
 
 const divider = " | "
@@ -18,8 +18,8 @@ pub data Roundup {
   text: Text,
 }
 
-// A fact, its town's place in the list, and its own place among that town's facts.
-data Offer { town: Size, turn: Size, fact: Fact }
+// A fact, its town's place in the list, and how many turns that town's earlier facts take.
+data Offer { town: Size, turn: Int, fact: Fact }
 
 // What's been decided so far, in the order that it was offered.
 data Choice {
@@ -29,7 +29,7 @@ data Choice {
   name_room: Int = 0,  // What the caption needs beyond its phrases and a comma between them.
 }
 
-pub fn write(towns: [Town], length: Length) -> Roundup {
+pub fn write(towns: [Town], length: Length, temperature_first: Bool = false) -> Roundup {
   // **Length.** It covers the names and dividers too.
   claim result.text.char_count() <= length
 
@@ -42,7 +42,7 @@ pub fn write(towns: [Town], length: Length) -> Roundup {
   claim result.puts_warnings_first()
   claim result.drops_only_what_it_must(length)
 
-  (warnings, routine) = offers_in_order(towns)
+  (warnings, routine) = offers_in_order(towns, temperature_first)
   var choice = Choice {}
   choice.add_what_fits(towns, warnings, length)
   if choice.omitted.is_empty() {
@@ -53,7 +53,8 @@ pub fn write(towns: [Town], length: Length) -> Roundup {
   }
 
   caption.lengthen("", edit choice.phrases, length - choice.name_room)
-  parts = choice.parts(towns)
+  var parts = choice.parts(towns)
+  if temperature_first { put_temperatures_first(edit parts) }
   text = join(parts)
   Roundup { parts, text }
 }
@@ -121,8 +122,9 @@ spec fn Part.name_room(self) -> Int {
   if @phrases.is_empty() { 0 } else { @name.char_count() + 3 }
 }
 
-// The warnings, and then the routine facts in turns. The sorts are stable, so ties go by the list.
-fn offers_in_order(towns: [Town]) -> (List<Offer>, List<Offer>) {
+// The warnings, and then the routine facts in turns, after any temperatures that go first. The
+// sorts are stable, so those temperatures, and any ties, go by the list.
+fn offers_in_order(towns: [Town], temperature_first: Bool) -> (List<Offer>, List<Offer>) {
   claim every offer in result.0 {
     is_from(towns, offer.town, offer.fact) and offer.fact.topic.is_warning
   }
@@ -137,17 +139,23 @@ fn offers_in_order(towns: [Town]) -> (List<Offer>, List<Offer>) {
     }
   }
 
-  offers = offers_of(towns)
+  offers = offers_of(towns, temperature_first)
   warnings = offers.filter(offer => offer.fact.topic.is_warning)
   routine = offers.filter(offer => not offer.fact.topic.is_warning)
   (
     warnings.sorted_by(offer => -offer.fact.interest),
-    routine.sorted_by(offer => (offer.turn, -offer.fact.interest)),
+    routine.sorted_by(offer => {
+      if is_promoted(offer.fact, temperature_first) {
+        (-1, 0)
+      } else {
+        (offer.turn, -offer.fact.interest)
+      }
+    }),
   )
 }
 
-// Town by town, each in the order of its own caption.
-fn offers_of(towns: [Town]) -> List<Offer> {
+// Town by town, each ranked as for its own caption. A temperature that goes first takes no turn.
+fn offers_of(towns: [Town], temperature_first: Bool) -> List<Offer> {
   claim every offer in result { is_from(towns, offer.town, offer.fact) }
   claim every town in 0..towns.size {
     every fact in towns[town].facts { has_offer(result, town, fact) }
@@ -159,9 +167,13 @@ fn offers_of(towns: [Town]) -> List<Offer> {
       every fact in towns[done].facts { has_offer(offers, done, fact) }
     }
 
-    (warnings, routine) = caption.rank(towns[town].facts, temperature_first: false)
+    (warnings, routine) = caption.rank(towns[town].facts, temperature_first)
     facts = warnings + routine
-    own = List.filled_by(facts.size, turn => Offer { town, turn, fact: facts[turn] })
+    own = List.filled_by(facts.size, at => {
+      turn = facts[..at].count(earlier => not is_promoted(earlier, temperature_first))
+      Offer { town, turn, fact: facts[at] }
+    })
+
     offers.append(own)
   }
 
@@ -208,7 +220,7 @@ fn Choice.room_for_name(self, towns: [Town], town: Size) -> Int {
     + if @owners.is_empty() { 0 } else { divider.char_count() - caption.separator_width }
 }
 
-// A town's facts were offered in the order of its own caption, so they stay in that order.
+// A town's facts were offered as they're ranked for its own caption, so they stay in that order.
 fn Choice.parts(self, towns: [Town]) -> List<Part> {
   proved require @is_of(towns)
   claim result.size == towns.size
@@ -247,6 +259,10 @@ fn Choice.parts(self, towns: [Town]) -> List<Part> {
 
   for offer in @omitted { parts[offer.town].omitted.push(offer.fact) }
   parts
+}
+
+fn put_temperatures_first(edit parts: List<Part>) {
+  for edit part in parts { caption.put_temperature_first(edit part.phrases) }
 }
 
 fn heading(name: Str) -> Text { name + ": " }

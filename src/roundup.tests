@@ -11,8 +11,8 @@ const snow = Fact { topic: :snow, interest: 78, wordings: ["heavy snow"] }
 const cold = Fact { topic: :temperature, interest: 50, wordings: ["31°F"] }
 const cloud = Fact { topic: :sky, interest: 30, wordings: ["mostly cloudy", "cloudy"] }
 
-fn text_of(towns: [(Str, [Fact])], length: Length) -> Text {
-  write(towns.map(((name, facts)) => Town { name, facts }), length).text
+fn text_of(towns: [(Str, [Fact])], length: Length, temperature_first: Bool = false) -> Text {
+  write(towns.map(((name, facts)) => Town { name, facts }), length, temperature_first).text
 }
 
 test "parts keep the list's order, and a town with nothing to say takes no room" {
@@ -54,6 +54,17 @@ test "spare room goes first to the fact that was taken first" {
   expect text_of([("Erie", [cloud]), ("Gary", [ice])], 36) == "Erie: Cloudy | Gary: Freezing rain"
 }
 
+test "temperatures that go first are offered room in the list's order, whatever their interest" {
+  bitter = Fact { ..cold, interest: 72, wordings: ["-9°F"] }
+  expect text_of([("Erie", [cold]), ("Gary", [snow, bitter])], 16, temperature_first: true)
+    == "Erie: 31°F"
+}
+
+test "a temperature that goes first takes no turn" {
+  expect text_of([("Erie", [snow, cold]), ("Ely", [cloud])], 24, temperature_first: true)
+    == "Erie: 31°F, heavy snow"
+}
+
 // A slow model follows the rules one by one, and measures each caption by writing it out.
 
 type Small = Int where 1 <= it <= 4
@@ -61,14 +72,20 @@ type Room = Int where 1 <= it <= 150
 type Drawn = List<(Bool, Small, Small, Small)> where it.size <= 5
 type Region = List<(Small, Drawn)> where it.size <= 6
 
-// Few interests make for many ties. Each wording is marked with its fact's place in the list.
+// Few interests make for many ties. Each wording is marked with its fact's place in the list. A
+// town may begin with a temperature, and then a change in it.
 fn towns_of(region: Region) -> List<Town> {
   region.map(((name_size, drawn)) => Town {
     name: "Ñ".repeat(name_size * name_size),
     facts: List.filled_by(drawn.size, at => {
       (is_severe, interest, count, size) = drawn[at]
       Fact {
-        topic: if is_severe and size <= 2 { Topic.thunderstorm } else { :rain },
+        topic: match at {
+          _ if is_severe and size <= 2 => Topic.thunderstorm
+          0 if not is_severe => :temperature
+          1 if not is_severe and not drawn[0].0 => :temperature_change
+          else => :rain
+        },
         interest,
         wordings: List.filled_by(count, level => "{at}{"é".repeat(size * (count - level))}"),
       }
@@ -76,33 +93,41 @@ fn towns_of(region: Region) -> List<Town> {
   })
 }
 
+// A temperature that goes first has a turn of -1.
 data Said { town: Int, turn: Int, fact: Fact, text: Text }
 
-fn spell(towns: [Town], said: [Said]) -> Text {
+fn spell(towns: [Town], said: [Said], temperature_first: Bool) -> Text {
   var parts = List<Text>()
   for at, town in towns {
-    own = said.filter(one => one.town == at).sorted_by(one => one.turn).map(one => one.text)
-    if not own.is_empty() { parts.push("{town.name}: {own.join(", ")}") }
+    own = said.filter(one => one.town == at).sorted_by(one => one.turn)
+    front =
+      own.filter(one => temperature_first and one.fact.topic is :temperature | :temperature_change)
+    words = (front + own.filter(one => not front.has(one))).map(one => one.text)
+    if not own.is_empty() { parts.push("{town.name}: {words.join(", ")}") }
   }
 
   parts.join(" | ")
 }
 
 // Returns what's said, and what's left out.
-fn write_slowly(towns: [Town], length: Int) -> (List<Said>, List<Said>) {
+fn write_slowly(towns: [Town], length: Int, temperature_first: Bool) -> (List<Said>, List<Said>) {
   var waiting = List<Said>(), said = List<Said>(), left = List<Said>()
   for town in 0..towns.size {
-    for turn, phrase in caption.write("", towns[town].facts, Int.max_value()).phrases {
+    var turns = 0
+    for phrase in caption.write("", towns[town].facts, Int.max_value()).phrases {
+      turn = if temperature_first and phrase.fact.topic is :temperature { -1 } else { turns }
+      if turn >= 0 { turns += 1 }
       wordings = phrase.fact.wordings
       waiting.push(Said { town, turn, fact: phrase.fact, text: wordings[wordings.size - 1] })
     }
   }
 
   for next in waiting.sorted_by(one => {
-    (if one.fact.topic.is_warning { -1 } else { one.turn }, -one.fact.interest, one.town, one.turn)
+    interest = if one.turn == -1 { 0 } else { one.fact.interest }
+    (if one.fact.topic.is_warning { -2 } else { one.turn }, -interest, one.town, one.turn)
   }) {
     is_allowed = next.fact.topic.is_warning or not left.any(one => one.fact.topic.is_warning)
-    if is_allowed and spell(towns, said + [next]).char_count() <= length {
+    if is_allowed and spell(towns, said + [next], temperature_first).char_count() <= length {
       said.push(next)
     } else {
       left.push(next)
@@ -113,7 +138,7 @@ fn write_slowly(towns: [Town], length: Int) -> (List<Said>, List<Said>) {
     for at in 0..said.size {
       var fuller = copy said
       fuller[at].text = said[at].fact.wordings.get(level) else continue
-      if spell(towns, fuller).char_count() <= length { said = fuller }
+      if spell(towns, fuller, temperature_first).char_count() <= length { said = fuller }
     }
   }
 
@@ -121,13 +146,16 @@ fn write_slowly(towns: [Town], length: Int) -> (List<Said>, List<Said>) {
 }
 
 test "any roundup agrees with the rules followed slowly" (region: Region, length: Room) {
+  temperature_first = each(false, true)
   towns = towns_of(region)
-  (said, left) = write_slowly(towns, length)
-  written = write(towns, length)
-  expect written.text == spell(towns, said)
+  (said, left) = write_slowly(towns, length, temperature_first)
+  written = write(towns, length, temperature_first)
+  expect written.text == spell(towns, said, temperature_first)
   for at, part in written.parts {
-    expect part.omitted
-      == left.filter(one => one.town == at).sorted_by(one => one.turn).map(one => one.fact)
+    own = left
+      .filter(one => one.town == at)
+      .sorted_by(one => (not one.fact.topic.is_warning, one.turn))
+    expect part.omitted == own.map(one => one.fact)
   }
 }
 
@@ -135,7 +163,7 @@ test "routine facts never change which warnings are shown" (region: Region, leng
   towns = towns_of(region)
   bare = towns.map(town => Town { ..town, facts: town.facts.filter(fact => fact.topic.is_warning) })
   without = write(bare, length)
-  for at, part in write(towns, length).parts {
+  for at, part in write(towns, length, temperature_first: each(false, true)).parts {
     expect part.omitted.filter(fact => fact.topic.is_warning) == without.parts[at].omitted
   }
 }

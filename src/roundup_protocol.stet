@@ -26,7 +26,13 @@ type Listing = List<Listed>
 
 type Minutes = Int where 1 <= it <= 1_440
 
-pub data Request is Json { stations: Listing, units: Units, length: Length, max_age: Minutes = 90 }
+pub data Request is Json {
+  stations: Listing,
+  units: Units,
+  length: Length,
+  max_age: Minutes = 90,
+  temperature_first: Bool = false,
+}
 
 pub type Status =
   | unknown      // No report is held.
@@ -103,7 +109,7 @@ pub fn reply(request: Request, state: State, now: Moment) -> Reply {
     entries.push(entry)
   }
 
-  written = roundup.write(towns, request.length)
+  written = roundup.write(towns, request.length, request.temperature_first)
   stations = List.filled_by(entries.size, at => entries[at].with_outcome(written.parts[at]))
   prove every at in 0..count {
     is_answered(request.stations[at], stations[at], written.parts[at], state, now, request.max_age)

@@ -15,8 +15,18 @@ fn state_with(reports: [Text]) -> State {
   state
 }
 
-fn request_for(stations: [(Code, Name)], length: Length, units: Units = :us) -> Request {
-  Request { stations: stations.map(((station, name)) => Listed { station, name }), units, length }
+fn request_for(
+  stations: [(Code, Name)],
+  length: Length,
+  units: Units = :us,
+  temperature_first: Bool = false,
+) -> Request {
+  Request {
+    stations: stations.map(((station, name)) => Listed { station, name }),
+    units,
+    length,
+    temperature_first,
+  }
 }
 
 test "each station has an entry with the first status that applies" {
@@ -65,15 +75,16 @@ test "a roundup of one station is its own caption, wherever that has the name" (
   units: Units,
   length: Room,
 ) {
+  temperature_first = each(false, true)
   state = state_with(["KORD 060950Z {body_of(before)}", "KORD 061150Z {body_of(now)}"])
   history = state.history("KORD") else panic("it was just filed")
   own = protocol.reply(
-    protocol.Request { report: "", name: "Erie", units, length },
+    protocol.Request { report: "", name: "Erie", units, length, temperature_first },
     "KORD",
     :new,
     history,
   )
-  sent = reply(request_for([("KORD", "Erie")], length, units), state, noon())
+  sent = reply(request_for([("KORD", "Erie")], length, units, temperature_first), state, noon())
   entry = sent.stations[0]
   expect (entry.observed, entry.missing, entry.unread) == (own.observed, own.missing, own.unread)
   if own.caption.contains("No ") or own.omitted.has(:no_readings) {
@@ -92,7 +103,9 @@ test "the rules hold of the roundup that goes on the air" (
     "{codes[at]} 06{if reports[at].1 { "1150" } else { "1020" }}Z {body_of(reports[at].0)}"
   }))
 
-  text = reply(request_for(codes.map(code => (code, "")), length), state, noon()).caption
+  temperature_first = each(false, true)
+  request = request_for(codes.map(code => (code, "")), length, :us, temperature_first)
+  text = reply(request, state, noon()).caption
   expect text.char_count() <= length
 
   parts = text.split('|').map(part => part.trim().lower_ascii()).filter(part => part != "")
@@ -105,6 +118,7 @@ test "the rules hold of the roundup that goes on the air" (
     if part.contains("snow") { expect body.contains("SN") }
     if part.contains("°") {
       expect ["M25/M30", "05/01", "41/20"].any(group => body.contains(group))
+      if temperature_first { expect part.cut(',').0.ends_with("°f") }
     }
 
     says_storm = part.contains("thunder") or part.contains("t-storms")
