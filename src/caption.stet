@@ -42,6 +42,9 @@ pub fn write(name: Str, facts: [Fact], length: Length, temperature_first: Bool =
   // **Shorter wordings first.**
   claim result.drops_only_what_it_must(length)
 
+  // **Temperature first.** The rules above hold all the same.
+  claim if temperature_first { leads_with_temperature(result.phrases) }
+
   (warnings, routine) = rank(facts, temperature_first)
 
   // The name has to leave room for every warning, or if there are none, for the leading fact.
@@ -100,6 +103,19 @@ pub spec fn Caption.drops_only_what_it_must(self, length: Int) -> Bool {
   every fact in @omitted {
     if fact.topic.is_warning or not has_warning(@omitted) {
       tightest(@heading, @phrases) + fact.shortest().char_count() > length
+    }
+  }
+}
+
+// No other fact comes before a temperature, and only a temperature before a change in it.
+pub spec fn leads_with_temperature(phrases: [Phrase]) -> Bool {
+  every at in 0..phrases.size {
+    every earlier in 0..at {
+      match phrases[at].fact.topic {
+        :temperature => phrases[earlier].fact.topic is :temperature
+        :temperature_change => phrases[earlier].fact.topic is :temperature | :temperature_change
+        else => true
+      }
     }
   }
 }
@@ -223,7 +239,19 @@ pub fn lengthen(heading: Str, edit phrases: List<Phrase>, length: Length) {
 
 // The sort is stable, so the other phrases stay in their order.
 pub fn put_temperature_first(edit phrases: List<Phrase>) {
+  claim leads_with_temperature(phrases)
+  claim is_rearranged(phrases, old phrases)
+
   phrases.sort_by(phrase => place(phrase.fact.topic))
+}
+
+// They're the same phrases, and so take the same room.
+pub spec fn is_rearranged(phrases: [Phrase], before: [Phrase]) -> Bool {
+  phrases.size == before.size
+    and (every phrase in phrases { before.has(phrase) })
+    and (every phrase in before { phrases.has(phrase) })
+    and taken("", phrases) == taken("", before)
+    and tightest("", phrases) == tightest("", before)
 }
 
 table place(topic: Topic) -> Int {

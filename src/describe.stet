@@ -29,6 +29,7 @@ pub fn write(
 ) -> Caption {
   claim result.text.char_count() <= length
   claim result.is_spelled_out(name.bytes) and result.drops_only_what_it_must(length)
+  claim if temperature_first { caption.leads_with_temperature(result.phrases) }
 
   // Every reading gets its chance.
   claim every topic: Topic {

@@ -1,7 +1,7 @@
 // Requests and replies, each of which is one line of JSON.
 import json { Json }
 import unicode
-import ./caption { Caption, Length }
+import ./caption { leads_with_temperature, Caption, Length }
 import ./describe
 import ./fact { Topic }
 import ./grammar
@@ -74,6 +74,7 @@ pub fn reply(request: Request, station: Station, status: Filing, history: Histor
       and result.omitted == written.omitted.map(fact => fact.topic)
       and written.is_spelled_out(unicode.trim(request.name).bytes)
       and written.drops_only_what_it_must(request.length)
+      and (if request.temperature_first { leads_with_temperature(written.phrases) })
       and (every topic: Topic {
         if grammar.reports(observation.observed_groups(body), topic) {
           describe.protects(written, topic, request.length)

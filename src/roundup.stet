@@ -42,6 +42,9 @@ pub fn write(towns: [Town], length: Length, temperature_first: Bool = false) -> 
   claim result.puts_warnings_first()
   claim result.drops_only_what_it_must(length)
 
+  // **Temperatures first.** The rules above hold all the same.
+  claim if temperature_first { lead_with_temperatures(result.parts) }
+
   (warnings, routine) = offers_in_order(towns, temperature_first)
   var choice = Choice {}
   choice.add_what_fits(towns, warnings, length)
@@ -54,6 +57,8 @@ pub fn write(towns: [Town], length: Length, temperature_first: Bool = false) -> 
 
   caption.lengthen("", edit choice.phrases, length - choice.name_room)
   var parts = choice.parts(towns)
+  prove every at in 0..towns.size { parts[at].accounts_for(towns[at]) }
+  prove Roundup { parts, text: "" }.puts_warnings_first()
   if temperature_first { put_temperatures_first(edit parts) }
   text = join(parts)
   Roundup { parts, text }
@@ -80,6 +85,10 @@ pub spec fn Part.accounts_for(self, town: Town) -> Bool {
 
 pub spec fn Part.shows(self, topic: Topic) -> Bool {
   any phrase in @phrases { phrase.fact.topic == topic }
+}
+
+pub spec fn lead_with_temperatures(parts: [Part]) -> Bool {
+  every part in parts { caption.leads_with_temperature(part.phrases) }
 }
 
 // If any town's warning is left out, no town has a routine fact.
@@ -262,6 +271,15 @@ fn Choice.parts(self, towns: [Town]) -> List<Part> {
 }
 
 fn put_temperatures_first(edit parts: List<Part>) {
+  claim lead_with_temperatures(parts)
+  claim parts.size == old parts.size
+  claim room_taken(parts) == room_taken(old parts) and least_room(parts) == least_room(old parts)
+  claim every at in 0..parts.size {
+    parts[at].name == (old parts)[at].name
+      and parts[at].omitted == (old parts)[at].omitted
+      and caption.is_rearranged(parts[at].phrases, (old parts)[at].phrases)
+  }
+
   for edit part in parts { caption.put_temperature_first(edit part.phrases) }
 }
 

@@ -88,6 +88,7 @@ pub fn reply(request: Request, state: State, now: Moment) -> Reply {
       and written.parts.size == count
       and written.drops_only_what_it_must(request.length)
       and written.puts_warnings_first()
+      and (if request.temperature_first { roundup.lead_with_temperatures(written.parts) })
       and every at in 0..count {
         is_answered(
           request.stations[at],
