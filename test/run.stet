@@ -25,6 +25,8 @@ fn request(station: Str, observed: Moment, body: Str) -> Text {
   `{"name":"Erie","units":"us","length":30,"report":"` + "{station} {stamp}Z {body}" + `"}`
 }
 
+fn with_first(line: Str) -> Text { line.trim_suffix("}") + `,"temperature_first":true}` }
+
 // Streams the requests on one connection, and checks each reply's status and caption.
 fn check(port: net.Port, requests: [Text], status: Str, caption: Str) {
   socket = net.connect("127.0.0.1", port)
@@ -62,24 +64,31 @@ fn check_largest_roundup(port: net.Port, now: Moment) {
     )
   }
 
-  name = "N".repeat(172)
+  check_whole_roundup(port, stations, room / 2, temperature_first: false)
+  check_whole_roundup(port, stations, room / 2, temperature_first: true)
+}
+
+fn check_whole_roundup(port: net.Port, stations: [Text], unread: Int, temperature_first: Bool) {
+  name = "N".repeat(if temperature_first { 171 } else { 172 })
+  lead = if temperature_first { "14°F, tornado" } else { "Tornado" }
   listed =
     stations.map(station => json.object().text("station", station).text("name", name).finish())
-  line = json.object()
+  usual = json.object()
     .raw_list("stations", listed)
     .put("units", "us")
     .put("length", Int.max_value())
     .finish()
+  line = if temperature_first { with_first(usual) } else { usual }
   _ = tasks.map_index(20, _ => {
     socket = net.connect("127.0.0.1", port)
     var connection = listener.wrap_outgoing(socket.id(), 60s)
     connection.send("{line}\n")
     reply = json.parse(connection.read_line(1 << 20))
     is_whole = reply.at("stations").items().all(entry => {
-      entry.at("omitted").items().count() == 0 and entry.at("unread").items().count() == room / 2
+      entry.at("omitted").items().count() == 0 and entry.at("unread").items().count() == unread
     })
 
-    if not is_whole or reply.at("caption").text().count("{name}: Tornado, ") != 20 {
+    if not is_whole or reply.at("caption").text().count("{name}: {lead}, ") != 20 {
       panic("unexpected roundup: {reply.at("caption").text()}")
     }
   })
@@ -105,6 +114,10 @@ fn main() {
     lines = [request(station, now - 1h, body), request(station, now, body)]
     check(port, lines, "new", "Erie: Thunderstorms")
   }
+
+  first_room = max_line_size - with_first(request("KERN", now, "22/10 ")).size
+  longest = request("KERN", now, "22/10 " + "TS ".repeat(first_room / 3).pad_end(first_room))
+  check(port, [with_first(longest)], "new", "Erie: 72°F, thunderstorms")
 
   check_largest_roundup(port, now)
 
