@@ -32,6 +32,7 @@ Each request and each reply is one line of JSON, in UTF-8, that ends with a newl
 | `units` | `us` (°F, mph, miles), `uk` (°C, mph, miles) or `metric` (°C, km/h, km). |
 | `length` | The most characters (Unicode code points) that the caption may have. From 29 up, there's always room for a tornado, a thunderstorm and freezing rain together. |
 | `name` | Optional. The station's name, to begin the caption. |
+| `temperature_first` | Optional. `true` or `false`, and false by default. See [The temperature first](#the-temperature-first). |
 
 | Reply | |
 |-|-|
@@ -66,8 +67,9 @@ With a fine day in Rockford and a storm in Chicago, the reply is this, on one li
 | `units` | As for a report. |
 | `length` | The most characters that the whole caption may have. **29 characters don't assure a roundup's warnings,** since a name never gives way, and each station needs room of its own. Look for them in `omitted`. |
 | `max_age` | Optional, and 90 by default. A station is stale if its newest report is dated more than this many minutes ago, from 1 to 1,440. |
+| `temperature_first` | As for a report. |
 
-Every station's warnings are offered room first, and if one doesn't fit, no station gets a routine fact. Routine facts then go in turns: every station's first fact, then every station's second, and so on, with warnings counted as a station's first. Spare room goes to fuller wordings. With nothing to show, the caption is empty.
+Every station's warnings are offered room first, and if one doesn't fit, no station gets a routine fact. Routine facts then go in turns: every station's first fact, then every station's second, and so on, with warnings counted as a station's first. Spare room goes to fuller wordings, in the order that the facts were taken. With nothing to show, the caption is empty.
 
 The reply has an entry for each station, in the list's order. Its fields mean what they do in a report's reply, except that `status` is the first of these that applies:
 
@@ -79,13 +81,25 @@ The reply has an entry for each station, in the list's order. Its fields mean wh
 | `no_room` | None of its facts is shown. |
 | `shown` | It has a part in the caption. |
 
+### The temperature first
+
+With `"temperature_first":true`, a station's temperature is written straight after its name, or at the start if there's none. It applies to that request alone.
+
+    {"report":"KDEN 061753Z 33022G34KT 10SM CLR M17/M24 A2990","name":"Denver","units":"us","length":25,"temperature_first":true}
+
+That gives "Denver: 1°F, gusts 39 mph". The temperature gets its room before any other routine fact, so at 24 it's "Denver: 1°F, wind 25 mph", where without the field it's "Denver: Gusts to 39 mph". A change, such as "down 7°", is written straight after the temperature, but gets its room by its usual rank. In a roundup, the temperatures are offered room in the list's order, and the turns then go on with the facts that are left:
+
+    Denver: 1°F | Madison: 23°F, heavy snow | Rockford: 77°F
+
+**Warnings still get their room first,** and so does a name that fits beside them. So a stormy Chicago is "Chicago: 70°F, thunder" at 22, but "Chicago: T-storms" at 21. If a warning doesn't fit, no temperature is shown.
+
 ### Refusals
 
 A refusal is `{"error":"…","message":"…"}`:
 
 | Error | |
 |-|-|
-| `bad_request` | The JSON is malformed, a field is missing, unknown or out of range, or a station is listed twice. |
+| `bad_request` | The JSON is malformed, a field is missing, unknown, of the wrong type or out of range, or a station is listed twice. |
 | `bad_report` | The report doesn't begin with a station and a time. |
 | `future` | The report is dated more than 15 minutes ahead. |
 | `unavailable` | The report couldn't be saved. It's safe to send it again. |
@@ -101,6 +115,7 @@ These hold of each report's reply, starting from the text of the station's saved
 - **Warnings.** If the observation has a well-formed group for a thunderstorm, a tornado, a funnel cloud, or freezing rain, drizzle or unknown precipitation, then from 29 characters up the caption names it. With less room, either it's named, or the caption has no name and nothing but other warnings. No warning is decoded without such a group. There's one phrase for tornadoes and funnel clouds, and one for all that freezes. That it picks the right one of those is only tested.
 - **At the station or nearby.** Weather is decoded as nearby only from a group with VC, and never if it's what falls in a thunderstorm's group. It's light only if its group has a minus. Each kind is worded from the strongest that was decoded of it, and that wording ends in "nearby" only if none of that kind is at the station. That a plus is decoded as heavy, that "light" and "heavy" go with the right strengths, and that no later step adds "nearby" to the caption, is only tested.
 - **Dropping facts.** Each topic that has a reading is shown or listed in `omitted`. It's left out only if it wouldn't fit beside what's shown, with it and those facts in their shortest wordings, or if it's routine and a warning didn't fit.
+- **Temperature first.** With `temperature_first`, a temperature that's shown comes before every other fact, and a change in it comes before all but the temperature. The other rules here hold with or without it, so it never takes a warning's room.
 - **Missing readings.** A caption gives a wind, a gust, a visibility, a sky or a temperature only if a group of the observation spells one out. "Calm" needs a reported speed of zero, and "clear" needs SKC, CLR, NCD or FEW. `missing` lists just the readings that weren't decoded.
 - **Changes.** A change in wind, visibility or temperature needs that reading in both reports, at most three hours apart, and neither wind speed may be past the code's limit, as P99KT is. Weather "starting" needs the earlier report to be complete, its end needs the newer one to be, and "changing to" needs both. A report isn't complete if it has an unread group or a group of two to four slashes, has neither sky nor temperature, or remarks on a missing sensor. "Fog has lifted" also needs a visibility. Which remarks are about a sensor is only tested, and so is whether the change really happened.
 - **Unread groups.** Each group of the observation is listed in `unread`, or is decoded, or is a placeholder or only for pilots. All that follows an "=" is listed. From an unread group after the pressure up to the remarks or a marked forecast, nothing gives weather or a reading or takes the sky away, and all is listed but placeholders and what's only for pilots. Within the observation, a wind, visibility, temperature or weather that can be read is decoded whatever the other groups are, though of two winds, visibilities or temperatures only one is. So is the sky, unless a layer is missing or garbled. Here it's the decoder that says which groups can be read or passed over, and so where the observation ends. Apart from warnings, that's only tested.
@@ -114,6 +129,7 @@ These hold of each roundup, starting from the saved reports and the clock as it'
 - **Its own weather.** A part gives a reading, a topic of weather or a change only if that station's own reports have grounds for it, under the rules above on missing readings and changes. An unknown or stale station has no part.
 - **Warnings.** Each well-formed warning in a fresh station's observation, and each topic that has a reading, is shown or listed in `omitted`. If any station's warning is omitted, the caption has nothing but names and other warnings.
 - **Dropping facts.** A fact is left out only if it wouldn't fit beside what's shown, with the name that it brings and everything in its shortest wording, or if it's routine and a warning didn't fit.
+- **Temperatures first.** With `temperature_first`, each part has its temperature and any change in it first, as a report's caption does. The other rules here hold with or without it.
 - **Entries.** Each station's `status`, `observed`, `missing` and `unread` are as described above. `no_readings` is never given to a station with a reading or weather.
 - **Nothing is saved.** Answering a roundup only reads the store.
 
@@ -126,6 +142,7 @@ The proofs assume that Stet's libraries, such as the store, work as their author
 - The figures and units, including every temperature and speed, the plus on a speed that's past the limit, and that no wind or visibility is rounded to zero.
 - The wording of each kind of weather and sky, the ranking of routine facts, and how large a change has to be.
 - A roundup's turns, its ties, the order of each station's facts, and who gets the spare room. They're compared with a slow model, and a roundup of one station is compared with its own caption.
+- That `temperature_first` gets the temperature its room before other routine facts, leaves the other facts in their order, and makes no difference to what's saved.
 - Which requests are roundups, which of those are refused, and that one takes in every report that was answered before it.
 - The `status` of a report's reply. The server is compared with a plain list of all that was sent.
 - The protocol, including the refusal of a line that's too long, that each request gets its reply, and that reports survive crashes, power failures and clients that send at once.
