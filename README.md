@@ -108,39 +108,49 @@ A refusal is `{"error":"…","message":"…"}`:
 
 ## What's proved
 
-These hold of each report's reply, starting from the text of the station's saved reports. src/grammar.stet says what a well-formed group is, and src/vocabulary.stet lists the words. Both are for claims alone, so a new code or word has to be added there too. The observation ends at the remarks, a marked forecast, or the first unread group after the pressure.
+The proofs say when a caption may speak of a topic, and with which words. **They don't say that what it says is right.** The figures, which kind of routine weather a code stands for, and the wordings that each fact has are only tested, in both kinds of caption.
+
+Below, the *observation* is a report up to its remarks, a marked forecast, or the first unread group after the pressure. A *warning* is a thunderstorm, a tornado, a funnel cloud, freezing rain, freezing drizzle, or freezing precipitation of an unknown kind. src/grammar.stet says what a well-formed group is, and src/vocabulary.stet lists the words that a caption may have. Both are for claims alone, so a new code or word has to be added there too.
+
+These hold of each report's reply, starting from the text of the station's saved reports:
 
 - **Length.** A caption is never longer than the length that was asked for.
-- **Whole words.** A caption is the whole name or none of it, and then figures and whole words from the list. It never stops at the name. That the figures are right, and that the words are in a sensible order, is only tested.
-- **Warnings.** If the observation has a well-formed group for a thunderstorm, a tornado, a funnel cloud, or freezing rain, drizzle or unknown precipitation, then from 29 characters up the caption names it. With less room, either it's named, or the caption has no name and nothing but other warnings. No warning is decoded without such a group. There's one phrase for tornadoes and funnel clouds, and one for all that freezes. That it picks the right one of those is only tested.
-- **At the station or nearby.** Weather is decoded as nearby only from a group with VC, and never if it's what falls in a thunderstorm's group. It's light only if its group has a minus. Each kind is worded from the strongest that was decoded of it, and that wording ends in "nearby" only if none of that kind is at the station. That a plus is decoded as heavy, that "light" and "heavy" go with the right strengths, and that no later step adds "nearby" to the caption, is only tested.
-- **Dropping facts.** Each topic that has a reading is shown or listed in `omitted`. It's left out only if it wouldn't fit beside what's shown, with it and those facts in their shortest wordings, or if it's routine and a warning didn't fit.
+- **Whole words.** A caption is the whole name or none of it, and then figures and whole words from the list. It never stops at the name.
+- **Warnings.** From 29 characters up, the caption names each warning that has a well-formed group in the observation. With less room, a warning is left out only if the caption has no name and nothing but other warnings. No warning is decoded without such a group. Tornadoes and funnel clouds share one phrase, and so does all that freezes. That it names the right one is only tested.
+- **At the station or nearby.** Weather is decoded as nearby only if its group has VC, and as light only if it has a minus. What falls in a thunderstorm's group is never nearby. A kind of weather that's named is worded from its strongest group, so it's not nearby if it's also at the station. That the right "light", "heavy" or "nearby" reaches the caption is only tested. Only one kind is named for each topic, so freezing rain nearby can hide light freezing drizzle at the station. A warning that's short of room may lose its "nearby".
+- **Dropping facts.** Each topic that has a reading is shown or listed in `omitted`. It's left out only if it wouldn't fit beside the name and the facts that are shown, with every fact in its shortest wording, or if it's routine and a warning didn't fit.
 - **Temperature first.** With `temperature_first`, a temperature that's shown comes before every other fact, and a change in it comes before all but the temperature. The other rules here hold with or without it, so it never takes a warning's room.
 - **Missing readings.** A caption gives a wind, a gust, a visibility, a sky or a temperature only if a group of the observation spells one out. "Calm" needs a reported speed of zero, and "clear" needs SKC, CLR, NCD or FEW. `missing` lists just the readings that weren't decoded.
-- **Changes.** A change in wind, visibility or temperature needs that reading in both reports, at most three hours apart, and neither wind speed may be past the code's limit, as P99KT is. Weather "starting" needs the earlier report to be complete, its end needs the newer one to be, and "changing to" needs both. A report isn't complete if it has an unread group or a group of two to four slashes, has neither sky nor temperature, or remarks on a missing sensor. "Fog has lifted" also needs a visibility. Which remarks are about a sensor is only tested, and so is whether the change really happened.
-- **Unread groups.** Each group of the observation is listed in `unread`, or is decoded, or is a placeholder or only for pilots. All that follows an "=" is listed. From an unread group after the pressure up to the remarks or a marked forecast, nothing gives weather or a reading or takes the sky away, and all is listed but placeholders and what's only for pilots. Within the observation, a wind, visibility, temperature or weather that can be read is decoded whatever the other groups are, though of two winds, visibilities or temperatures only one is. So is the sky, unless a layer is missing or garbled. Here it's the decoder that says which groups can be read or passed over, and so where the observation ends. Apart from warnings, that's only tested.
-- **The newest report.** A station's newest report is replaced exactly when one comes with a later time, or a later revision for the same time, or the same time and revision and a text that begins with all of its own and goes on. That it never goes back is also checked before each save.
-- **The previous report.** When a later time takes over, the newest report becomes the previous one. An older report takes that place exactly when it's newer than the previous one, if there is one, and either has that one's time or is dated over 15 minutes before the newest.
+- **Changes.** A change is said only between reports that are at most three hours apart, and only if they give what it takes. Whether it really happened is only tested.
+  - A change in wind, visibility or temperature needs that reading in both. Neither wind speed may be past the code's limit, as P99KT is.
+  - "Starting" needs the earlier report to be complete, an ending needs the newer one to be, and "changing to" needs both. "Fog has lifted" also needs a visibility.
+  - A report isn't complete if it has an unread group or a group of two to four slashes, has neither sky nor temperature, or remarks on a missing sensor. Which remarks are about a sensor is only tested.
+- **Unread groups.** Each group of the observation is decoded, listed in `unread`, or passed over as a placeholder or as only for pilots. Which routine groups can be read, and which are passed over, is only tested, and so is where that makes the observation end.
+  - An unread group doesn't spoil the rest of the observation, though a missing or garbled cloud layer can make the sky missing. Of two winds, visibilities or temperatures, only one is decoded.
+  - From an unread group after the pressure to the remarks or a marked forecast, nothing gives or spoils a reading. All of it is listed or passed over.
+  - All that follows an "=" is listed.
+- **The newest report.** A station's newest report is replaced exactly when one is filed that has a later time, or is a later correction for the same time, or is the same report with more text at its end. So a correction takes over even if it was cut short. That the newest never goes back is also checked before each save.
+- **The previous report.** When a later time takes over, the newest report becomes the previous one. A late report takes that place in just two cases: it corrects or completes the previous one, or it's newer than any previous one and is dated over 15 minutes before the newest. This is proved of the step that picks the previous report. That the server saves the one that was picked is only tested.
 - **What's sent.** Each answer to a line that was read is the JSON of a refusal, or of the reply for that request. For a report, that's the reply for the station's history just after its report was filed. So an older report is answered with the newest one's caption.
 
 These hold of each roundup, starting from the saved reports and the clock as it's answered:
 
 - **Length and whole words.** The caption is never longer than was asked for. It's just the shown stations' parts, in the list's order, with " | " between them. A part is that station's whole name or its code, ": ", and then figures and whole words from the list. No name stands alone.
-- **Its own weather.** A part gives a reading, a topic of weather or a change only if that station's own reports have grounds for it, under the rules above on missing readings and changes. An unknown or stale station has no part.
+- **Its own weather.** A part speaks of a reading, a topic of weather or a change only if that station's own reports have it, under the rules above on missing readings and changes. That its figures are that station's is only tested. An unknown or stale station has no part.
 - **Warnings.** Each well-formed warning in a fresh station's observation, and each topic that has a reading, is shown or listed in `omitted`. If any station's warning is omitted, the caption has nothing but names and other warnings.
 - **Dropping facts.** A fact is left out only if it wouldn't fit beside what's shown, with the name that it brings and everything in its shortest wording, or if it's routine and a warning didn't fit.
 - **Temperatures first.** With `temperature_first`, each part has its temperature and any change in it first, as a report's caption does. The other rules here hold with or without it.
 - **Entries.** Each station's `status`, `observed`, `missing` and `unread` are as described above. `no_readings` is never given to a station with a reading or weather.
 - **Nothing is saved.** Answering a roundup only reads the store.
 
-The proofs assume that Stet's libraries, such as the store, work as their authors say. They don't rule out a panic, or say that a request is answered.
+The proofs assume that Stet's libraries, such as the store, work as their authors say. They don't rule out a panic, or say that a good request is accepted and answered.
 
 ## What's only tested
 
 - Reading a report's heading: its station, its time and month, its revision, and where its body begins. So is noticing a second report that has no "=" before it.
 - That well-formed routine groups are recognized, that garbled ones aren't, and that `unread` lists nothing else. The tests use reports that were written by hand, mixed and damaged, and no real feed.
 - The figures and units, including every temperature and speed, the plus on a speed that's past the limit, and that no wind or visibility is rounded to zero.
-- The wording of each kind of weather and sky, the ranking of routine facts, and how large a change has to be.
+- The wording of each kind of weather and sky, the order of the words, the ranking of routine facts, and how large a change has to be.
 - A roundup's turns, its ties, the order of each station's facts, and who gets the spare room. They're compared with a slow model, and a roundup of one station is compared with its own caption.
 - That `temperature_first` gets the temperature its room before other routine facts, leaves the other facts in their order, and makes no difference to what's saved.
 - Which requests are roundups, which of those are refused, and that one takes in every report that was answered before it.
