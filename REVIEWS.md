@@ -69,3 +69,59 @@ Others:
 - 16 clients racing on one station, each asking for a roundup after every report. A bad line in the middle of a stream lost no earlier reply.
 - Five kills while busy lost no answered report. A second server on the same data is refused, a link to the data works, and a journal that's cut short stops the server with a message.
 - Not tried: the turn of a month, which I only read, and a real feed, since there's none here.
+
+## 2027-01-07, at 4ebf267
+
+Three more bugs, each seen in the built server. The code is the same as for the review above, whose findings still stand. T and T-1 mean what they do there.
+
+### Bugs, worst first
+
+**1. A report that's cut short in its wind is captioned as a collapse in visibility.** Send these with the name Fresno. The second is the same calm, clear weather, cut off inside `00000KT`:
+
+    KFAT T-1 00000KT 10SM CLR 10/05 A3000
+    KFAT T 0000
+
+- It gave "Fresno: Visibility down to under 1/4 mile", also in a roundup. `unread` was empty, and `missing` didn't list visibility. In `metric`, with no earlier report, it's "Visibility under 50 meters".
+- It should give no visibility, and list `0000` as unread. No visibility was sent. SPEC.md says that a missing reading is never shown as zero, and rule 5 adds "or as a change in the weather".
+- Any wind under 10 knots with a direction in figures does this when it's cut after four characters. I tried all 37 directions. `0900`, from `09008KT`, gives "Visibility down to 1/2 mile".
+- A stray space does it too, even though the real visibility follows. `KFAT T 0000 0KT 10SM CLR 10/05 A3000` gave "Fresno: Visibility down to under 1/4 mile, 50°F, clear skies", with `0KT` and `10SM` unread.
+
+**2. A corrected NIL wipes out a storm if a remark follows it.** Send these with the name Chicago:
+
+    KORD T 27020KT 2SM +TSRA BKN020CB 21/19 A2992
+    KORD T COR NIL RMK AO2
+
+- The second got `corrected`, and "Chicago: No readings available". Sending the storm again got `older`, and the same caption. `COR NIL $` and `METAR COR KORD T NIL NOSIG` do the same.
+- It should be `older`, and the storm should stay, as it does for a bare `COR NIL`. NOTES.md says that a real report for the same time beats a NIL, "even one that's marked as a correction". Such a NIL is probably rare.
+
+**3. One caption says both that there's freezing rain and that it has ended.** Send these with the name Erie:
+
+    KERI T-1 AUTO 09010KT 2SM -FZRA OVC010 M01/M02 A2990
+    KERI T AUTO 09010KT 2SM VCFZRA OVC010 M01/M02 A2990
+
+- It gave "Erie: Icy rain, 30°F, freezing rain ended" at 42.
+- It should keep "nearby", or leave out the ending. NOTES.md lets a warning lose "nearby", but here the caption contradicts itself, and ends on an all-clear. After `+TSRA`, a storm that's still nearby isn't said to have ended. `VCFZRA` is rare too, though NOTES.md uses it.
+
+### For the owner to decide
+Each of these is within a gap that README.md or NOTES.md names, or a fair reading of them. I saw each, and the review above doesn't list them.
+
+An all-clear that may be false:
+- A station that has lost all but its thermometer still counts as complete. After `-FZRA`, both `AUTO M01/M02 A2990 RMK AO2` and `AUTO /////KT ////SM ////// M01/M02 A2990` give "30°F, freezing rain has ended". After `+TSRA`, such reports give "storms have passed".
+- After `+TSRA`, "storms have passed" is also said beside `27030G55KT 1/2SM +SHGR SQ`, which is heavy hail and squalls, and when the remarks have `TS OHD`. This is close to bug 1 of the review above.
+- `FZUP` and then `PL` gives "Changing to sleet", and `-SN` and then `FZUP` gives "Changing to freezing precipitation". NOTES.md forbids "changing to" beside unidentified precipitation, but doesn't say whether that includes `FZUP`.
+
+A piece of a garbled group that's read as a whole one:
+- With a stray space in `M12/M14`, `M 12/M14` gives "Fargo: 54°F, up 44° in an hour" on a 10°F day. Only the `M` in `unread` tells.
+- A report that's cut inside the color code of `Q1020 GRN` gives "hail", with nothing unread.
+
+A storm that isn't shown:
+- A heading with only remarks, as in `KORD T AUTO RMK AO2`, isn't taken for a bare heading. A storm for the same time is then a `conflict`, and "No readings available" stays.
+
+### What I tried, with nothing else found
+- Nine reports, cut at every character, with a space put in at every place, and with each space taken out. Each caption was compared with the whole report's.
+- Some 80 reports and sequences by hand, and 192 changes from one kind of weather to another. Names in other scripts, lengths past 64 bits, bad UTF-8 and deeply nested JSON.
+- The turn of a month, of a year and of a leap February, on the simulated clock in a scratch test: early and late reports, changes and roundups.
+- A full store of 50,000 stations, each with two reports of about 4 KB. Each round of 50,000 was filed in under 5 s, memory peaked at about 440 MB, and a restart after a kill took under a second.
+- Writes that fail are answered `unavailable`, and lost no answered report. So are writes once the data folder is deleted, moved or replaced. After a move or a replacement, a report in the first moments was still answered `new`, and a restart on the replacement didn't have it. The store's log says that the folder has changed.
+- 900 connections at once, 30,000 roundups on one, a client that closes without reading, replies sent back as requests, and SIGTERM in the middle of a stream. A last line with no newline gets no reply and isn't filed, and a connection that stalled in the middle of a line for 70 s was closed.
+- Not tried: a real feed, since there's none here.
