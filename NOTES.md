@@ -1,9 +1,7 @@
 # Notes
 
 ## Open questions
-- **May `temperature_first` push out a warning?** The ticket gives the temperature its room first, and doesn't mention warnings. Rules 3 and 11 forbid that, so they're kept: warnings get their room first, and the temperature is written ahead of them only if it fits too. A stormy Chicago at 13 is "70°F, thunder", at 12 it's "T-storms", and at 6 it's empty. In a roundup, one station's warning can cost another its temperature.
-- **Should a stormy station's name give way to its temperature?** The ticket doesn't change when a name is shown, so it doesn't. From 16 to 21, Chicago keeps its name and has no temperature, as in "Chicago: Thunder".
-- **Does a temperature that goes first use up a turn?** "The turns then go on as now, with the facts that are left" is taken to mean that it doesn't. So the first fact of a station with no temperature competes with the first that's left of each other station.
+None.
 
 ## Rules that must always hold
 1. A caption is never longer than the length we asked for.
@@ -28,6 +26,7 @@ Captions:
 - In a report's caption, the name is shown if there's room for it beside every warning, or when there are none, beside the leading fact. It's never abbreviated, and it does take room from lesser facts.
 - Facts go in order of interest. If a routine one doesn't fit, a shorter one further down may still be shown.
 - With `temperature_first`, the temperature is the leading routine fact, for room and in `omitted`, where warnings still come before it. A change in temperature is written straight after it, even ahead of a warning, but its room, its fuller wording and its place in `omitted` go by its interest.
+- A name never gives way to a temperature that goes first beside a warning, so from 16 to 21 a stormy Chicago has its name and no temperature.
 - A shorter wording may lose a detail, such as "light" or the wind's direction. Only a warning ever loses "heavy" or "nearby".
 - There's one fact for each topic, so of rain and drizzle, only the more notable is named. All that freezes is one topic, so "VCFZRA FZDZ" names only the drizzle, and "VCFZRA -FZDZ" only the rain. Likewise "VCFG BCFG" says only "Fog nearby", and "VCSN -SG" only "Snow nearby".
 - A report with nothing to say, such as NIL, is captioned "No readings available". A real report for the same time beats a NIL, a bare heading or a heading that was cut short, even one that's marked as a correction.
@@ -36,7 +35,7 @@ Roundups:
 - A station's facts, changes, wordings and their order are those of its own caption. Each fact is taken if it fits with everything in its shortest wording, counting the name and separator that it brings.
 - Every station's warnings are offered first. If one doesn't fit, the other warnings are still offered, but no station gets a routine fact. A name never gives way, so one long name on a stormy station can leave the caption empty.
 - Routine facts go in turns: every station's first fact, then every station's second, and so on. Warnings count as a station's first facts, and a fact that doesn't fit uses up its turn.
-- With `temperature_first`, the temperatures are offered room after the warnings and before the turns, in the list's order. The turns are then counted without them.
+- With `temperature_first`, the temperatures are offered room after the warnings and before the turns, in the list's order. They use up no turn.
 - Among the warnings, and within a turn, the more interesting fact goes first. Ties go by the list's order.
 - Spare room goes to fuller wordings, which are offered in the order that the facts were taken.
 - A station is stale as soon as its newest report is more than `max_age` old, with no rounding to the minute. The report that it's compared with may be older.
