@@ -683,3 +683,39 @@ test "no station's warning is dropped for a temperature that goes first" {
     }
   })
 }
+
+// The reply to a report that's 10 minutes old, and follows any `before` by an hour.
+fn reply_after(station: Str, before: Str?, body: Str, name: Str = "", length: Int = 200) -> Text {
+  if before is some(earlier) { _ = file("a", "{station} 010750Z {earlier}") }
+  send("a", request("{station} 010850Z {body}", name, length: length))
+}
+
+fn caption_after(station: Str, before: Str?, body: Str, name: Str = "", length: Int = 200) -> Text {
+  field(reply_after(station, before, body, name, length), "caption")
+}
+
+const downpour = "27020KT 2SM +TSRA BKN020CB 21/19 A2992"
+
+fn after_downpour(weather: Str) -> Text { "27020KT 5SM {weather} BKN020CB 21/19 A2980" }
+
+test "storms aren't said to have ended beside a tornado or a funnel cloud" {
+  with_server(() => {
+    rest = "70°F, west wind at 23 mph, mostly cloudy, visibility improving to 5 miles"
+    for (station, group, words) in [
+      ("KICT", "+FC", "Tornado"),
+      ("KIAB", "FC", "Funnel cloud"),
+      ("KAAO", "VCFC", "Funnel cloud nearby"),
+    ] {
+      reply = reply_after(station, downpour, after_downpour(group), "Wichita")
+      expect field(reply, "caption") == "Wichita: {words}, {rest}"
+      expect reply.contains(`"omitted":[]`)
+    }
+
+    short = reply_after("KICT", none, after_downpour("+FC"), "Wichita", 36)
+    expect field(short, "caption") == "Wichita: Tornado, 70°F, wind 23 mph"
+    expect short.contains(`"omitted":["visibility","sky"]`)
+    expect roundup_caption(["KICT Wichita"], 36) == "Wichita: Tornado, 70°F, wind 23 mph"
+    expect caption_after("KBEC", downpour, after_downpour(""), "Wichita", 36)
+      == "Wichita: 70°F, storms ended, cloudy"
+  })
+}
