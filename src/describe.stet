@@ -82,6 +82,7 @@ pub spec fn has_grounds(text: [u8], topic: Topic, now: Observation, before: Obse
     :sky => now.sky is some(cover) and is_made_of(text, vocabulary.of_sky(cover))
     :weather_change => now.lists_all_weather
       and not before.weather.is_empty()
+      and not weather.warns_of(now.weather, :tornado)
       and is_made_of(text, vocabulary.of_endings(now.visibility is not none))
     :no_readings => text is "no readings available" | "no readings" | "no data"
     else => (any condition in now.weather { condition.kind.topic == topic })
