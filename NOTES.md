@@ -1,7 +1,7 @@
 # Notes
 
 ## Open questions
-None.
+- **May weather be "changing to" another kind beside a tornado?** The ticket rules out "ended", "passed" and "lifted", and "changing to" is no all-clear, so it's still said. After "-RA", "+FC GR" gives "Tornado, changing to hail".
 
 ## Rules that must always hold
 1. A caption is never longer than the length we asked for.
@@ -18,6 +18,7 @@ None.
 12. A roundup keeps rules 1, 2, 4 and 5, and changes nothing that's saved.
 13. With `temperature_first`, a temperature that's shown comes before every other fact of its station. It's still a routine detail under rules 3 and 11.
 14. The same things are saved with or without `temperature_first`.
+15. Nothing is said to have ended, passed or lifted beside a tornado or a funnel cloud, even one that's nearby.
 
 ## Other rules that a user would notice
 Captions:
@@ -58,6 +59,7 @@ Comparing:
 - Weather is said to have started or ended only if the report without it is known to be complete, so "changing to" needs both to be. A report isn't if it has an unread group, has a group of two to four slashes, gives neither sky nor temperature, or remarks on a missing sensor, which includes any MISG or UNAVBL. If such a report lists no weather, the weather counts as missing.
 - Nothing is said to be "changing to" another kind if either report has unidentified precipitation (UP).
 - Fog is said to have lifted only if the visibility is known, and is 1 km or more.
+- An ending that's ruled out isn't in `omitted` either.
 
 Time:
 - A report only counts as cut short beside one with the same time and revision, whose text, apart from the heading and any second report, begins with all of its own. So a later report or a correction takes over even if it has less in it.

@@ -713,7 +713,7 @@ test "storms aren't said to have ended beside a tornado or a funnel cloud" {
 
     short = reply_after("KICT", none, after_downpour("+FC"), "Wichita", 36)
     expect field(short, "caption") == "Wichita: Tornado, 70°F, wind 23 mph"
-    expect short.contains(`"omitted":["visibility","sky"]`)
+    expect short.contains(`"omitted":["sky","visibility"]`)
     expect roundup_caption(["KICT Wichita"], 36) == "Wichita: Tornado, 70°F, wind 23 mph"
     expect caption_after("KBEC", downpour, after_downpour(""), "Wichita", 36)
       == "Wichita: 70°F, storms ended, cloudy"

@@ -74,6 +74,10 @@ pub fn ending(now: [Condition], visibility: Visibility?, before: [Condition]) ->
   spec words = vocabulary.of_endings(visibility is not none)
   claim if result is some(fact) { fact.topic is :weather_change and not before.is_empty() }
   claim if result is some(fact) { is_worded_from(fact, words) }
+  claim if weather.warns_of(now, :tornado) { result is none }
+
+  // Beside a tornado or a funnel cloud, any ending would be heard as an all-clear.
+  if now.any(condition => condition.kind.topic is :tornado) { return none }
 
   here = overhead(now)
   for kind in overhead(before) {
