@@ -719,3 +719,29 @@ test "storms aren't said to have ended beside a tornado or a funnel cloud" {
       == "Wichita: 70°F, storms ended, cloudy"
   })
 }
+
+test "fog isn't said to have lifted as it thickens" {
+  with_server(() => {
+    (before, now, caption) = each(
+      (
+        "00000KT 10SM MIFG CLR 08/08 A3010",
+        "00000KT 3/4SM BR VV002 08/08 A3010",
+        "46°F, visibility down to 3/4 mile, mist, sky obscured, calm winds",
+      ),
+      (
+        "00000KT 9999 BCFG NSC 08/08 Q1010",
+        "00000KT 1000 BR NSC 08/08 Q1010",
+        "46°F, visibility down to 1/2 mile, mist, no low clouds, calm winds",
+      ),
+      (
+        "00000KT 1/4SM FG VV001 08/08 A3010",
+        "00000KT 3SM BR BKN005 08/08 A3010",
+        "46°F, fog has lifted, visibility improving to 3 miles, mist, mostly cloudy, calm winds",
+      ),
+    )
+    reply = reply_after("KFAT", before, now)
+    expect field(reply, "caption") == caption
+    expect reply.contains(`"omitted":[]`)
+    expect roundup_caption(["KFAT"], 200) == "KFAT: {caption}"
+  })
+}
