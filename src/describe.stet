@@ -83,7 +83,7 @@ pub spec fn has_grounds(text: [u8], topic: Topic, now: Observation, before: Obse
     :weather_change => now.lists_all_weather
       and not before.weather.is_empty()
       and not weather.warns_of(now.weather, :tornado)
-      and is_made_of(text, vocabulary.of_endings(now.visibility is not none))
+      and is_made_of(text, vocabulary.of_endings(vocabulary.may_be_clearing(now, before)))
     :no_readings => text is "no readings available" | "no readings" | "no data"
     else => (any condition in now.weather { condition.kind.topic == topic })
       and vocabulary.is_weather_wording(

@@ -11,10 +11,10 @@ const mile = 1_609_344
 const quarter_mile = mile / 4
 
 // It's never zero. A reported zero means less than the smallest step that can be reported.
-type Distance = Int where 0 < it <= 100 * mile
+pub type Distance = Int where 0 < it <= 100 * mile
 type Bound = about | under | at_least
 
-pub type Visibility { bound: Bound, distance: Distance }
+pub type Visibility { bound: Bound, pub readonly distance: Distance }
 
 // What 9999 and CAVOK mean.
 pub const unrestricted = Visibility { bound: :at_least, distance: 10 * kilometer }

@@ -1,6 +1,7 @@
 // Every word that a caption may have after the name, and what must be known before it's said. Only
 // claims use this. It's spelled out afresh, so a word that the code cut or misspelled isn't in it.
 import ./fact { Fact, Topic }
+import ./observation { Observation }
 import ./sky { Cover }
 import ./wind { Wind }
 
@@ -134,11 +135,17 @@ spec fn names_of(topic: Topic) -> [[u8]] {
   }
 }
 
-// Fog can only be said to have gone if it's known how far one can see.
-pub spec fn of_endings(has_visibility: Bool) -> [[u8]] {
+// It's known how far one can see, that's no less than before, and the sky isn't hidden.
+pub spec fn may_be_clearing(now: Observation, before: Observation) -> Bool {
+  now.visibility is some(seen)
+    and (if before.visibility is some(earlier) { seen.distance >= earlier.distance })
+    and now.sky is not some(:obscured)
+}
+
+pub spec fn of_endings(may_fog_lift: Bool) -> [[u8]] {
   ["storms", "freezing", "rain", "hail", "sleet", "snow", "precipitation"]
     + ["has", "have", "ended", "passed"]
-    + if has_visibility { ["fog", "lifted"] } else { [] }
+    + if may_fog_lift { ["fog", "lifted"] } else { [] }
 }
 
 // Whether the text has the word that makes it a warning, so "rain" won't do for freezing rain.

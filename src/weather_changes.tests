@@ -99,3 +99,21 @@ test "nothing is said to be over if it's still reported, or may be what's uniden
     }
   }
 }
+
+// From the lowest to the highest, and none is under a kilometer.
+const rising = ["1000", "3/4SM", "1SM", "1650", "1 1/2SM", "5000", "6SM", "P6SM", "9999", "10SM"]
+
+test "fog has lifted just when the visibility is no lower than before, and the sky isn't hidden" {
+  (fog, sky) = (each("FG", "FZFG", "MIFG"), each("CLR", "OVC001", "VV002", "FEW001 VV///"))
+  for was, earlier in rising {
+    for at, visibility in rising {
+      caption = said_after("00000KT {earlier} {fog} 08/08", "00000KT {visibility} BR {sky} 08/08")
+      expect caption.lower_ascii().contains("lifted") == (at >= was and not sky.contains("VV"))
+    }
+  }
+}
+
+test "other weather still ends when the fog can't be said to have lifted" {
+  expect said_after("2SM FZFG -RA OVC001", "1 1/2SM OVC001")
+    == "Rain has ended, visibility 1 1/2 miles, overcast"
+}
