@@ -19,6 +19,7 @@
 13. With `temperature_first`, a temperature that's shown comes before every other fact of its station. It's still a routine detail under rules 3 and 11.
 14. The same things are saved with or without `temperature_first`.
 15. Nothing is said to have ended, passed or lifted beside a tornado or a funnel cloud, even one that's nearby.
+16. Fog never lifts as the visibility falls.
 
 ## Other rules that a user would notice
 Captions:
@@ -58,7 +59,7 @@ Comparing:
 - No change in wind is said to or from a speed of P99KT or P49MPS. If only the gust is one of those, the steady speeds are still compared.
 - Weather is said to have started or ended only if the report without it is known to be complete, so "changing to" needs both to be. A report isn't if it has an unread group, has a group of two to four slashes, gives neither sky nor temperature, or remarks on a missing sensor, which includes any MISG or UNAVBL. If such a report lists no weather, the weather counts as missing.
 - Nothing is said to be "changing to" another kind if either report has unidentified precipitation (UP).
-- Fog is said to have lifted only if the visibility is known, and is 1 km or more.
+- Fog is said to have lifted only if the visibility is known, is 1 km or more and is no lower than before, and the sky isn't obscured. Visibilities are compared as they were reported, so 6SM is lower than P6SM, and 9999 is lower than 10SM. If the earlier one is missing, it isn't compared.
 - An ending that's ruled out isn't in `omitted` either.
 
 Time:

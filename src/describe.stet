@@ -166,8 +166,7 @@ fn weather_facts(now: Observation, before: Observation) -> List<Fact> {
     }
   }
 
-  if now.lists_all_weather
-      and weather_changes.ending(now.weather, now.visibility, before.weather) is some(fact) {
+  if now.lists_all_weather and weather_changes.ending(now, before) is some(fact) {
     found.push(fact)
   }
 

@@ -12,7 +12,7 @@ const quarter_mile = mile / 4
 
 // It's never zero. A reported zero means less than the smallest step that can be reported.
 pub type Distance = Int where 0 < it <= 100 * mile
-type Bound = about | under | at_least
+type Bound = under | about | at_least  // In order, for the same distance.
 
 pub type Visibility { bound: Bound, pub readonly distance: Distance }
 
@@ -134,6 +134,11 @@ table interest(meters: Int) -> Int {
 
 // Fog is what keeps the visibility under a kilometer.
 pub fn Visibility.rules_out_fog(self) -> Bool { @bound is not :under and @distance >= kilometer }
+
+// Whether it's at all lower as it was reported, so 6SM is below P6SM, which is below 7SM.
+pub fn Visibility.is_below(self, other: Visibility) -> Bool {
+  (@distance, Int(@bound)) < (other.distance, Int(other.bound))
+}
 
 // Whether it's poor, and surely no more than half of the other.
 fn Visibility.is_far_below(self, other: Visibility) -> Bool {

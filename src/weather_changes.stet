@@ -1,7 +1,7 @@
 // Weather that has started or ended since the previous report. Call these only when the report
 // that lacks the weather is known to list all that there was.
 import ./fact { Fact }
-import ./visibility { Visibility }
+import ./observation { Observation }
 import ./vocabulary { is_about_weather, is_worded_from }
 import ./weather { Condition, Kind }
 
@@ -70,18 +70,21 @@ pub fn note_start(
 }
 
 // The main thing that has ended, if anything has.
-pub fn ending(now: [Condition], visibility: Visibility?, before: [Condition]) -> Fact? {
-  spec words = vocabulary.of_endings(visibility is not none)
-  claim if result is some(fact) { fact.topic is :weather_change and not before.is_empty() }
+pub fn ending(now: Observation, before: Observation) -> Fact? {
+  spec words = vocabulary.of_endings(vocabulary.may_be_clearing(now, before))
+  claim if result is some(fact) {
+    fact.topic is :weather_change and not before.weather.is_empty()
+  }
+
   claim if result is some(fact) { is_worded_from(fact, words) }
-  claim if weather.warns_of(now, :tornado) { result is none }
+  claim if weather.warns_of(now.weather, :tornado) { result is none }
 
   // Beside a tornado or a funnel cloud, any ending would be heard as an all-clear.
-  if now.any(condition => condition.kind.topic is :tornado) { return none }
+  if now.weather.any(condition => condition.kind.topic is :tornado) { return none }
 
-  here = overhead(now)
-  for kind in overhead(before) {
-    if kind is :thunderstorm and not now.any(condition => condition.kind is :thunderstorm) {
+  here = overhead(now.weather)
+  for kind in overhead(before.weather) {
+    if kind is :thunderstorm and not now.weather.any(condition => condition.kind is :thunderstorm) {
       return ended("storms have passed", "storms ended")
     }
 
@@ -93,15 +96,20 @@ pub fn ending(now: [Condition], visibility: Visibility?, before: [Condition]) ->
       return ended("{name} has ended", "{name} ended")
     }
 
-    // A station works out fog from its visibility, so without that it reports none.
-    if is_fog(kind)
-        and not here.any(other => is_fog(other))
-        and visibility?.rules_out_fog() == true {
+    if is_fog(kind) and not here.any(other => is_fog(other)) and is_clearing(now, before) {
       return ended("fog has lifted", "fog lifted")
     }
   }
 
   none
+}
+
+// A station works out fog from its visibility, so without that it reports none. And shallow fog
+// may be reported as mist once it has thickened.
+fn is_clearing(now: Observation, before: Observation) -> Bool {
+  visibility = now.visibility else return false
+  has_fallen = before.visibility is some(earlier) and visibility.is_below(earlier)
+  visibility.rules_out_fog() and not has_fallen and now.sky is not some(:obscured)
 }
 
 fn ended(full: Str, short: Str) -> Fact {
