@@ -745,3 +745,27 @@ test "fog isn't said to have lifted as it thickens" {
     expect roundup_caption(["KFAT"], 200) == "KFAT: {caption}"
   })
 }
+
+test "four figures where the wind belongs aren't a visibility" {
+  with_server(() => {
+    clear = "00000KT 10SM CLR 10/05 A3000"
+    all_missing = `"missing":["wind","visibility","weather","sky","temperature"]`
+    (body, caption, ending) = each(
+      ("0000", "No readings available", all_missing + `,"unread":["0000"]}`),
+      ("AUTO 0900", "No readings available", all_missing + `,"unread":["0900"]}`),
+      (
+        "0000 0KT 10SM CLR 10/05 A3000",
+        "50°F, clear skies, visibility 10 miles",
+        `"missing":["wind","weather"],"unread":["0000","0KT"]}`,
+      ),
+    )
+    reply = reply_after("KFAT", clear, body)
+    expect field(reply, "caption") == caption
+    expect reply.ends_with(ending)
+
+    expect caption_after("EGLL", none, "/////KT 0800 FG VV001 10/10 Q1013")
+      == "Fog, 50°F, visibility 1/2 mile, sky obscured"
+    expect caption_after("EGKK", none, "9999 NSC 10/05 Q1013")
+      == "50°F, no low clouds, visibility 6+ miles"
+  })
+}
