@@ -212,6 +212,13 @@ pub fn decode(body: Str) -> Observation {
   observation
 }
 
+// A report that's cut short in its wind gives no visibility.
+pub proof fn cut_wind_is_no_visibility(body: Str, left: [u8], whole: Str) {
+  require grammar.observed_words(body.bytes) == [left]
+  require is_wind(whole), left.is_prefix_of(whole.bytes)
+  claim decode(body).visibility is none
+}
+
 fn unread_after_end(groups: [Text], end: Size, stray: Str) -> List<Text> {
   claim every at in end..groups.size { result.has(groups[at]) or is_passed_over(groups, at) }
   claim every word in stray.bytes.word_list() {

@@ -180,3 +180,16 @@ test "nothing that follows an unread group after the pressure is captioned, or c
   expect reply_after(both, body_of(other), "", :us, 500)
     == reply_after(alone, body_of(other), "", :us, 500)
 }
+
+test "wherever a wind is cut short, what's left of it is unread, and gives no reading" {
+  (heading, ending) = each(("", ""), ("AUTO ", "="), ("COR AUTO ", " KJFK 061751Z 0800"))
+  speed = each("00KT", "09G20KT", "105KT", "55KMH", "05MPS")
+  for direction in 0..=360 {
+    wind = direction.zero_pad(3) + speed
+    for size in 1..wind.size {
+      sent = reply_after(fair, heading + wind[..size] + ending, "", :us, 500)
+      expect sent.caption == "No readings available"
+      expect sent.unread.first() == wind[..size]
+    }
+  }
+}
