@@ -20,6 +20,7 @@
 14. The same things are saved with or without `temperature_first`.
 15. Nothing is said to have ended, passed or lifted beside a tornado or a funnel cloud, even one that's nearby.
 16. Fog never lifts as the visibility falls.
+17. A report that's cut short in its wind never gives a visibility.
 
 ## Other rules that a user would notice
 Captions:

@@ -49,6 +49,12 @@ Times decide which report is newest, even if one was sent early. If the 12:00 re
 
 Reports don't expire, so a report's reply may describe a storm from weeks ago, and only `observed` says when. A NIL for a later time is the newest report, and replaces even a fresh storm with "No readings available".
 
+### Pieces of groups
+
+A report that's cut short, or has a stray space, can leave a piece of one group that spells another. The text can't always tell, so the rules are simple:
+
+- **Four figures from 0000 to 3609 are unread if they're the first group after the heading,** where the wind belongs, since `0900` may be all that's left of `09008KT`. AUTO, COR and the like are part of the heading. So a real visibility of up to 3,600 meters is lost if the report has no wind group at all, though not after `/////KT`. A cut wind is still taken for a visibility if a garbled or repeated heading comes before it, and a cut anywhere else isn't noticed, so `GR` from the color code `GRN` is hail.
+
 ### A roundup
 
 A roundup has `stations` in place of `report` and `name`. It files nothing, and takes in every report that was answered before it, or sent earlier on its connection.

@@ -13,8 +13,8 @@ test "a change in a reading is mentioned once it's large enough" {
     ("10SM", "3SM", "Visibility down to 3 miles"),
     ("9999", "5000", "Visibility down to 3 miles"),
     ("9000", "5000", "Visibility 3 miles"),
-    ("0800", "0400", "Visibility down to under 1/4 mile"),
-    ("0700", "0350", "Visibility under 1/4 mile"),
+    ("/////KT 0800", "/////KT 0400", "Visibility down to under 1/4 mile"),
+    ("/////KT 0700", "/////KT 0350", "Visibility under 1/4 mile"),
     ("10SM", "1/2SM", "Visibility down to 1/2 mile"),
     ("M1/4SM", "2SM", "Visibility improving to 2 miles"),
     ("M1/4SM", "1/16SM", "Visibility under 1/4 mile"),

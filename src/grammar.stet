@@ -140,6 +140,13 @@ pub spec fn may_blank_weather(word: [u8]) -> Bool {
   2 <= word.size <= 4 and every c in word { c == '/' }
 }
 
+// A direction and the first figure of a speed, which would also spell a visibility in meters.
+pub spec fn may_be_cut_wind(word: [u8]) -> Bool {
+  word.size == 4
+    and are_digits(word)
+    and 100 * (Int(word[0]) - '0') + 10 * (Int(word[1]) - '0') + Int(word[2]) - '0' <= 360
+}
+
 // The rest say what a group must have for a reading to come from it. The decoder asks for more.
 
 pub spec fn gives_wind(word: [u8]) -> Bool {

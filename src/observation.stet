@@ -37,8 +37,29 @@ spec fn is_unread_after_pressure(groups: [Text], at: Int) -> Bool {
   opaque
   0 <= at < groups.size
     and (any earlier in groups[..at] { grammar.is_pressure(earlier.bytes) })
-    and not gives_reading(groups[at], groups[..at])
-    and not is_passed_over(groups, at)
+    and is_unread(groups, at)
+}
+
+spec fn is_unread(groups: [Text], at: Int) -> Bool {
+  0 <= at < groups.size
+    and (is_piece(groups, at)
+      or not (gives_reading(groups[at], intact_groups(groups, at)) or is_passed_over(groups, at)))
+}
+
+// It may be only a piece of a group, even if it's well formed.
+spec fn is_piece(groups: [Text], at: Int) -> Bool {
+  at == 0 and groups.size > 0 and grammar.may_be_cut_wind(groups[0].bytes)
+}
+
+// The groups before `end` that aren't pieces.
+spec fn intact_groups(groups: [Text], end: Int) -> [Text] {
+  claim every group in result {
+    any at in 0..min(end, groups.size) { groups[at] == group }
+  }
+
+  if not (0 < end <= groups.size) { return [] }
+  earlier = intact_groups(groups, end - 1)
+  if is_piece(groups, end - 1) { earlier } else { earlier + [groups[end - 1]] }
 }
 
 // There may be any amount of weather and cloud, but only one of each other reading.
@@ -111,6 +132,7 @@ spec fn Observation.makes_use_of(self, group: Str) -> Bool {
 pub fn decode(body: Str) -> Observation {
   spec all = sections(body).groups
   spec observed = observed_groups(body)
+  spec intact = intact_groups(all, observed.size)
 
   // It has each warning that the observation reports, and no other.
   claim every topic: Topic {
@@ -123,12 +145,12 @@ pub fn decode(body: Str) -> Observation {
     }
   }
 
-  // No reading or weather comes from past its end.
-  claim result.is_given_by(observed) and result.is_given_by(grammar.observed_words(body.bytes))
-  claim result.has_only_weather_of(observed)
+  // No reading or weather comes from past its end, or from a piece of a group.
+  claim result.is_given_by(intact) and result.is_given_by(grammar.observed_words(body.bytes))
+  claim result.has_only_weather_of(intact)
 
   // **Unread groups.** None is dropped in silence, and none spoils the rest of the observation.
-  claim every group in observed { result.makes_use_of(group) }
+  claim every group in intact { result.makes_use_of(group) }
   claim every at in 0..observed.size { result.accounts_for(all[at]) or is_passed_over(all, at) }
   claim every at in observed.size..all.size {
     result.unread.has(all[at]) or is_passed_over(all, at)
@@ -139,7 +161,7 @@ pub fn decode(body: Str) -> Observation {
   }
 
   // A layer is used too, unless one that isn't known may cover more.
-  claim every group in observed {
+  claim every group in intact {
     if sky.read(group) is some(layer) and result.sky is none {
       not layer.is_total() and any other in observed {
         sky.is_placeholder(other) or (result.unread.has(other) and sky.is_garbled_layer(other))
@@ -167,7 +189,7 @@ pub fn decode(body: Str) -> Observation {
   spec words = grammar.observed_words(body.bytes)
   prove observed == groups[..end]
   prove if observation.temperature is some(tenths) {
-    any group in observed {
+    any group in intact {
       grammar.degrees_in(group.bytes) is some(whole) and tenths == 10 * whole
     }
   }
@@ -309,18 +331,19 @@ spec fn Observation.has_layer_of(self, group: Str) -> Bool {
 // that may be the garbled or unknown mark of a forecast, as in TEMP0 TSRA.
 fn read_groups(groups: [Text]) -> (Observation, Int) {
   spec observed = groups[..result.1]
+  spec intact = intact_groups(groups, result.1)
   claim result.1 == observed_count(groups)
   claim every topic: Topic {
     weather.warns_of(result.0.weather, topic) == grammar.reports(observed, topic)
   }
 
-  claim result.0.is_given_by(observed) and result.0.has_only_weather_of(observed)
+  claim result.0.is_given_by(intact) and result.0.has_only_weather_of(intact)
   claim if result.0.temperature is some(tenths) { tenths % 10 == 0 }
   claim every at in 0..result.1 {
     result.0.accounts_for(groups[at]) or is_passed_over(groups, at)
   }
 
-  claim every group in observed {
+  claim every group in intact {
     result.0.makes_use_of(group) and result.0.has_layer_of(group)
   }
 
@@ -329,19 +352,21 @@ fn read_groups(groups: [Text]) -> (Observation, Int) {
   var observation = Observation {}, is_after_pressure = false
   for at, group in groups {
     invariant is_after_pressure == any done in groups[..at] { grammar.is_pressure(done.bytes) }
-    invariant (observation.wind is not none) == any done in groups[..at] { is_wind(done) }
+    invariant (observation.wind is not none)
+      == any done in intact_groups(groups, at) { is_wind(done) }
     invariant (observation.visibility is not none)
-      == any done in groups[..at] { is_visibility(done) }
+      == any done in intact_groups(groups, at) { is_visibility(done) }
     invariant (observation.temperature is not none)
-      == any done in groups[..at] { is_temperature(done) }
+      == any done in intact_groups(groups, at) { is_temperature(done) }
     invariant every i in 0..at { not is_unread_after_pressure(groups, i) }
-    invariant observation.is_given_by(groups[..at])
-      and observation.has_only_weather_of(groups[..at])
+    invariant observation.is_given_by(intact_groups(groups, at))
+      and observation.has_only_weather_of(intact_groups(groups, at))
     invariant every i in 0..at {
       observation.accounts_for(groups[i]) or is_passed_over(groups, i)
     }
 
-    if not observation.read(group) and not is_passed_over(groups, at) {
+    may_be_piece = at == 0 and wind.may_be_cut_short(group)
+    if may_be_piece or (not observation.read(group) and not is_passed_over(groups, at)) {
       if is_after_pressure {
         proof ends_at(groups, at)
         return (observation, at)

@@ -86,10 +86,11 @@ test "in any mix of groups, just the garbled and the repeated are unread, and th
     is_repeated = is_second(group, winds, kept)
       or is_second(group, visibilities, kept)
       or is_second(group, temperatures, kept)
+    is_cut_wind = sent.is_empty() and group == "0800"
     sent.push(group)
     if has_ended {
       if not passed_over.has(group) { unread.push(group) }
-    } else if is_garbled or is_repeated {
+    } else if is_garbled or is_repeated or is_cut_wind {
       unread.push(group)
       has_ended = kept.any(earlier => pressures.has(earlier))  // The exception to the title.
     } else {
@@ -97,7 +98,7 @@ test "in any mix of groups, just the garbled and the repeated are unread, and th
     }
   }
 
-  clean = decode(kept.join(" "))
+  clean = decode("/////KT " + kept.join(" "))
   expect clean.unread == []
   expect decode(sent.join(" ")) == Observation {
     ..clean,

@@ -16,9 +16,9 @@ test "visibilities, in both units" {
     ("0800", "1/2 mile", "800 meters"),
     ("0000", "under 1/4 mile", "under 50 meters"),
   )
-  expect said(group, each(:us, :uk)) == "Visibility {miles}"
-  expect said(group, :metric) == "Visibility {metric}"
-  expect unread(group) == []
+  expect said("/////KT {group}", each(:us, :uk)) == "Visibility {miles}"
+  expect said("/////KT {group}", :metric) == "Visibility {metric}"
+  expect unread("/////KT {group}") == []
 }
 
 test "a missing visibility isn't zero" {
@@ -42,12 +42,12 @@ test "a garbled visibility is unread" {
     "1",
     "080é",
   )
-  expect said(group) == "No readings available"
-  expect unread(group) == [group]
+  expect said("/////KT {group}") == "No readings available"
+  expect unread("/////KT {group}") == [group]
 }
 
 test "no visibility in meters is rounded to zero" {
-  caption = said((50 * each(0..200)).zero_pad(4), each(:us, :metric))
+  caption = said("/////KT {(50 * each(0..200)).zero_pad(4)}", each(:us, :metric))
   expect caption.trim_prefix("Visibility ").trim_prefix("under ")[0] is '1'..='9'
 }
 
@@ -56,4 +56,13 @@ test "no visibility in miles is rounded to zero" {
   amount = each("0", "00", "1/16", "1/8", "3/16", "1/4", "5/16", "15/16", "1", "99")
   caption = said("{bound}{amount}SM", each(:us, :metric))
   expect caption.trim_prefix("Visibility ").trim_prefix("under ")[0] is '1'..='9'
+}
+
+test "a visibility that comes first is read unless it could be the start of a wind" {
+  for group in ["3650", "4000", "9999", "0800NDV", "1/2SM", "CAVOK"] {
+    expect said(group) == said("/////KT {group}")
+    expect unread(group) == []
+  }
+
+  expect (said("3600 9999"), unread("3600 9999")) == ("Visibility 6+ miles", ["3600"])
 }

@@ -78,8 +78,8 @@ test "fog has lifted only when one can see a kilometer" {
     ("P6SM", true),
     ("CAVOK", true),
   )
-  before = "0200 {each("FG", "FZFG", "BCFG")} OVC001"
-  caption = said_after(before, "{visibility} {each("", "BR", "+SN")} OVC001").lower_ascii()
+  before = "/////KT 0200 {each("FG", "FZFG", "BCFG")} OVC001"
+  caption = said_after(before, "/////KT {visibility} {each("", "BR", "+SN")} OVC001").lower_ascii()
   expect caption.contains("fog has lifted") == has_lifted
 }
 

@@ -60,6 +60,13 @@ pub fn is_placeholder(group: Str) -> Bool {
   digits.strip_suffix("//") is some(direction) and read_direction(direction) is not none
 }
 
+// Whether it's a direction and one more figure, as 0900 is of 09008KT.
+pub fn may_be_cut_short(group: Str) -> Bool {
+  claim result == grammar.may_be_cut_wind(group.bytes)
+
+  group.size == 4 and group.parse_digits(10) is some(figures) and figures <= 3_609
+}
+
 // A range of directions, such as 240V300.
 pub fn is_variation(group: Str) -> Bool {
   (first, last) = group.cut('V')
