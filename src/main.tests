@@ -769,3 +769,31 @@ test "four figures where the wind belongs aren't a visibility" {
       == "50°F, no low clouds, visibility 6+ miles"
   })
 }
+
+fn dry(weather: Str = "", visibility: Str = "3SM") -> Text {
+  "09010KT {visibility} {weather} OVC004 M01/M02 A2990"
+}
+
+const dry_rest = "30°F, visibility 3 miles, overcast, east wind at 12 mph"
+
+test "what follows a stray space in a group isn't a reading, unless it's a warning" {
+  with_server(() => {
+    (body, caption, ending) = each(
+      (dry("FZ RA"), dry_rest, `"missing":["weather"],"unread":["FZ","RA"]}`),
+      (dry("+ TSRA"), "Thunderstorms, rain, {dry_rest}", `"missing":[],"unread":["+"]}`),
+      (
+        dry(visibility: "1 0SM"),
+        "30°F, overcast, east wind at 12 mph",
+        `"missing":["visibility","weather"],"unread":["1","0SM"]}`,
+      ),
+      (
+        dry(visibility: "1 1/2SM"),
+        "30°F, visibility 1 1/2 miles, overcast, east wind at 12 mph",
+        `"missing":[],"unread":[]}`,
+      ),
+    )
+    reply = reply_after("KERI", none, body)
+    expect field(reply, "caption") == caption
+    expect reply.ends_with(ending)
+  })
+}
