@@ -148,3 +148,49 @@ test "a part of a wind shear group is unread, and doesn't take the next group wi
   expect decode("{part} TS").weather == decode("TS").weather
   expect decode("WS R16 {part}").unread.join(" ") == part
 }
+
+// The end of each of these would be read, or passed over, if it stood alone.
+const two_in_one: List<Text> = [
+  "FZRA", "-SN", "BLSN", "FZFG", "+SHGR", "RESN", "RE//", "VCTS", "-FZRA", "+FC", "1/2SM", "P6SM",
+  "M12/M14", "A3000", "Q1000", "R24/0600", "OVC///", "105105KT", "TEMPO", "FM1200",
+]
+
+test "wherever a space leaves the start of a group unread, the rest is unread too, or a warning" {
+  for group in (well_formed + two_in_one).filter(group => not group.has(' ')) {
+    for at in 1..group.size {
+      (start, rest) = (group[..at], group[at..])
+      garbled_alone = decode("/////KT OVC010 {start}")
+      if garbled_alone.unread.is_empty() { continue }
+
+      own_weather = decode(rest).weather
+      expect decode("/////KT OVC010 {start} {rest}")
+        == if own_weather.any(condition => condition.kind.topic.is_warning) {
+          Observation { ..garbled_alone, weather: own_weather }
+        } else {
+          Observation { ..garbled_alone, unread: [start, rest] }
+        }
+    }
+  }
+}
+
+test "the rest of a split group is like any unread one, and leaves room for a real reading" {
+  (split, unread) = each(
+    ("1 0SM 3SM M 12/M14 M01/M02", "1 0SM M 12/M14"),
+    ("1 0SM M01/M02 A2990 3SM", "1 0SM"),
+    ("3SM - SH RA M01/M02", "- SH RA"),
+    ("3SM M01/M02 05/ //", "05/ //"),
+    ("3SM M01/M02 A2990 RE //", "RE //"),
+  )
+  expect decode("FEW010 {split}") == Observation {
+    ..decode("FEW010 3SM M01/M02"),
+    unread: unread.words().map(word => "{word}"),
+    lists_all_weather: false,
+  }
+}
+
+test "an unread group takes only the next with it, and only if the two would make one" {
+  (body, unread) =
+    each(("FZ 3SM RA", "FZ"), ("XX9 RA", "XX9"), ("BL RA", "BL"), ("SH RA", ""), ("FZ TS RA", "FZ"))
+  expect decode(body).unread.join(" ") == unread
+  expect decode(body).weather.last() == decode("RA").weather.last()
+}
