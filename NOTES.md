@@ -2,6 +2,7 @@
 
 ## Open questions
 - **May weather be "changing to" another kind beside a tornado?** The ticket rules out "ended", "passed" and "lifted", and "changing to" is no all-clear, so it's still said. After "-RA", "+FC GR" gives "Tornado, changing to hail".
+- **Can the rest of a split group take the group after it too?** It "spoils only what any unread group would", and any unread group takes the next if the two would make one. So it does: all of "- SH RA" is unread, but so is the mist in "FZ RA BR", since RABR can be read.
 
 ## Rules that must always hold
 1. A caption is never longer than the length we asked for.
@@ -10,7 +11,7 @@
 4. A fact is dropped only when shorter wordings can't make room for it.
 5. A missing reading is never shown as zero, or as calm, clear or a change in the weather.
 6. An older or cut-short report never replaces a newer or whole one, even after a restart.
-7. If a group of the observation can't be read, we're told which, and the rest is still used.
+7. If a group of the observation can't be read, we're told which, and the rest is still used. The one exception is the next group, if it has no warning and the two would make one readable group when joined.
 8. Nothing that follows an unread group after the pressure is captioned. That group ends the observation, so rules 3 and 7 stop there. This rule stops at marked remarks, whose tenths of a degree still count.
 9. Weather at the station is never called nearby, or worded as weaker because a weaker group for it stands beside it. This is about each kind of weather, and not each topic.
 10. In a roundup, weather appears only in its own station's part, after that station's whole name, and never from a stale report.
@@ -47,9 +48,10 @@ Roundups:
 Decoding:
 - Marked remarks and forecasts aren't captioned or listed as unread. Nor are pressure, runway conditions, recent weather, or the variation in wind and visibility. A runway group with other text in it, as after a lost space, is unread.
 - Wind shear (WS R34L, WS RWY34L, WS ALL RWY), sea state (W09/S5, WM01/H12) and Australian rainfall (RF00.4/012.6) are passed over too, also with slashes for figures. A lone WS, or any of them with other text joined on, is unread.
-- From the first unread group after the pressure to the remarks or a marked forecast, nothing gives or spoils a reading. All of it is listed as unread, apart from placeholders and what's only for pilots. Weather after the pressure with no unread group between does count, so a forecast whose mark is lost altogether may be captioned. So may one after a garbled or missing pressure.
+- From the first unread group after the pressure to the remarks or a marked forecast, nothing gives or spoils a reading. All of it is listed as unread, apart from placeholders and what's only for pilots, which are listed only as the rest of a split group. Weather after the pressure with no unread group between does count, so a forecast whose mark is lost altogether may be captioned. So may one after a garbled or missing pressure.
 - A temperature in tenths in the remarks is used if it agrees with the main group, even after an unread group.
 - A garbled group is never guessed at, even if it looks like a thunderstorm. It's listed as unread, as are impossible readings, weather that makes no sense, such as shallow snow, and a second wind, visibility or temperature.
+- Two pieces make a readable group if it's of any kind that's known, even one that isn't captioned. So the second piece of "A 3000", "RE RA" or "TEM PO" is unread.
 - As a speed or a gust, P99KT means at least 100 knots, and P49MPS at least 50 m/s. They're rounded down and always have a plus, as in "115+ mph". If the speed and the gust are both past the limit, only the speed is given.
 - A second report in one request is all listed as unread, and isn't filed. It begins after an "=", or at a different station and time.
 - If a cloud layer's amount is missing or garbled, the sky is missing, unless another layer covers it all. An unread group is taken for a layer if it begins with an amount or VV, or is some letters and then a height.

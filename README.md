@@ -54,6 +54,7 @@ Reports don't expire, so a report's reply may describe a storm from weeks ago, a
 A report that's cut short, or has a stray space, can leave a piece of one group that spells another. The text can't always tell, so the rules are simple:
 
 - **Four figures from 0000 to 3609 are unread if they're the first group after the heading,** where the wind belongs, since `0900` may be all that's left of `09008KT`. AUTO, COR and the like are part of the heading. So a real visibility of up to 3,600 meters is lost if the report has no wind group at all, though not after `/////KT`. A cut wind is still taken for a visibility if a garbled or repeated heading comes before it, and a cut anywhere else isn't noticed, so `GR` from the color code `GRN` is hail.
+- **If an unread group and the next would make one readable group when joined, the next is unread too,** so `FZ RA` isn't rain and `1 0SM` isn't a visibility. The pieces are never read as joined, so that freezing rain goes unshown. A group with a warning is still read, so `+ TSRA` shows its storm, but so does `RE TS`, whose storm is over. A good group is lost if it happens to fit the unread one before it, as `BR` does in `FZ RA BR`. And a space isn't noticed if the first piece can be read, as in `SH RA` or `1 5/16SM`, or if it takes three pieces to make a group, as in `F Z RA`.
 
 ### A roundup
 

@@ -48,7 +48,9 @@ spec fn is_unread(groups: [Text], at: Int) -> Bool {
 
 // It may be only a piece of a group, even if it's well formed.
 spec fn is_piece(groups: [Text], at: Int) -> Bool {
-  at == 0 and groups.size > 0 and grammar.may_be_cut_wind(groups[0].bytes)
+  if not (0 <= at < groups.size) { return false }
+  if at == 0 { return grammar.may_be_cut_wind(groups[0].bytes) }
+  is_unread(groups, at - 1) and is_rest_of(groups[at - 1], groups[at])
 }
 
 // The groups before `end` that aren't pieces.
@@ -247,9 +249,11 @@ fn unread_after_end(groups: [Text], end: Size, stray: Str) -> List<Text> {
     any group in result { group.bytes == word }
   }
 
-  var unread = List<Text>()
+  var unread = List<Text>(), was_unread = false
   for at in end..groups.size {
-    if not is_passed_over(groups, at) { unread.push(groups[at]) }
+    was_unread =
+      not is_passed_over(groups, at) or (was_unread and is_rest_of(groups[at - 1], groups[at]))
+    if was_unread { unread.push(groups[at]) }
   }
 
   for group in stray.words() { unread.push(group) }
@@ -349,8 +353,9 @@ fn read_groups(groups: [Text]) -> (Observation, Int) {
 
   claim every group in result.0.unread { observed.has(group) }
 
-  var observation = Observation {}, is_after_pressure = false
+  var observation = Observation {}, is_after_pressure = false, was_unread = false
   for at, group in groups {
+    invariant was_unread == is_unread(groups, at - 1)
     invariant is_after_pressure == any done in groups[..at] { grammar.is_pressure(done.bytes) }
     invariant (observation.wind is not none)
       == any done in intact_groups(groups, at) { is_wind(done) }
@@ -365,8 +370,14 @@ fn read_groups(groups: [Text]) -> (Observation, Int) {
       observation.accounts_for(groups[i]) or is_passed_over(groups, i)
     }
 
-    may_be_piece = at == 0 and wind.may_be_cut_short(group)
-    if may_be_piece or (not observation.read(group) and not is_passed_over(groups, at)) {
+    may_be_piece = if at == 0 {
+      wind.may_be_cut_short(group)
+    } else {
+      was_unread and is_rest_of(groups[at - 1], group)
+    }
+
+    was_unread = may_be_piece or (not observation.read(group) and not is_passed_over(groups, at))
+    if was_unread {
       if is_after_pressure {
         proof ends_at(groups, at)
         return (observation, at)
@@ -440,6 +451,22 @@ proof fn gives_one_kind(group: Str) {
   }
 
   claim weather.read(group) is none or sky.read(group) is none
+}
+
+// Whether a stray space may have parted this group from the unread one before it, as in FZ RA. A
+// warning is still shown, since it would be worse to hide one.
+fn is_rest_of(unread: Str, group: Str) -> Bool {
+  claim every topic: Topic {
+    if grammar.is_warning_group(group.bytes, topic) { not result }
+  }
+
+  conditions = weather.read(group) else []
+  is_readable(unread + group) and not conditions.any(condition => condition.kind.topic.is_warning)
+}
+
+fn is_readable(group: Str) -> Bool {
+  var blank = Observation {}
+  blank.read(group) or is_placeholder(group) or is_only_for_pilots(group) or ends_observation(group)
 }
 
 // Whether the group at this position is of a kind that has no reading to take.

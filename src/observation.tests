@@ -75,25 +75,31 @@ const garbled: List<Text> = [
   "XX9", "+TSRX", "27015", "37015KT", "1/3SM", "2705", "22/1O", "99/99", "A29", "R28", "é",
 ]
 
+// If the first is unread, so is the second, since the two would make one group.
+const split_groups: List<Text> = ["R28 ////", "R28 /////", "//// /////", "///// ////"]
+
 fn pick(groups: [Text], number: u8) -> Text { groups[Int(number) % groups.size] }
 
-test "in any mix of groups, just the garbled and the repeated are unread, and the rest is used" (
+test "in any mix of groups, just the garbled, split and repeated are unread, and the rest is used" (
   picks: [(Bool, u8)],
 ) {
   var sent = List<Text>(), kept = List<Text>(), unread = List<Text>(), has_ended = false
+  var unread_before: Text = ""
   for (is_garbled, number) in picks {
     group = if is_garbled { pick(garbled, number) } else { pick(well_formed, number) }
     is_repeated = is_second(group, winds, kept)
       or is_second(group, visibilities, kept)
       or is_second(group, temperatures, kept)
     is_cut_wind = sent.is_empty() and group == "0800"
+    is_piece = is_cut_wind or split_groups.has("{unread_before} {group}")
+    is_unread = is_piece
+      or if has_ended { not passed_over.has(group) } else { is_garbled or is_repeated }
     sent.push(group)
-    if has_ended {
-      if not passed_over.has(group) { unread.push(group) }
-    } else if is_garbled or is_repeated or is_cut_wind {
+    unread_before = if is_unread { group } else { "" }
+    if is_unread {
       unread.push(group)
       has_ended = kept.any(earlier => pressures.has(earlier))  // The exception to the title.
-    } else {
+    } else if not has_ended {
       kept.push(group)
     }
   }
