@@ -241,6 +241,14 @@ pub proof fn cut_wind_is_no_visibility(body: Str, left: [u8], whole: Str) {
   require grammar.observed_words(body.bytes) == [left]
   require is_wind(whole), left.is_prefix_of(whole.bytes)
   claim decode(body).visibility is none
+
+  groups = sections(body).groups
+  prove every group in groups { group.bytes == left }
+  prove groups.size == 1
+  if grammar.gives_visibility(left) {
+    wind.cut_to_visibility(left, whole)
+    prove intact_groups(groups, observed_count(groups)).is_empty()
+  }
 }
 
 fn unread_after_end(groups: [Text], end: Size, stray: Str) -> List<Text> {
@@ -366,6 +374,11 @@ fn read_groups(groups: [Text]) -> (Observation, Int) {
     invariant every i in 0..at { not is_unread_after_pressure(groups, i) }
     invariant observation.is_given_by(intact_groups(groups, at))
       and observation.has_only_weather_of(intact_groups(groups, at))
+    invariant every done in intact_groups(groups, at) {
+      observation.makes_use_of(done) and observation.has_layer_of(done)
+    }
+
+    invariant if observation.temperature is some(tenths) { tenths % 10 == 0 }
     invariant every i in 0..at {
       observation.accounts_for(groups[i]) or is_passed_over(groups, i)
     }
@@ -376,7 +389,11 @@ fn read_groups(groups: [Text]) -> (Observation, Int) {
       was_unread and is_rest_of(groups[at - 1], group)
     }
 
+    prove may_be_piece == is_piece(groups, at)
+    prove intact_groups(groups, at + 1)
+      == if may_be_piece { intact_groups(groups, at) } else { intact_groups(groups, at) + [group] }
     was_unread = may_be_piece or (not observation.read(group) and not is_passed_over(groups, at))
+    prove was_unread == is_unread(groups, at)
     if was_unread {
       if is_after_pressure {
         proof ends_at(groups, at)

@@ -67,6 +67,12 @@ pub fn may_be_cut_short(group: Str) -> Bool {
   group.size == 4 and group.parse_digits(10) is some(figures) and figures <= 3_609
 }
 
+// No other start of a wind spells a visibility.
+pub proof fn cut_to_visibility(left: [u8], whole: Str) {
+  require read(whole) is not none, left.is_prefix_of(whole.bytes), grammar.gives_visibility(left)
+  claim grammar.may_be_cut_wind(left)
+}
+
 // A range of directions, such as 240V300.
 pub fn is_variation(group: Str) -> Bool {
   (first, last) = group.cut('V')
