@@ -797,3 +797,27 @@ test "what follows a stray space in a group isn't a reading, unless it's a warni
     expect reply.ends_with(ending)
   })
 }
+
+test "a whole report beats a cut-short one that ran into the next report's METAR" {
+  with_server(() => {
+    marks = each("METAR", "SPECI", "METAR COR")
+    next = "{marks} KJFK 010850Z 18005KT 10SM CLR 10/05 A3000"
+    cut = reply_after("KORD", none, "27020KT 2SM {next}")
+    expect field(cut, "status") == "new"
+    expect cut.contains(`"unread":["` + marks.replace(" ", `","`) + `","KJFK",`)
+
+    whole = reply_after("KORD", none, downpour)
+    expect field(whole, "status") == "corrected"
+    expect field(whole, "caption").starts_with("Thunderstorms")
+    again = reply_after("KORD", none, "{downpour} {next}")
+    expect (field(again, "status"), field(again, "caption"))
+      == ("conflict", field(whole, "caption"))
+
+    power_loss()
+    start([])
+    for (body, status) in [(downpour, "repeat"), ("27020KT 2SM {next}", "older")] {
+      reply = send("b", request("KORD 010850Z {body}", length: 200))
+      expect (field(reply, "status"), field(reply, "caption")) == (status, field(whole, "caption"))
+    }
+  })
+}
