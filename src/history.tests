@@ -1,4 +1,5 @@
 import time
+import ./helpers
 import ./report
 
 fn made(hour: Int, revision: Int = 0, body: Str = "") -> Report {
@@ -123,5 +124,38 @@ test "a late report takes the place of the hour before only if it's over 15 minu
     late = made_before_noon(minutes)
     expect filed([made(11), made(12), late]).0.previous
       == if minutes > 15 { late } else { made(11) }
+  }
+}
+
+// A report may be cut anywhere, even in its heading. `number` says where, if at all.
+fn cut_short(mark: u8, number: u8) -> Text {
+  text = helpers.pick(["", "AUTO ", "COR ", "AUTO COR ", "CCB ", "NIL "], mark) + long
+  text.first_bytes(Int(number) % 80)
+}
+
+// Nothing, or another station's report, with any heading that a report may have.
+fn second_report(parting: u8, marks: u8) -> Text {
+  start = helpers.pick(["", " ", "\n", "=", " = "], parting)
+  heading =
+    helpers.pick(["", "METAR", "SPECI", "COR", "METAR COR", "speci cor", "COR METAR"], marks)
+  if start.is_empty() { "" } else { "{start}{heading} KJFK 061751Z COR 18005KT 10SM CLR 10/05" }
+}
+
+test "whether a report replaces another never depends on a second report after either" (
+  first: [u8; 4],
+  second: [u8; 4],
+) {
+  texts = [first, second].map(picks => cut_short(picks[0], picks[1]))
+  others = [first, second].map(picks => second_report(picks[2], picks[3]))
+  alone = texts.map(text => sent(text))
+  followed = [0, 1].map(at => sent(texts[at] + others[at]))
+  expect (filed(followed).1 == [:corrected]) == (filed(alone).1 == [:corrected])
+  expect (filed(followed).1 == [:older]) == (filed(alone).1 == [:older])
+
+  // Each has all of its own groups, and no more. All of the other's come after the "=".
+  for at, one in followed {
+    (own, other) = one.body.cut('=')
+    expect (one.revision, own.trim()) == (alone[at].revision, alone[at].body)
+    expect (other else "").ends_with(others[at].replace("=", "").upper_ascii().trim())
   }
 }
