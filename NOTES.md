@@ -22,6 +22,7 @@
 15. Nothing is said to have ended, passed or lifted beside a tornado or a funnel cloud, even one that's nearby.
 16. Fog never lifts as the visibility falls.
 17. A report that's cut short in its wind never gives a visibility.
+18. Whether a report replaces another never depends on a second report that follows either of them.
 
 ## Other rules that a user would notice
 Captions:
@@ -53,7 +54,7 @@ Decoding:
 - A garbled group is never guessed at, even if it looks like a thunderstorm. It's listed as unread, as are impossible readings, weather that makes no sense, such as shallow snow, and a second wind, visibility or temperature.
 - Two pieces make a readable group if it's of any kind that's known, even one that isn't captioned. So the second piece of "A 3000", "RE RA" or "TEM PO" is unread.
 - As a speed or a gust, P99KT means at least 100 knots, and P49MPS at least 50 m/s. They're rounded down and always have a plus, as in "115+ mph". If the speed and the gust are both past the limit, only the speed is given.
-- A second report in one request is all listed as unread, and isn't filed. It begins after an "=", or at a different station and time.
+- A second report in one request is all listed as unread, and isn't filed. It begins after an "=", or at a different station and time, along with any METAR, SPECI or COR just before that station. One that's cut off before the end of its time isn't noticed, unless an "=" comes first.
 - If a cloud layer's amount is missing or garbled, the sky is missing, unless another layer covers it all. An unread group is taken for a layer if it begins with an amount or VV, or is some letters and then a height.
 
 Comparing:

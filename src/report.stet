@@ -48,7 +48,7 @@ pub fn parse(text: Str, now: Moment) -> (Station, Report) {
   capitals = text.upper_ascii()
   (first, after) = capitals.trim().trim_suffix("=").cut('=')  // A bulletin ends each with "=".
   groups = first.words().list()
-  start = groups.find_where(group => group is not "METAR" | "SPECI" | "COR") else groups.size
+  start = groups.find_where(group => not is_prefix(group)) else groups.size
   station = Station.of(groups.get(start) else "")
     else fail refusal(:bad_report, "a report begins with a station's code, such as KORD")
   observed = read_time(groups.get(start + 1) else "", now)
@@ -61,7 +61,7 @@ pub fn parse(text: Str, now: Moment) -> (Station, Report) {
   end = start + 2 + (rest.find_where(group => not is_modifier(group)) else rest.size)
   modifiers = groups[..start] + groups[start + 2..end]
   own_end = find_other_report(groups, end, groups[start..start + 2], now) else groups.size
-  own = groups[end..own_end]
+  own = groups[min(end, own_end)..own_end]  // The last modifier may be the other report's COR.
   stray = groups[own_end..] + (after else "").words().list()
   body = if stray.is_empty() { own.join(" ") } else { (own + ["="] + stray).join(" ") }
   (station, Report { observed, revision: revision_of(modifiers, own), body })
@@ -72,10 +72,20 @@ pub fn parse(text: Str, now: Moment) -> (Station, Report) {
 fn find_other_report(groups: [Str], from: Int, heading: [Str], now: Moment) -> Int? {
   for at in from..groups.size - 1 {
     is_heading = is_station(groups[at]) and read_time(groups[at + 1], now) is not none
-    if is_heading and groups[at..at + 2] != heading and groups[at] != "NEXT" { return at }
+    if is_heading and groups[at..at + 2] != heading and groups[at] != "NEXT" {
+      return before_prefixes(groups[..at]).size
+    }
   }
 
   none
+}
+
+// What may come before a report's station.
+fn is_prefix(group: Str) -> Bool { group is "METAR" | "SPECI" | "COR" }
+
+fn before_prefixes(groups: [Str]) -> [Str] {
+  last = groups.find_last_where(group => not is_prefix(group)) else return []
+  groups[..=last]
 }
 
 fn is_modifier(group: Str) -> Bool {
