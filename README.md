@@ -7,7 +7,7 @@ A TCP server that turns airport weather reports (METAR and SPECI) into short on-
     stet build
     tmp/main --listen 127.0.0.1:9000 --data data
 
-Each station's newest report, and the one that it's compared with, are saved in the `--data` folder. There's no sign-in, so listen only where your own systems can reach it. All clients share one history for each station, and stations are never forgotten, so 50,000 made-up ones shut out new ones until the data is deleted. The machine's clock has to be right, since it supplies each report's month.
+Each station's newest report, and the one that it's compared with, are saved in the `--data` folder. There's no sign-in, so listen only where your own systems can reach it. All clients share one history for each station, and stations are never forgotten, so 50,000 made-up ones shut out new ones until the data is deleted. The machine's clock has to be right, since it supplies each report's month. Data from an earlier version is converted as it's read, so going back to one takes a backup or an empty folder.
 
 To try it from bash:
 

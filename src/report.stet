@@ -1,5 +1,6 @@
 // Reads the heading of a METAR or SPECI report, which says where and when it was made.
 import time
+import server/store
 import ./refusal { refusal }
 
 // Some stations send a report a few minutes before the time on it. Any more than this is refused,
@@ -17,6 +18,28 @@ pub data Report {
   revision: Int,  // Orders the reports that have the same time. See `revision_of`.
   body: Text,     // The groups after the heading, and then "=" and any other report's.
 }
+
+pub Report is store.Row {
+  version = 2
+
+  fn upgrade(take saved: ReportV1) -> Report {
+    (observed, revision) = (saved.observed, saved.revision)
+    groups = saved.body.words().list()
+    at = groups.find("=") else groups.size
+    own = before_prefixes(groups[..at])
+    if own.size == at or not is_station(groups.get(at + 1) else "") {
+      return Report { observed, revision, body: saved.body }
+    }
+
+    body = (own + ["="] + groups[own.size..at] + groups[at + 1..]).join(" ")
+    Report { observed, revision: if is_stand_in(own) { -1 } else { revision }, body }
+  }
+}
+
+// Its body may have a second report's METAR, SPECI or COR before the "=".
+data ReportV1 { observed: Moment, revision: Int, body: Text }
+
+pub ReportV1 is store.Row
 
 pub fn Report.is_newer_than(self, other: Report) -> Bool {
   claim result == @outranks(other)
@@ -107,9 +130,13 @@ fn correction_number(group: Str) -> Int? {
 // An original is 0, and its corrections count up from there. NIL, or a heading with no groups after
 // it, only stands in for a report that hasn't come, so it's -1. So is a heading that was cut short.
 fn revision_of(modifiers: [Str], groups: [Str]) -> Int {
-  if groups.is_empty() or (groups is [only] and begins_modifier(only)) { return -1 }
+  if is_stand_in(groups) { return -1 }
   modifiers.filter_map(group => correction_number(group)).max()
     else if modifiers.has("NIL") { -1 } else { 0 }
+}
+
+fn is_stand_in(groups: [Str]) -> Bool {
+  groups.is_empty() or (groups is [only] and begins_modifier(only))
 }
 
 // Reads DDHHMMZ. It has no month, so this finds the latest one that has had such a day and time.

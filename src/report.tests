@@ -79,3 +79,19 @@ test "corrections are numbered, and their marks aren't part of the body" {
   (_, report) = parse(text, at("2027-01-06T18:00:00Z"))
   expect (report.revision, report.body) == (revision, body)
 }
+
+test "a report that was saved with the next one's METAR is split as it would be now" {
+  (text, revision, body) = each(
+    ("27020KT 2SM METAR KJFK 061751Z 10SM", 0, "27020KT 2SM METAR = KJFK 061751Z 10SM"),
+    ("CCB TS RMK SPECI COR KJFK 061751Z", 2, "TS RMK SPECI COR = KJFK 061751Z"),
+    ("METAR KJFK 061751Z", 1, "METAR = KJFK 061751Z"),  // After a COR, which wasn't saved.
+    ("AU METAR KJFK 061751Z", 0, "AU METAR = KJFK 061751Z"),
+    ("TS = METAR KJFK 061751Z", 0, "TS = METAR KJFK 061751Z"),
+    ("TS KJFK 061751Z", 0, "TS = KJFK 061751Z"),
+    ("TS RMK COR = SPECI", 0, "TS RMK COR = SPECI"),
+    ("COR TS RMK COR", 1, "TS RMK COR"),
+    ("NIL", -1, ""),
+  )
+  (_, report) = parse("KORD 061751Z {text}", at("2027-01-06T18:00:00Z"))
+  expect Report.upgrade(ReportV1 { observed: report.observed, revision, body }) == report
+}
