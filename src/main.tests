@@ -821,3 +821,19 @@ test "a whole report beats a cut-short one that ran into the next report's METAR
     }
   })
 }
+
+test "showers of an unknown kind are left out rather than called rain" {
+  with_server(() => {
+    cold = "27008KT 10SM VCSH BKN025 M12/M17 A3010"
+    expect caption_after("KBUF", none, cold, "Buffalo", 29) == "Buffalo: 10°F, showers nearby"
+    for (length, caption) in [(28, "Buffalo: 10°F, mostly cloudy"), (26, "Buffalo: 10°F, cloudy")] {
+      reply = reply_after("KBUF", none, cold, "Buffalo", length)
+      expect field(reply, "caption") == caption
+      expect reply.contains(`"omitted":["rain",`)
+      expect roundup_caption(["KBUF Buffalo"], length) == caption
+    }
+
+    expect caption_after("KROC", none, "27008KT 10SM -SHRA BKN025 12/07 A3010", length: 10)
+      == "Rain, 54°F"
+  })
+}
