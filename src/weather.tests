@@ -173,3 +173,28 @@ test "a weaker group changes nothing that's said of a stronger one for the same 
     }
   }
 }
+
+// The codes that a word for what's falling needs. Drizzle ends as rain, as anything that freezes
+// ends as freezing rain.
+const codes_for: [(Str, List<Text>); 5] = [
+  ("rain", ["RA", "DZ", "FZUP"]),
+  ("drizzle", ["DZ"]),
+  ("snow", ["SN", "SG"]),
+  ("sleet", ["PL", "PE"]),
+  ("hail", ["GR", "GS"]),
+]
+
+test "no caption says what's falling, or what fell, unless a report does" {
+  strength = each(strengths)
+  for codes in all_codes() + ["SH"] {
+    body = "{strength}{codes} OVC010"
+    for (before, now) in [("", body), ("OVC010", body), (body, "OVC010")] {
+      for length in 1..=40 {
+        words = said_after(before, now, length: length).lower_ascii().replace(",", "")
+        for (word, needed) in codes_for {
+          if words.words().has(word) { expect needed.any(code => codes.contains(code)) }
+        }
+      }
+    }
+  }
+}
