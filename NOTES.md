@@ -33,6 +33,7 @@ Captions:
 - With `temperature_first`, the temperature is the leading routine fact, for room and in `omitted`, where warnings still come before it. A change in temperature is written straight after it, even ahead of a warning, but its room, its fuller wording and its place in `omitted` go by its interest.
 - A name never gives way to a temperature that goes first beside a warning, so from 16 to 21 a stormy Chicago has its name and no temperature.
 - A shorter wording may lose a detail, such as "light" or the wind's direction. Only a warning ever loses "heavy" or "nearby".
+- VCSH and a bare SH don't say what's falling, so they're only ever "showers", and end as "showers have ended". If that doesn't fit, `omitted` lists them as `rain`.
 - There's one fact for each topic, so of rain and drizzle, only the more notable is named. All that freezes is one topic, so "VCFZRA FZDZ" names only the drizzle, and "VCFZRA -FZDZ" only the rain. Likewise "VCFG BCFG" says only "Fog nearby", and "VCSN -SG" only "Snow nearby".
 - A report with nothing to say, such as NIL, is captioned "No readings available". A real report for the same time beats a NIL, a bare heading or a heading that was cut short, even one that's marked as a correction.
 

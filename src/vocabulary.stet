@@ -143,7 +143,7 @@ pub spec fn may_be_clearing(now: Observation, before: Observation) -> Bool {
 }
 
 pub spec fn of_endings(may_fog_lift: Bool) -> [[u8]] {
-  ["storms", "freezing", "rain", "hail", "sleet", "snow", "precipitation"]
+  ["storms", "freezing", "rain", "hail", "sleet", "snow", "showers", "precipitation"]
     + ["has", "have", "ended", "passed"]
     + if may_fog_lift { ["fog", "lifted"] } else { [] }
 }

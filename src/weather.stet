@@ -20,6 +20,7 @@ pub table Kind     | topic: Topic   | interest: Int | full: Str                |
   ice_crystals     | :snow          | 38            | "ice crystals"           | "ice crystals"
   rain             | :rain          | 65            | "rain"                   | "rain"
   showers          | :rain          | 64            | "showers"                | "rain"
+  unknown_showers  | :rain          | 64            | "showers"                | "showers"
   drizzle          | :rain          | 56            | "drizzle"                | "drizzle"
   unknown          | :precipitation | 56            | "precipitation"          | "precip"
   blowing_snow     | :blowing_snow  | 66            | "blowing snow"           | "blowing snow"
@@ -184,7 +185,7 @@ fn read_kinds(codes: Str) -> List<Kind>? {
     }
   }
 
-  if codes == "SH" { return [:showers] }
+  if codes == "SH" { return [:unknown_showers] }
   if codes.size % 2 != 0 or codes.ends_with("FZ") { return none }
   var kinds = List<Kind>(), descriptor = Descriptor.plain
   for at in 0..codes.size by 2 {

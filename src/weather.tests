@@ -84,6 +84,7 @@ const kinds = [
   ("IC", "Ice crystals", "Ice crystals"),
   ("RA", "Rain", "Rain"),
   ("SHRA", "Showers", "Rain"),
+  ("SH", "Showers", "Showers"),
   ("DZ", "Drizzle", "Drizzle"),
   ("UP", "Precipitation", "Precip"),
   ("BLSN", "Blowing snow", "Blowing snow"),
@@ -149,7 +150,7 @@ test "nothing is called nearby without a VC, or light without a minus, at any le
 
 test "what falls from a nearby thunderstorm is at the station" {
   sign = each("-", "", "+")
-  for codes in all_codes().filter(codes => codes is not "TS" | "FC") {
+  for codes in all_codes().filter(codes => codes is not "TS" | "FC" | "SH") {
     expect read("{sign}VCTS{codes}")?.last() == read("{sign}{codes}")?.last()
   }
 }
@@ -186,7 +187,7 @@ const codes_for: [(Str, List<Text>); 5] = [
 
 test "no caption says what's falling, or what fell, unless a report does" {
   strength = each(strengths)
-  for codes in all_codes() + ["SH"] {
+  for codes in all_codes() {
     body = "{strength}{codes} OVC010"
     for (before, now) in [("", body), ("OVC010", body), (body, "OVC010")] {
       for length in 1..=40 {

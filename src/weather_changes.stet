@@ -89,6 +89,7 @@ pub fn ending(now: Observation, before: Observation) -> Fact? {
     }
 
     if is_falling(kind) and not here.any(other => is_falling(other)) {
+      if kind is :unknown_showers { return ended("showers have ended", "showers ended") }
       name = kind.topic.name.replace("_", " ")
       prove vocabulary.is_made_of(name.bytes, words) by { cases kind.topic }
       proof vocabulary.linked(name.bytes, "has", "ended", words)

@@ -15,6 +15,8 @@ test "weather that starts, changes or ends" {
     ("PL", "", "Sleet has ended"),
     ("-SHSN", "", "Snow has ended"),
     ("DZ", "", "Rain has ended"),
+    ("-SHRA", "", "Rain has ended"),
+    ("SH", "", "Showers have ended"),
     ("UP", "", "Precipitation has ended"),
     ("IC HZ", "", ""),
     ("TSRA", "-RA", "Light rain, storms have passed"),
