@@ -837,3 +837,19 @@ test "showers of an unknown kind are left out rather than called rain" {
       == "Rain, 54°F"
   })
 }
+
+test "milder freezing weather doesn't hide the worse" {
+  with_server(() => {
+    for (station, weather, words) in [
+      ("KERI", "-FZRA +FZDZ", "Heavy freezing drizzle"),
+      ("KBUF", "-FZRA FZDZ", "Light freezing rain"),
+      ("KROC", "FZRA +FZDZ", "Freezing rain"),
+    ] {
+      expect caption_after(station, none, dry(weather)) == "{words}, {dry_rest}"
+    }
+
+    caption = "Light freezing drizzle starting, {dry_rest}"
+    expect caption_after("KSYR", dry(), dry("VCFZRA -FZDZ")) == caption
+    expect roundup_caption(["KSYR"], 200) == "KSYR: {caption}"
+  })
+}
