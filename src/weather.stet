@@ -303,6 +303,17 @@ spec fn is_strongest_of_its_kind(condition: Condition, conditions: [Condition]) 
   }
 }
 
+// All that freezes shares a phrase, so this one would make the other sound far off or slight.
+spec fn understates(condition: Condition, other: Condition) -> Bool {
+  warning_of(condition.kind) == :freezing_rain
+    and warning_of(other.kind) == :freezing_rain
+    and match condition.strength {
+      :nearby => rank(other.strength) > 0
+      :light => rank(other.strength) == 3
+      :moderate | :heavy => false
+    }
+}
+
 // There's one fact for each topic, so rain with drizzle is just rain.
 pub fn facts(conditions: [Condition]) -> List<Fact> {
   claim every condition in conditions {
@@ -314,9 +325,12 @@ pub fn facts(conditions: [Condition]) -> List<Fact> {
   }
 
   // A kind of weather is worded from its strongest group, so never as nearby if it's also here.
+  // Nor is what freezes called nearby if any is here, or light if any is heavy.
   claim every fact in result {
     any condition in conditions {
-      fact.wordings == condition.wordings() and is_strongest_of_its_kind(condition, conditions)
+      fact.wordings == condition.wordings()
+        and is_strongest_of_its_kind(condition, conditions)
+        and every other in conditions { not understates(condition, other) }
     }
   }
 

@@ -199,3 +199,33 @@ test "no caption says what's falling, or what fell, unless a report does" {
     }
   }
 }
+
+// In the order that they're chosen when none is passed over.
+const freezing = [
+  "+FZRA", "FZRA", "-FZRA", "+FZDZ", "+FZUP", "FZDZ", "FZUP", "-FZDZ", "VCFZRA", "-FZUP", "VCFZDZ",
+  "VCFZUP",
+]
+
+type Freezing = Int where 0 <= it < 12
+
+test "of all that freezes, one kind is worded and ranked as if it were alone" (
+  first: Freezing,
+  more: [Freezing],
+) {
+  picks = [first] + more.first_items(3)
+  groups = picks.map(at => freezing[at])
+  has_heavy = groups.any(group => group.starts_with("+"))
+  is_here = groups.any(group => not group.starts_with("VC"))
+  chosen = freezing.first_where(group => {
+    groups.has(group)
+      and not (has_heavy and group.starts_with("-"))
+      and not (is_here and group.starts_with("VC"))
+  }) else panic("one is always left")
+
+  for before in ["", "OVC010", "-RA OVC010"] {
+    for length in [12, 20, 30, 500] {
+      expect said_after(before, "VCTS {groups.join(" ")} GR OVC010", length: length)
+        == said_after(before, "VCTS {chosen} GR OVC010", length: length)
+    }
+  }
+}
