@@ -338,7 +338,7 @@ pub fn facts(conditions: [Condition]) -> List<Fact> {
   claim every fact in result { is_about_weather(fact, false, false) }
 
   var found = List<Fact>()
-  for condition in conditions.sorted_by(condition => -condition.interest()) {
+  for condition in candidates(conditions) {
     invariant warning_room(found)
       <= room_kept_for(:tornado, found)
         + room_kept_for(:thunderstorm, found)
@@ -350,4 +350,19 @@ pub fn facts(conditions: [Condition]) -> List<Fact> {
   }
 
   found
+}
+
+// The conditions that may be named, with the most interesting first. All that freezes shares a
+// phrase, so ice that's nearby gives way to any at the station, and light ice to heavy.
+fn candidates(conditions: [Condition]) -> List<Condition> {
+  ice = conditions.filter(condition => condition.kind.topic is :freezing_rain)
+  is_ice_here = ice.any(condition => condition.strength is not :nearby)
+  is_ice_heavy = ice.any(condition => condition.strength is :heavy)
+  conditions
+    .filter(condition => match (condition.kind.topic, condition.strength) {
+      (:freezing_rain, :nearby) => not is_ice_here
+      (:freezing_rain, :light) => not is_ice_heavy
+      else => true
+    })
+    .sorted_by(condition => -condition.interest())
 }

@@ -15,7 +15,7 @@ test "weather groups" {
     ("-FZRAPL", "Light freezing rain, light sleet"),
     ("-SNFZRA", "Light freezing rain, light snow"),
     ("FZDZRA", "Freezing rain"),
-    ("+FZDZ -FZRA", "Light freezing rain"),
+    ("+FZDZ -FZRA", "Heavy freezing drizzle"),
     ("FZSHRA", "Freezing rain"),
     ("TSFZRA", "Thunderstorms, freezing rain"),
     ("RA FZFG", "Freezing fog, rain"),
