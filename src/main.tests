@@ -853,3 +853,11 @@ test "milder freezing weather doesn't hide the worse" {
     expect roundup_caption(["KSYR"], 200) == "KSYR: {caption}"
   })
 }
+
+test "snow that's only nearby isn't starting" {
+  with_server(() => {
+    expect caption_after("KERI", dry(), dry("VCSN -SG")) == "Snow nearby, {dry_rest}"
+    expect caption_after("KBUF", dry("-RA"), dry("VCSN -SG")) == "Snow nearby, {dry_rest}"
+    expect roundup_caption(["KERI"], 200) == "KERI: Snow nearby, {dry_rest}"
+  })
+}
