@@ -119,3 +119,20 @@ test "other weather still ends when the fog can't be said to have lifted" {
   expect said_after("2SM FZFG -RA OVC001", "1 1/2SM OVC001")
     == "Rain has ended, visibility 1 1/2 miles, overcast"
 }
+
+test "what's nearby is never starting or changed to, and leaves that to what's at the station" {
+  (before, sign) = (each("", "RA", "SN", "FZRA", "VCTS"), each("-", "", "+", "VC"))
+  codes = falling[..] + ["TS", "TSRA", "SH", "SHSN", "IC"]
+  for near in codes {
+    for other in codes {
+      for now in ["VC{near} {sign}{other}", "{sign}{other} VC{near}"] {
+        phrases = said_after("{before} OVC010", "{now} OVC010").lower_ascii().split(',').list()
+        news = phrases.filter(phrase => phrase.contains("starting") or phrase.contains("changing"))
+        expect not news.any(phrase => phrase.contains("nearby"))
+      }
+    }
+  }
+
+  expect said_after("OVC010", "VCSN -SG -DZ OVC010")
+    == "Light drizzle starting, snow nearby, overcast"
+}
