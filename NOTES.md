@@ -64,6 +64,7 @@ Comparing:
 - A change is mentioned from 3°C, from 10 knots, or when visibility halves or doubles, by 400 m or more, with the lower figure at 5 km or less.
 - No change in wind is said to or from a speed of P99KT or P49MPS. If only the gust is one of those, the steady speeds are still compared.
 - Weather is said to have started or ended only if the report without it is known to be complete, so "changing to" needs both to be. A report isn't if it has an unread group, has a group of two to four slashes, gives neither sky nor temperature, or remarks on a missing sensor, which includes any MISG or UNAVBL. If such a report lists no weather, the weather counts as missing.
+- Weather that's only nearby is never "starting", nor what the weather is "changing to", even if a lesser kind of its topic has started at the station.
 - Nothing is said to be "changing to" another kind if either report has unidentified precipitation (UP).
 - Fog is said to have lifted only if the visibility is known, is 1 km or more and is no lower than before, and the sky isn't obscured. Visibilities are compared as they were reported, so 6SM is lower than P6SM, and 9999 is lower than 10SM. If the earlier one is missing, it isn't compared.
 - An ending that's ruled out isn't in `omitted` either.

@@ -352,6 +352,11 @@ pub fn facts(conditions: [Condition]) -> List<Fact> {
   found
 }
 
+// The condition that `facts` words this topic from.
+pub fn named_for(topic: Topic, conditions: [Condition]) -> Condition? {
+  candidates(conditions).first_where(condition => condition.kind.topic == topic)
+}
+
 // The conditions that may be named, with the most interesting first. All that freezes shares a
 // phrase, so ice that's nearby gives way to any at the station, and light ice to heavy.
 fn candidates(conditions: [Condition]) -> List<Condition> {

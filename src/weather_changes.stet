@@ -20,8 +20,8 @@ fn overhead(conditions: [Condition]) -> List<Kind> {
     .sorted_by(kind => -kind.interest)
 }
 
-// Rewords the fact if it's about a storm or precipitation that wasn't there before. Saying
-// "changing to" also ends the earlier weather, so that needs `now` to be complete too.
+// Rewords the fact if it names a storm or precipitation at the station that wasn't there before.
+// Saying "changing to" also ends the earlier weather, so that needs `now` to be complete too.
 pub fn note_start(
   edit fact: Fact,
   now: [Condition],
@@ -36,13 +36,11 @@ pub fn note_start(
 
   claim result or fact == old fact
 
-  (here, was_here) = (overhead(now), overhead(before))
-  if not here.any(
-    kind => kind.topic == fact.topic and (kind is :thunderstorm or is_falling(kind))
-  ) {
-    return false
-  }
+  named = weather.named_for(fact.topic, now) else return false
+  if named.strength is :nearby { return false }
+  if named.kind is not :thunderstorm and not is_falling(named.kind) { return false }
 
+  (here, was_here) = (overhead(now), overhead(before))
   if was_here.any(kind => kind.topic == fact.topic) { return false }
   was_falling = was_here.filter(kind => is_falling(kind))
   if fact.topic is not :thunderstorm and not was_falling.is_empty() {
