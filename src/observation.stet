@@ -154,6 +154,10 @@ pub fn decode(body: Str) -> Observation {
   // **Unread groups.** None is dropped in silence, and none spoils the rest of the observation.
   claim every group in intact { result.makes_use_of(group) }
   claim every at in 0..observed.size { result.accounts_for(all[at]) or is_passed_over(all, at) }
+  claim every at in 0..observed.size {
+    if is_piece(all, at) { result.unread.has(all[at]) }
+  }
+
   claim every at in observed.size..all.size {
     result.unread.has(all[at]) or is_passed_over(all, at)
   }
@@ -359,6 +363,10 @@ fn read_groups(groups: [Text]) -> (Observation, Int) {
     result.0.makes_use_of(group) and result.0.has_layer_of(group)
   }
 
+  claim every at in 0..result.1 {
+    if is_piece(groups, at) { result.0.unread.has(groups[at]) }
+  }
+
   claim every group in result.0.unread { observed.has(group) }
 
   var observation = Observation {}, is_after_pressure = false, was_unread = false
@@ -381,6 +389,10 @@ fn read_groups(groups: [Text]) -> (Observation, Int) {
     invariant if observation.temperature is some(tenths) { tenths % 10 == 0 }
     invariant every i in 0..at {
       observation.accounts_for(groups[i]) or is_passed_over(groups, i)
+    }
+
+    invariant every i in 0..at {
+      if is_piece(groups, i) { observation.unread.has(groups[i]) }
     }
 
     may_be_piece = if at == 0 {
@@ -478,6 +490,10 @@ fn is_rest_of(unread: Str, group: Str) -> Bool {
   }
 
   conditions = weather.read(group) else []
+  prove every condition in conditions {
+    if weather.warning_of(condition.kind) is not none { condition.kind.topic.is_warning }
+  }
+
   is_readable(unread + group) and not conditions.any(condition => condition.kind.topic.is_warning)
 }
 

@@ -338,7 +338,12 @@ pub fn facts(conditions: [Condition]) -> List<Fact> {
   claim every fact in result { is_about_weather(fact, false, false) }
 
   var found = List<Fact>()
-  for condition in candidates(conditions) {
+  ranked = candidates(conditions)
+  for at, condition in ranked {
+    invariant every done in ranked[..at] {
+      any fact in found { fact.topic == done.kind.topic }
+    }
+
     invariant warning_room(found)
       <= room_kept_for(:tornado, found)
         + room_kept_for(:thunderstorm, found)
@@ -346,6 +351,11 @@ pub fn facts(conditions: [Condition]) -> List<Fact> {
 
     topic = condition.kind.topic
     if found.any(fact => fact.topic == topic) { continue }
+    prove every other in ranked {
+      if other.kind == condition.kind { other.interest() <= condition.interest() }
+    }
+
+    prove is_strongest_of_its_kind(condition, conditions)
     found.push(Fact { topic, interest: condition.interest(), wordings: condition.wordings() })
   }
 
@@ -360,9 +370,21 @@ pub fn named_for(topic: Topic, conditions: [Condition]) -> Condition? {
 // The conditions that may be named, with the most interesting first. All that freezes shares a
 // phrase, so ice that's nearby gives way to any at the station, and light ice to heavy.
 fn candidates(conditions: [Condition]) -> List<Condition> {
+  claim every condition in result {
+    conditions.has(condition) and every other in conditions { not understates(condition, other) }
+  }
+
+  claim every condition in conditions {
+    result.has(condition) or any other in conditions { understates(condition, other) }
+  }
+
   ice = conditions.filter(condition => condition.kind.topic is :freezing_rain)
   is_ice_here = ice.any(condition => condition.strength is not :nearby)
   is_ice_heavy = ice.any(condition => condition.strength is :heavy)
+  prove every other in conditions { (warning_of(other.kind) == :freezing_rain) == ice.has(other) }
+
+  prove is_ice_here == any other in ice { rank(other.strength) > 0 }
+  prove is_ice_heavy == any other in ice { rank(other.strength) == 3 }
   conditions
     .filter(condition => match (condition.kind.topic, condition.strength) {
       (:freezing_rain, :nearby) => not is_ice_here
