@@ -249,10 +249,7 @@ pub proof fn cut_wind_is_no_visibility(body: Str, left: [u8], whole: Str) {
   groups = sections(body).groups
   prove every group in groups { group.bytes == left }
   prove groups.size == 1
-  if grammar.gives_visibility(left) {
-    wind.cut_to_visibility(left, whole)
-    prove intact_groups(groups, observed_count(groups)).is_empty()
-  }
+  if grammar.gives_visibility(left) { wind.cut_to_visibility(left, whole) }
 }
 
 fn unread_after_end(groups: [Text], end: Size, stray: Str) -> List<Text> {
@@ -379,12 +376,13 @@ fn read_groups(groups: [Text]) -> (Observation, Int) {
       == any done in intact_groups(groups, at) { is_visibility(done) }
     invariant (observation.temperature is not none)
       == any done in intact_groups(groups, at) { is_temperature(done) }
-    invariant every i in 0..at { not is_unread_after_pressure(groups, i) }
+
+    // What has been read so far comes from the intact groups, and uses all of them.
     invariant observation.is_given_by(intact_groups(groups, at))
       and observation.has_only_weather_of(intact_groups(groups, at))
-    invariant every done in intact_groups(groups, at) {
-      observation.makes_use_of(done) and observation.has_layer_of(done)
-    }
+      and every done in intact_groups(groups, at) {
+        observation.makes_use_of(done) and observation.has_layer_of(done)
+      }
 
     invariant if observation.temperature is some(tenths) { tenths % 10 == 0 }
     invariant every i in 0..at {
