@@ -108,12 +108,20 @@ fn main() {
     ("KERK", "TS X 1 "),
     ("KERL", "TS WS ALL RWY WS R34L W09/S5 RF00.4/012.6 "),
     ("KERM", "TS Q1013 WS +FC 22/10 "),
+    ("KERO", "TS BL SN RA SN "),
+    ("KERP", "TS = METAR COR "),
   ]
   for (station, filler) in fillers {
     body = filler.repeat(room / filler.size).pad_end(room)
     lines = [request(station, now - 1h, body), request(station, now, body)]
     check(port, lines, "new", "Erie: Thunderstorms")
   }
+
+  // The most kinds of ice that fit, and the longest run of words before a second report's station.
+  ice = "+FZDZ -FZ" + "RA".repeat((room - 9) / 2)
+  check(port, [request("KERQ", now, ice)], "new", "Erie: Heavy freezing drizzle")
+  marks = "TS " + "COR ".repeat((room - 15) / 4) + "KJFK 010000Z"
+  check(port, [request("KERR", now, marks)], "new", "Erie: Thunderstorms")
 
   first_room = max_line_size - with_first(request("KERN", now, "22/10 ")).size
   longest = request("KERN", now, "22/10 " + "TS ".repeat(first_room / 3).pad_end(first_room))
