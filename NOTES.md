@@ -34,7 +34,7 @@ Captions:
 - A name never gives way to a temperature that goes first beside a warning, so from 16 to 21 a stormy Chicago has its name and no temperature.
 - A shorter wording may lose a detail, such as "light" or the wind's direction. Only a warning ever loses "heavy" or "nearby".
 - VCSH and a bare SH don't say what's falling, so they're only ever "showers", and end as "showers have ended". If that doesn't fit, `omitted` lists them as `rain`.
-- There's one fact for each topic, so of rain and drizzle, only the more notable is named. So "VCFG BCFG" says only "Fog nearby", and "VCSN -SG" only "Snow nearby".
+- There's one fact for each topic, so of rain and drizzle, only the more notable is named. Likewise "VCFG BCFG" says only "Fog nearby", and "VCSN -SG" only "Snow nearby".
 - All that freezes is one topic, but there a nearby kind is passed over if another is at the station, and a light one if another is heavy. The most notable of the rest is worded and ranked as if it were alone. So "VCFZRA -FZDZ" and "-FZRA +FZDZ" name the drizzle, and "-FZRA FZDZ" and "FZRA +FZDZ" the rain.
 - A report with nothing to say, such as NIL, is captioned "No readings available". A real report for the same time beats a NIL, a bare heading or a heading that was cut short, even one that's marked as a correction.
 

@@ -43,7 +43,7 @@ Each request and each reply is one line of JSON, in UTF-8, that ends with a newl
 | `missing` | Which of `wind`, `visibility`, `weather`, `sky` and `temperature` aren't known. |
 | `unread` | The groups that couldn't be read, in capitals. One that comes after the pressure may be the garbled mark of a forecast, as in `Q1013 TEMP0 TSRA`, so the readings and weather that follow it are listed here too, and aren't captioned. |
 
-Of two reports for one time, a marked correction beats the original, and CCB beats CCA or COR. Of two with the same mark, or none, the longer is newer if it begins with all of the other's text, so a report that came cut short is `corrected` by the whole one. Otherwise the first stays. So a second COR that differs is a `conflict`: mark it CCB to get it shown.
+Of two reports for one time, a marked correction beats the original, and CCB beats CCA or COR. Of two with the same mark, or none, the longer is newer if it begins with all of the other's text, so a report that came cut short is `corrected` by the whole one. Otherwise the first stays. So a second COR that differs is a `conflict`: mark it CCB to get it shown. If a request runs on into a second report, that one's text doesn't count, and nor does any METAR, SPECI or COR just before its station.
 
 Times decide which report is newest, even if one was sent early. If the 12:00 report comes at 11:50, a special report of a thunderstorm at 11:55 is `older`, and **that storm goes unshown** until a newer report has it. It doesn't lead to "storms have passed" either, since a report that arrives after the newest, dated 15 minutes or less before it, isn't kept for comparing.
 
@@ -51,7 +51,7 @@ Reports don't expire, so a report's reply may describe a storm from weeks ago, a
 
 ### Pieces of groups
 
-A report that's cut short, or has a stray space, can leave a piece of one group that spells another. The text can't always tell, so the rules are simple:
+A report that's cut short, or has a stray space, can leave a piece of one group that spells another. The text can't always tell, so there are just two simple rules:
 
 - **Four figures from 0000 to 3609 are unread if they're the first group after the heading,** where the wind belongs, since `0900` may be all that's left of `09008KT`. AUTO, COR and the like are part of the heading. So a real visibility of up to 3,600 meters is lost if the report has no wind group at all, though not after `/////KT`. A cut wind is still taken for a visibility if a garbled or repeated heading comes before it, and a cut anywhere else isn't noticed, so `GR` from the color code `GRN` is hail.
 - **If an unread group and the next would make one readable group when joined, the next is unread too,** so `FZ RA` isn't rain and `1 0SM` isn't a visibility. The pieces are never read as joined, so that freezing rain goes unshown. A group with a warning is still read, so `+ TSRA` shows its storm, but so does `RE TS`, whose storm is over. A good group is lost if it happens to fit the unread one before it, as `BR` does in `FZ RA BR`. And a space isn't noticed if the first piece can be read, as in `SH RA` or `1 5/16SM`, or if it takes three pieces to make a group, as in `F Z RA`.
@@ -124,16 +124,19 @@ These hold of each report's reply, starting from the text of the station's saved
 - **Length.** A caption is never longer than the length that was asked for.
 - **Whole words.** A caption is the whole name or none of it, and then figures and whole words from the list. It never stops at the name.
 - **Warnings.** From 29 characters up, the caption names each warning that has a well-formed group in the observation. With less room, a warning is left out only if the caption has no name and nothing but other warnings. No warning is decoded without such a group. Tornadoes and funnel clouds share one phrase, and so does all that freezes. That it names the right one is only tested.
-- **At the station or nearby.** Weather is decoded as nearby only if its group has VC, and as light only if it has a minus. What falls in a thunderstorm's group is never nearby. A kind of weather that's named is worded from its strongest group, so it's not nearby if it's also at the station. That the right "light", "heavy" or "nearby" reaches the caption is only tested. Only one kind is named for each topic, so freezing rain nearby can hide light freezing drizzle at the station. A warning that's short of room may lose its "nearby".
+- **At the station or nearby.** Weather is decoded as nearby only if its group has VC, and as light only if it has a minus. What falls in a thunderstorm's group is never nearby. A kind of weather that's named is worded from its strongest group, so it's not nearby if it's also at the station. What freezes isn't worded from a nearby group if any is at the station, or from a light one if any is heavy. That the right "light", "heavy" or "nearby" reaches the caption is only tested. Only one kind is named for each topic, so snow nearby can hide light snow grains at the station. A warning that's short of room may lose its "nearby".
 - **Dropping facts.** Each topic that has a reading is shown or listed in `omitted`. It's left out only if it wouldn't fit beside the name and the facts that are shown, with every fact in its shortest wording, or if it's routine and a warning didn't fit.
 - **Temperature first.** With `temperature_first`, a temperature that's shown comes before every other fact, and a change in it comes before all but the temperature. The other rules here hold with or without it, so it never takes a warning's room.
-- **Missing readings.** A caption gives a wind, a gust, a visibility, a sky or a temperature only if a group of the observation spells one out. "Calm" needs a reported speed of zero, and "clear" needs SKC, CLR, NCD or FEW. `missing` lists just the readings that weren't decoded.
+- **Missing readings.** A caption gives a wind, a gust, a visibility, a sky or a temperature only if a group of the observation spells one out. "Calm" needs a reported speed of zero, and "clear" needs SKC, CLR, NCD or FEW. `missing` lists just the readings that weren't decoded. A report whose only group is the start of a wind gives no visibility.
 - **Changes.** A change is said only between reports that are at most three hours apart, and only if they give what it takes. Whether it really happened is only tested.
   - A change in wind, visibility or temperature needs that reading in both. Neither wind speed may be past the code's limit, as P99KT is.
-  - "Starting" needs the earlier report to be complete, an ending needs the newer one to be, and "changing to" needs both. "Fog has lifted" also needs a visibility.
+  - "Starting" needs the earlier report to be complete, an ending needs the newer one to be, and "changing to" needs both.
+  - No caption says that anything has ended, passed or lifted if the observation has a tornado or a funnel cloud, even nearby.
+  - "Fog has lifted" also needs a visibility whose figure is no lower than any earlier one's, and a sky that isn't obscured.
   - A report isn't complete if it has an unread group or a group of two to four slashes, has neither sky nor temperature, or remarks on a missing sensor. Which remarks are about a sensor is only tested.
 - **Unread groups.** Each group of the observation is decoded, listed in `unread`, or passed over as a placeholder or as only for pilots. Which routine groups can be read, and which are passed over, is only tested, and so is where that makes the observation end.
-  - An unread group doesn't spoil the rest of the observation, though a missing or garbled cloud layer can make the sky missing. Of two winds, visibilities or temperatures, only one is decoded.
+  - A group that's taken for a [piece](#pieces-of-groups) gives no reading, and is listed. That's four figures from 0000 to 3609 that come first, or a group with no warning that fits an unread one just before it. Which groups fit is only tested.
+  - Apart from such a piece, an unread group doesn't spoil the rest of the observation, though a missing or garbled cloud layer can make the sky missing. Of two winds, visibilities or temperatures, only one is decoded.
   - From an unread group after the pressure to the remarks or a marked forecast, nothing gives or spoils a reading. All of it is listed or passed over.
   - All that follows an "=" is listed.
 - **The newest report.** A station's newest report is replaced exactly when one is filed that has a later time, or is a later correction for the same time, or is the same report with more text at its end. So a correction takes over even if it was cut short. That the newest never goes back is also checked before each save.
@@ -154,10 +157,12 @@ The proofs assume that Stet's libraries, such as the store, work as their author
 
 ## What's only tested
 
-- Reading a report's heading: its station, its time and month, its revision, and where its body begins. So is noticing a second report that has no "=" before it.
+- Reading a report's heading: its station, its time and month, its revision, and where its body begins. So is noticing a second report that has no "=" before it, where that one begins, and that it never decides which report is kept.
+- Converting the data that an earlier version saved.
 - That well-formed routine groups are recognized, that garbled ones aren't, and that `unread` lists nothing else. The tests use reports that were written by hand, mixed and damaged, and no real feed.
 - The figures and units, including every temperature and speed, the plus on a speed that's past the limit, and that no wind or visibility is rounded to zero.
 - The wording of each kind of weather and sky, the order of the words, the ranking of routine facts, and how large a change has to be.
+- That showers of an unknown kind are never called rain, that nearby weather is never "starting" or changed to, and which of several freezing kinds is named.
 - A roundup's turns, its ties, the order of each station's facts, and who gets the spare room. They're compared with a slow model, and a roundup of one station is compared with its own caption.
 - That `temperature_first` gets the temperature its room before other routine facts, leaves the other facts in their order, and makes no difference to what's saved.
 - Which requests are roundups, which of those are refused, and that one takes in every report that was answered before it.
