@@ -1,28 +1,18 @@
 # Notes
 
-## Open questions
-- **May weather be "changing to" another kind beside a tornado?** The ticket rules out "ended", "passed" and "lifted", and "changing to" is no all-clear, so it's still said. After "-RA", "+FC GR" gives "Tornado, changing to hail".
-- **Can the rest of a split group take the group after it too?** It "spoils only what any unread group would", and any unread group takes the next if the two would make one. So it does: all of "- SH RA" is unread, but so is the mist in "FZ RA BR", since RABR can be read.
-
 ## Rules that must always hold
-1. A caption is never longer than the length we asked for.
-2. A caption never ends in the middle of a word.
-3. A thunderstorm or freezing rain is never dropped to make room for routine details.
-4. A fact is dropped only when shorter wordings can't make room for it.
-5. A missing reading is never shown as zero, or as calm, clear or a change in the weather.
-6. An older or cut-short report never replaces a newer or whole one, even after a restart.
-7. If a group of the observation can't be read, we're told which, and the rest is still used. The one exception is the next group, if it has no warning and the two would make one readable group when joined.
-8. Nothing that follows an unread group after the pressure is captioned. That group ends the observation, so rules 3 and 7 stop there. This rule stops at marked remarks, whose tenths of a degree still count.
-9. Weather at the station is never called nearby, or worded as weaker because a weaker group for it stands beside it. This is about each kind of weather, and not each topic.
-10. In a roundup, weather appears only in its own station's part, after that station's whole name, and never from a stale report.
-11. In a roundup, no station's warning is dropped for any station's routine details.
-12. A roundup keeps rules 1, 2, 4 and 5, and changes nothing that's saved.
-13. With `temperature_first`, a temperature that's shown comes before every other fact of its station. It's still a routine detail under rules 3 and 11.
-14. The same things are saved with or without `temperature_first`.
-15. Nothing is said to have ended, passed or lifted beside a tornado or a funnel cloud, even one that's nearby.
-16. Fog never lifts as the visibility falls.
-17. A report that's cut short in its wind never gives a visibility.
-18. Whether a report replaces another never depends on a second report that follows either of them.
+The rules on captions hold of roundups too. Where today's program falls short of a rule, the rule says so.
+
+1. **Length.** A caption is never longer than was asked for, and never ends in the middle of a word.
+2. **Warnings.** A warning, such as a thunderstorm or freezing rain, is never dropped to make room for a routine detail. That includes another station's details, and a temperature that's asked for first.
+3. **Shorter wordings first.** A fact is dropped only when shorter wordings can't make room for it, or when it's routine and a warning didn't fit.
+4. **Missing readings.** A missing reading is never shown as zero, or as calm, clear or a change in the weather. A report that's cut short in its wind never gives a visibility. *Known exceptions:* `FEW010 OV` is "Mostly clear", weather can end when only the thermometer works, and a cut wind after a garbled or repeated heading is read as a visibility.
+5. **The newest report.** An older or cut-short report never replaces a newer or whole one, even after a restart. Which is which never depends on a second report that follows either. *Known exceptions:* a later report or a correction takes over even if it's cut short, as `COR 27` is, and a second report that's cut off before the end of its time isn't noticed unless an "=" comes first.
+6. **Unread groups.** A group that can't be read is listed, and the rest of the observation is still used, apart from a piece of the same group. But an unread group after the pressure ends the observation, so no weather or reading that follows it is captioned, not even a warning. *Known exception:* a correction that follows `RMK` in its original's request is neither used nor listed.
+7. **At the station.** Weather at the station is never called nearby, or worded as weaker because a weaker group for it stands beside it. This is about each kind of weather, and not each topic.
+8. **No false all-clear.** Nothing is said to have ended, passed or lifted beside a tornado or a funnel cloud, even one that's nearby. Fog never lifts as the visibility falls. *Known exception:* a tornado that's only in the remarks isn't read.
+9. **Roundups.** Weather appears only in its own station's part, after that station's whole name, and never from a stale report. A roundup changes nothing that's saved.
+10. **The temperature first.** With `temperature_first`, a temperature that's shown comes before every other fact of its station.
 
 ## Other rules that a user would notice
 Captions:
@@ -36,7 +26,7 @@ Captions:
 - VCSH and a bare SH don't say what's falling, so they're only ever "showers", and end as "showers have ended". If that doesn't fit, `omitted` lists them as `rain`.
 - There's one fact for each topic, so of rain and drizzle, only the more notable is named. Likewise "VCFG BCFG" says only "Fog nearby", and "VCSN -SG" only "Snow nearby".
 - All that freezes is one topic, but there a nearby kind is passed over if another is at the station, and a light one if another is heavy. The most notable of the rest is worded and ranked as if it were alone. So "VCFZRA -FZDZ" and "-FZRA +FZDZ" name the drizzle, and "-FZRA FZDZ" and "FZRA +FZDZ" the rain.
-- A report with nothing to say, such as NIL, is captioned "No readings available". A real report for the same time beats a NIL, a bare heading or a heading that was cut short, even one that's marked as a correction.
+- A report with nothing to say, such as NIL, is captioned "No readings available". A real report for the same time beats a NIL, a bare heading or a heading that was cut short, even one that's marked as a correction. *Known exception:* a NIL or a heading with anything after it counts as a real report, so `COR NIL RMK AO2` replaces a storm.
 
 Roundups:
 - A station's facts, changes, wordings and their order are those of its own caption. Each fact is taken if it fits with everything in its shortest wording, counting the name and separator that it brings.
@@ -55,6 +45,7 @@ Decoding:
 - A temperature in tenths in the remarks is used if it agrees with the main group, even after an unread group.
 - A garbled group is never guessed at, even if it looks like a thunderstorm. It's listed as unread, as are impossible readings, weather that makes no sense, such as shallow snow, and a second wind, visibility or temperature.
 - Two pieces make a readable group if it's of any kind that's known, even one that isn't captioned. So the second piece of "A 3000", "RE RA" or "TEM PO" is unread.
+- The rest of a split group is an unread group like any other, so it can take the next one too. All of "- SH RA" is unread, and so is the mist in "FZ RA BR".
 - As a speed or a gust, P99KT means at least 100 knots, and P49MPS at least 50 m/s. They're rounded down and always have a plus, as in "115+ mph". If the speed and the gust are both past the limit, only the speed is given.
 - A second report in one request is all listed as unread, and isn't filed. It begins after an "=", or at a different station and time, along with any METAR, SPECI or COR just before that station. One that's cut off before the end of its time isn't noticed, unless an "=" comes first.
 - If a cloud layer's amount is missing or garbled, the sky is missing, unless another layer covers it all. An unread group is taken for a layer if it begins with an amount or VV, or is some letters and then a height.
@@ -65,7 +56,8 @@ Comparing:
 - No change in wind is said to or from a speed of P99KT or P49MPS. If only the gust is one of those, the steady speeds are still compared.
 - Weather is said to have started or ended only if the report without it is known to be complete, so "changing to" needs both to be. A report isn't if it has an unread group, has a group of two to four slashes, gives neither sky nor temperature, or remarks on a missing sensor, which includes any MISG or UNAVBL. If such a report lists no weather, the weather counts as missing.
 - Weather that's only nearby is never "starting", nor what the weather is "changing to", even if a lesser kind of its topic has started at the station.
-- Nothing is said to be "changing to" another kind if either report has unidentified precipitation (UP).
+- Nothing is said to be "changing to" another kind if either report has unidentified precipitation (UP). *Known exception:* `FZUP` doesn't count as unidentified.
+- "Changing to" is no all-clear, so it may be said beside a tornado, as in "Tornado, changing to hail".
 - Fog is said to have lifted only if the visibility is known, is 1 km or more and is no lower than before, and the sky isn't obscured. Visibilities are compared as they were reported, so 6SM is lower than P6SM, and 9999 is lower than 10SM. If the earlier one is missing, it isn't compared.
 - An ending that's ruled out isn't in `omitted` either.
 
