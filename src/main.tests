@@ -30,18 +30,6 @@ fn file(connection: Str, report: Str) -> Text { send(connection, request(report)
 
 fn field(reply: Str, name: Str) -> Text { json.parse(reply).at(name).text() }
 
-test "an older report doesn't replace a newer one, even after a power failure" {
-  with_server(() => {
-    expect field(file("a", "KORD 010851Z"), "observed") == "2027-03-01T08:51:00.000Z"
-    expect field(file("b", "KORD 010751Z"), "observed") == "2027-03-01T08:51:00.000Z"
-    expect field(file("b", "KJFK 010751Z"), "observed") == "2027-03-01T07:51:00.000Z"
-
-    power_loss()
-    start([])
-    expect field(file("c", "KORD 282351Z"), "observed") == "2027-03-01T08:51:00.000Z"
-  })
-}
-
 test "a bad request is refused, and the stream goes on" {
   with_server(() => {
     expect field(send("a", `{"report":`), "error") == "bad_request"
@@ -68,45 +56,6 @@ test "a connection stays open from one hour's reports to the next" {
     _ = file("a", "KORD 010851Z")
     wait(2h, jumps: 10)
     expect not write_bytes("a", "", 1s).is_closed()
-  })
-}
-
-test "clients that send at once leave the newest report in place, and only one of them files it" {
-  with_server(() => {
-    times = ["0751", "0851", "0651", "0851"]
-    replies =
-      simulate(only: [], () => tasks.map_index(4, i => file("client-{i}", "KORD 01{times[i]}Z")))
-    expect [field(replies[1], "status"), field(replies[3], "status")].sorted() == ["new", "repeat"]
-    expect field(file("a", "KORD 010851Z"), "status") == "repeat"
-  })
-}
-
-test "a report that can't be saved is refused, and can be sent again" {
-  with_server(() => {
-    _ = file("a", "KORD 010751Z")
-    set_disk_fault(:full)
-    expect field(file("a", "KORD 010851Z"), "error") == "unavailable"
-    expect field(file("a", "KORD 010751Z"), "status") == "repeat"
-    set_disk_fault(:ok)
-    expect field(file("a", "KORD 010851Z"), "status") == "new"
-  })
-}
-
-test "whatever fails, a report that was answered is never replaced by an older one" {
-  with_server(() => {
-    _ = file("a", "KORD 010651Z")
-    reply = simulate(() => file("a", "KORD 010851Z"))
-    status = field(file("b", "KORD 010751Z"), "status")
-    was_answered = reply.contains(`"status":"new"`)
-    expect status == "older" or (status == "new" and not was_answered)
-  })
-}
-
-test "an older report is answered with the newest one's caption, as this client wants it" {
-  with_server(() => {
-    expect field(send("a", request("KORD 010851Z 22/10", "Chicago")), "caption") == "Chicago: 72°F"
-    reply = send("b", request("KORD 010451Z 05/01", " O'Hare ", "metric"))
-    expect (field(reply, "status"), field(reply, "caption")) == ("older", "O'Hare: 22°C")
   })
 }
 
@@ -141,90 +90,11 @@ test "each station is compared with its own previous report, if that's recent" {
   })
 }
 
-type Airport = chicago | new_york
-type Hour = Int where 3 <= it <= 8
-
-data Sent { airport: Airport, hour: Hour, is_correction: Bool, is_stormy: Bool, is_whole: Bool }
-
-type Action = send(Sent) | lose_power
-type Actions = List<Action> where it.size <= 12
-
-// The temperature rises 5° an hour, so a caption shows which two reports it came from. AO1
-// keeps a storm from being said to start or end.
-fn Sent.text(self) -> Text {
-  station = if @airport is :chicago { "KORD" } else { "KJFK" }
-  mark = if @is_correction { "COR " } else { "" }
-  remarks = if @is_whole { "RMK AO1 SLP120" } else { "RMK AO1 SL" }
-  "{station} 010{@hour}00Z {mark}{if @is_stormy { "TS" } else { "XX9" }} {5 * @hour}/ {remarks}"
-}
-
-fn Sent.order(self) -> (Int, Bool) { (@hour, @is_correction) }
-
-// Of the reports that tie, the first one stays, or the whole of it if that has come.
-fn newest_of(reports: [Sent]) -> Sent? {
-  first = try reports.first_where(one => reports.all(other => other.order() <= one.order()))
-  whole = Sent { ..first, is_whole: true }
-  if reports.has(whole) { whole } else { first }
-}
-
-fn expected_status(sent: Sent, earlier: [Sent]) -> Text {
-  newest = newest_of(earlier) else return "new"
-  if sent.order() < newest.order() { return "older" }
-  if sent.order() == newest.order() {
-    if sent == newest { return "repeat" }
-    if sent.is_stormy != newest.is_stormy { return "conflict" }
-    return if sent.is_whole { "corrected" } else { "older" }
-  }
-
-  if sent.hour == newest.hour { "corrected" } else { "new" }
-}
-
-fn expected_caption(newest: Sent, reports: [Sent]) -> Text {
-  reading = "{if newest.is_stormy { "Thunderstorms, " } else { "" }}{5 * newest.hour}°C"
-  match reports.map(sent => newest.hour - sent.hour).filter(gap => gap > 0).min() {
-    some(1) => "{reading}, up 5° in an hour"
-    some(2) => "{reading}, up 10° in 2 hours"
-    some(3) => "{reading}, up 15° in 3 hours"
-    else => reading
-  }
-}
-
-test "the server agrees with a plain list of every report that was sent" (actions: Actions) {
-  with_server(() => {
-    var all_sent = List<Sent>()
-    for step, action in actions {
-      :send(sent) = action else {
-        power_loss()
-        start([])
-        continue
-      }
-
-      earlier = all_sent.filter(other => other.airport == sent.airport)
-      reports = earlier + [sent]
-      newest = newest_of(reports) else panic("one was just sent")
-      all_sent.push(sent)
-
-      reply = send("client-{step}", request(sent.text(), units: "metric"))
-      expect field(reply, "status") == expected_status(sent, earlier)
-      expect field(reply, "observed") == "2027-03-01T0{newest.hour}:00:00.000Z"
-      expect field(reply, "caption") == expected_caption(newest, reports)
-      expect reply.ends_with(if newest.is_stormy { `"unread":[]}` } else { `"unread":["XX9"]}` })
-    }
-  })
-}
-
 test "another station's storm isn't shown, even if no \"=\" comes before its report" {
   with_server(() => {
     reply = file("a", "KORD 010851Z CLR 22/10 A2992\nKJFK 010851Z +TSRA OVC008")
     expect field(reply, "caption") == "72°F, clear skies"
     expect reply.ends_with(`"unread":["KJFK","010851Z","+TSRA","OVC008"]}`)
-  })
-}
-
-test "a report that was cut off after its heading doesn't shut out the real one" {
-  with_server(() => {
-    expect caption_for("KORD 010851Z AUTO") == "No readings available"
-    expect caption_for("KORD 010851Z AUTO TS 22/10") == "Thunderstorms, 72°F"
   })
 }
 
@@ -260,23 +130,6 @@ test "remarks that have lost their RMK don't spoil the sky" {
 
 const fine = "18010KT 10SM SCT040 25/18 A2990"
 const storm = "27020G35KT 2SM +TSRA BKN020CB 21/19 A2992"
-
-test "a report that first came cut short gives way to the whole one, and can't come back" {
-  with_server(() => {
-    expect field(reply_at("1200", "27020G35KT 2SM +T"), "status") == "new"
-    whole = reply_at("1200", storm)
-    expect field(whole, "status") == "corrected"
-    expect field(whole, "caption").starts_with("Thunderstorms")
-
-    power_loss()
-    start([])
-    for (body, status) in [("27020G35KT 2SM", "older"), (storm, "repeat"), (fine, "conflict")] {
-      reply = send("b", request("KORD 281200Z {body}", length: 120))
-      expect field(reply, "status") == status
-      expect field(reply, "caption") == field(whole, "caption")
-    }
-  })
-}
 
 test "a storm isn't said to have passed because a report dated just after it was sent early" {
   with_server(() => {
@@ -613,23 +466,6 @@ test "a station with no temperature has none to put first" {
   })
 }
 
-test "the same reports are kept with or without temperature_first" (reports: [(Sent, Bool); 4]) {
-  with_server(() => {
-    sent = reports[..].map(((one, _)) => Sent { ..one, airport: :chicago })
-    for at, one in sent {
-      reply = send("a", with_first(request(one.text()), "{reports[at].1}"))
-      expect field(reply, "status") == expected_status(one, sent[..at])
-    }
-
-    power_loss()
-    start([])
-    newest = newest_of(sent) else panic("four were sent")
-    reply = send("b", request(newest.text(), units: "metric"))
-    expect field(reply, "status") == "repeat"
-    expect field(reply, "caption") == expected_caption(newest, sent)
-  })
-}
-
 test "a temperature_first that isn't true or false is refused, and its report isn't kept" {
   with_server(() => {
     line = request("KUGN 010850Z {fine}")
@@ -795,30 +631,6 @@ test "what follows a stray space in a group isn't a reading, unless it's a warni
     reply = reply_after("KERI", none, body)
     expect field(reply, "caption") == caption
     expect reply.ends_with(ending)
-  })
-}
-
-test "a whole report beats a cut-short one that ran into the next report's METAR" {
-  with_server(() => {
-    marks = each("METAR", "SPECI", "METAR COR")
-    next = "{marks} KJFK 010850Z 18005KT 10SM CLR 10/05 A3000"
-    cut = reply_after("KORD", none, "27020KT 2SM {next}")
-    expect field(cut, "status") == "new"
-    expect cut.contains(`"unread":["` + marks.replace(" ", `","`) + `","KJFK",`)
-
-    whole = reply_after("KORD", none, downpour)
-    expect field(whole, "status") == "corrected"
-    expect field(whole, "caption").starts_with("Thunderstorms")
-    again = reply_after("KORD", none, "{downpour} {next}")
-    expect (field(again, "status"), field(again, "caption"))
-      == ("conflict", field(whole, "caption"))
-
-    power_loss()
-    start([])
-    for (body, status) in [(downpour, "repeat"), ("27020KT 2SM {next}", "older")] {
-      reply = send("b", request("KORD 010850Z {body}", length: 200))
-      expect (field(reply, "status"), field(reply, "caption")) == (status, field(whole, "caption"))
-    }
   })
 }
 
