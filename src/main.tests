@@ -75,106 +75,8 @@ test "a request with a bad name, units or length is refused, and its report isn'
   })
 }
 
-fn caption_for(report: Str) -> Text { field(file("a", report), "caption") }
-
-test "each station is compared with its own previous report, if that's recent" {
-  with_server(() => {
-    expect caption_for("KORD 010351Z 20/05") == "68°F"
-    expect caption_for("KJFK 010651Z 30/05") == "86°F"
-    expect caption_for("KORD 010751Z 10/05") == "50°F"
-    expect caption_for("KORD 010851Z 05/05") == "41°F, down 9° in an hour"
-
-    // Neither a repeat nor a correction is compared with the report that it stands for.
-    expect caption_for("KORD 010851Z 05/05") == "41°F, down 9° in an hour"
-    expect caption_for("KORD 010851Z COR 15/05") == "59°F, up 9° in an hour"
-  })
-}
-
-test "another station's storm isn't shown, even if no \"=\" comes before its report" {
-  with_server(() => {
-    reply = file("a", "KORD 010851Z CLR 22/10 A2992\nKJFK 010851Z +TSRA OVC008")
-    expect field(reply, "caption") == "72°F, clear skies"
-    expect reply.ends_with(`"unread":["KJFK","010851Z","+TSRA","OVC008"]}`)
-  })
-}
-
-// The reply to a report for this time yesterday, with room for all that it has to say.
-fn reply_at(clock: Str, body: Str, station: Str = "KORD", units: Str = "us") -> Text {
-  send("a", request("{station} 28{clock}Z {body}", units: units, length: 120))
-}
-
-test "a forecast whose mark is garbled or unknown isn't captioned as happening" {
-  with_server(() => {
-    observed = "26012KT 9999 SCT025 12/06 Q1015"
-    caption = "54°F, partly cloudy, west wind at 14 mph, visibility 6+ miles"
-    military = reply_at("1200", "{observed} WHT 27015G25KT 4000 TSRA BKN010CB", "EGXC")
-    expect field(military, "caption") == caption
-    expect military.ends_with(
-      `"missing":["weather"],"unread":["WHT","27015G25KT","4000","TSRA","BKN010CB"]}`
-    )
-    expect field(reply_at("1200", "{observed} TEMP0 3000 TSRA BKN010CB", "EGLL"), "caption")
-      == caption
-    expect field(reply_at("1200", "{observed} TSRA", "EGKK"), "caption")
-      == "Thunderstorms, rain, {caption}"
-  })
-}
-
-test "remarks that have lost their RMK don't spoil the sky" {
-  with_server(() => {
-    reply = reply_at("1200", "18010KT 10SM BKN040CB 30/20 A2990 AO2 SLP120")
-    expect field(reply, "caption")
-      == "86°F, mostly cloudy, south wind at 12 mph, visibility 10 miles"
-    expect reply.ends_with(`"missing":["weather"],"unread":["AO2","SLP120"]}`)
-  })
-}
-
 const fine = "18010KT 10SM SCT040 25/18 A2990"
 const storm = "27020G35KT 2SM +TSRA BKN020CB 21/19 A2992"
-
-test "a storm isn't said to have passed because a report dated just after it was sent early" {
-  with_server(() => {
-    _ = reply_at("1200", fine)
-    for clock in ["1155", "1145"] {
-      reply = reply_at(clock, storm)
-      expect field(reply, "status") == "older"
-      expect field(reply, "caption")
-        == "77°F, partly cloudy, south wind at 12 mph, visibility 10 miles"
-    }
-
-    earlier = reply_at("1144", storm)
-    expect field(earlier, "status") == "older"
-    expect field(earlier, "caption").contains("storms have passed")
-
-    _ = reply_at("1155", storm, "KJFK")
-    expect field(reply_at("1200", fine, "KJFK"), "caption").contains("storms have passed")
-  })
-}
-
-test "a hurricane has a wind" {
-  with_server(() => {
-    hurricane = "27085GP99KT 1/4SM +RA OVC004 25/25 A2790"
-    reply = reply_at("1200", hurricane, "KMIA")
-    expect field(reply, "caption")
-      == "Gusts to 115+ mph, west wind at 98 mph, heavy rain, visibility 1/4 mile, 77°F, overcast"
-    expect reply.ends_with(`"missing":[],"unread":[]}`)
-    expect field(send("a", request("KMIA 281200Z {hurricane}", length: 14)), "caption")
-      == "Gusts 115+ mph"
-
-    _ = reply_at("1100", "27020MPS")
-    expect field(reply_at("1200", "270P49MPS"), "caption") == "West wind at 111+ mph"
-    expect field(reply_at("1200", "270P49MPS", units: "metric"), "caption")
-      == "West wind at 180+ km/h"
-  })
-}
-
-test "routine groups for pilots don't make the weather missing" {
-  with_server(() => {
-    _ = reply_at("1100", "16010KT 3000 FZRA BKN030 M01/M02 Q1013 RF00.4/000.4")
-    reply = reply_at("1200", "16010KT 3000 BKN030 M01/M02 Q1013 WS ALL RWY W09/S5 RF00.0/000.4")
-    expect field(reply, "caption").contains("freezing rain has ended")
-    expect reply.ends_with(`"missing":[],"unread":[]}`)
-  })
-}
 
 // Each town is a station's code and then its name, if it has one.
 fn roundup_request(towns: [Str], length: Int, max_age: Int? = none) -> Text {
@@ -517,159 +419,5 @@ test "no station's warning is dropped for a temperature that goes first" {
     ] {
       expect field(round_up_first([rockford, milwaukee, chicago], length), "caption") == caption
     }
-  })
-}
-
-// The reply to a report that's 10 minutes old, and follows any `before` by an hour.
-fn reply_after(station: Str, before: Str?, body: Str, name: Str = "", length: Int = 200) -> Text {
-  if before is some(earlier) { _ = file("a", "{station} 010750Z {earlier}") }
-  send("a", request("{station} 010850Z {body}", name, length: length))
-}
-
-fn caption_after(station: Str, before: Str?, body: Str, name: Str = "", length: Int = 200) -> Text {
-  field(reply_after(station, before, body, name, length), "caption")
-}
-
-const downpour = "27020KT 2SM +TSRA BKN020CB 21/19 A2992"
-
-fn after_downpour(weather: Str) -> Text { "27020KT 5SM {weather} BKN020CB 21/19 A2980" }
-
-test "storms aren't said to have ended beside a tornado or a funnel cloud" {
-  with_server(() => {
-    rest = "70°F, west wind at 23 mph, mostly cloudy, visibility improving to 5 miles"
-    for (station, group, words) in [
-      ("KICT", "+FC", "Tornado"),
-      ("KIAB", "FC", "Funnel cloud"),
-      ("KAAO", "VCFC", "Funnel cloud nearby"),
-    ] {
-      reply = reply_after(station, downpour, after_downpour(group), "Wichita")
-      expect field(reply, "caption") == "Wichita: {words}, {rest}"
-      expect reply.contains(`"omitted":[]`)
-    }
-
-    short = reply_after("KICT", none, after_downpour("+FC"), "Wichita", 36)
-    expect field(short, "caption") == "Wichita: Tornado, 70°F, wind 23 mph"
-    expect short.contains(`"omitted":["sky","visibility"]`)
-    expect roundup_caption(["KICT Wichita"], 36) == "Wichita: Tornado, 70°F, wind 23 mph"
-    expect caption_after("KBEC", downpour, after_downpour(""), "Wichita", 36)
-      == "Wichita: 70°F, storms ended, cloudy"
-  })
-}
-
-test "fog isn't said to have lifted as it thickens" {
-  with_server(() => {
-    (before, now, caption) = each(
-      (
-        "00000KT 10SM MIFG CLR 08/08 A3010",
-        "00000KT 3/4SM BR VV002 08/08 A3010",
-        "46°F, visibility down to 3/4 mile, mist, sky obscured, calm winds",
-      ),
-      (
-        "00000KT 9999 BCFG NSC 08/08 Q1010",
-        "00000KT 1000 BR NSC 08/08 Q1010",
-        "46°F, visibility down to 1/2 mile, mist, no low clouds, calm winds",
-      ),
-      (
-        "00000KT 1/4SM FG VV001 08/08 A3010",
-        "00000KT 3SM BR BKN005 08/08 A3010",
-        "46°F, fog has lifted, visibility improving to 3 miles, mist, mostly cloudy, calm winds",
-      ),
-    )
-    reply = reply_after("KFAT", before, now)
-    expect field(reply, "caption") == caption
-    expect reply.contains(`"omitted":[]`)
-    expect roundup_caption(["KFAT"], 200) == "KFAT: {caption}"
-  })
-}
-
-test "four figures where the wind belongs aren't a visibility" {
-  with_server(() => {
-    clear = "00000KT 10SM CLR 10/05 A3000"
-    all_missing = `"missing":["wind","visibility","weather","sky","temperature"]`
-    (body, caption, ending) = each(
-      ("0000", "No readings available", all_missing + `,"unread":["0000"]}`),
-      ("AUTO 0900", "No readings available", all_missing + `,"unread":["0900"]}`),
-      (
-        "0000 0KT 10SM CLR 10/05 A3000",
-        "50°F, clear skies, visibility 10 miles",
-        `"missing":["wind","weather"],"unread":["0000","0KT"]}`,
-      ),
-    )
-    reply = reply_after("KFAT", clear, body)
-    expect field(reply, "caption") == caption
-    expect reply.ends_with(ending)
-
-    expect caption_after("EGLL", none, "/////KT 0800 FG VV001 10/10 Q1013")
-      == "Fog, 50°F, visibility 1/2 mile, sky obscured"
-    expect caption_after("EGKK", none, "9999 NSC 10/05 Q1013")
-      == "50°F, no low clouds, visibility 6+ miles"
-  })
-}
-
-fn dry(weather: Str = "", visibility: Str = "3SM") -> Text {
-  "09010KT {visibility} {weather} OVC004 M01/M02 A2990"
-}
-
-const dry_rest = "30°F, visibility 3 miles, overcast, east wind at 12 mph"
-
-test "what follows a stray space in a group isn't a reading, unless it's a warning" {
-  with_server(() => {
-    (body, caption, ending) = each(
-      (dry("FZ RA"), dry_rest, `"missing":["weather"],"unread":["FZ","RA"]}`),
-      (dry("+ TSRA"), "Thunderstorms, rain, {dry_rest}", `"missing":[],"unread":["+"]}`),
-      (
-        dry(visibility: "1 0SM"),
-        "30°F, overcast, east wind at 12 mph",
-        `"missing":["visibility","weather"],"unread":["1","0SM"]}`,
-      ),
-      (
-        dry(visibility: "1 1/2SM"),
-        "30°F, visibility 1 1/2 miles, overcast, east wind at 12 mph",
-        `"missing":[],"unread":[]}`,
-      ),
-    )
-    reply = reply_after("KERI", none, body)
-    expect field(reply, "caption") == caption
-    expect reply.ends_with(ending)
-  })
-}
-
-test "showers of an unknown kind are left out rather than called rain" {
-  with_server(() => {
-    cold = "27008KT 10SM VCSH BKN025 M12/M17 A3010"
-    expect caption_after("KBUF", none, cold, "Buffalo", 29) == "Buffalo: 10°F, showers nearby"
-    for (length, caption) in [(28, "Buffalo: 10°F, mostly cloudy"), (26, "Buffalo: 10°F, cloudy")] {
-      reply = reply_after("KBUF", none, cold, "Buffalo", length)
-      expect field(reply, "caption") == caption
-      expect reply.contains(`"omitted":["rain",`)
-      expect roundup_caption(["KBUF Buffalo"], length) == caption
-    }
-
-    expect caption_after("KROC", none, "27008KT 10SM -SHRA BKN025 12/07 A3010", length: 10)
-      == "Rain, 54°F"
-  })
-}
-
-test "milder freezing weather doesn't hide the worse" {
-  with_server(() => {
-    for (station, weather, words) in [
-      ("KERI", "-FZRA +FZDZ", "Heavy freezing drizzle"),
-      ("KBUF", "-FZRA FZDZ", "Light freezing rain"),
-      ("KROC", "FZRA +FZDZ", "Freezing rain"),
-    ] {
-      expect caption_after(station, none, dry(weather)) == "{words}, {dry_rest}"
-    }
-
-    caption = "Light freezing drizzle starting, {dry_rest}"
-    expect caption_after("KSYR", dry(), dry("VCFZRA -FZDZ")) == caption
-    expect roundup_caption(["KSYR"], 200) == "KSYR: {caption}"
-  })
-}
-
-test "snow that's only nearby isn't starting" {
-  with_server(() => {
-    expect caption_after("KERI", dry(), dry("VCSN -SG")) == "Snow nearby, {dry_rest}"
-    expect caption_after("KBUF", dry("-RA"), dry("VCSN -SG")) == "Snow nearby, {dry_rest}"
-    expect roundup_caption(["KERI"], 200) == "KERI: Snow nearby, {dry_rest}"
   })
 }

@@ -10,7 +10,13 @@ pub const fine_caption = "77°F, partly cloudy, south wind at 12 mph, visibility
 pub const storm = "27020KT 2SM +TSRA BKN020CB 21/19 A2992"
 pub const gusty_storm: Text = storm.replace("KT", "G35KT")
 
-// This is written from README.md, and not shared with the server, so that a slip there shows.
+pub fn cold_day(weather: Str = "", visibility: Str = "3SM") -> Text {
+  "09010KT {visibility} {weather} OVC004 M01/M02 A2990"
+}
+
+pub const cold_day_caption = "30°F, visibility 3 miles, overcast, east wind at 12 mph"
+
+// The replies are written from README.md, and not shared with the server, so a slip there shows.
 pub data Reply is Json {
   station: Text,
   status: Text,
@@ -20,6 +26,19 @@ pub data Reply is Json {
   missing: List<Text>,
   unread: List<Text>,
 }
+
+pub data Roundup is Json { caption: Text, stations: List<Entry> }
+
+pub data Entry is Json {
+  station: Text,
+  status: Text,
+  observed: Text?,
+  omitted: List<Text>,
+  missing: List<Text>,
+  unread: List<Text>,
+}
+
+pub fn Roundup.statuses(self) -> List<Text> { @stations.map(entry => entry.status) }
 
 pub fn with_server(scene: fn()) {
   scenarios.run(main.main, settings: ["--listen", "127.0.0.1:8090"], scene)
@@ -48,6 +67,18 @@ pub fn request(report: Str, name: Str = "", units: Str = "us", length: Int = 200
     .finish()
 }
 
+// Each town is a station's code and then its name, if it has one.
+pub fn roundup_request(towns: [Str], length: Int, units: Str = "us", max_age: Int? = none) -> Text {
+  stations = towns.map(town => {
+    (station, name) = town.cut(' ')
+    listed = json.object().text("station", station)
+    if name is some(given) { listed.text("name", given).finish() } else { listed.finish() }
+  })
+
+  asked = json.object().raw_list("stations", stations).put("units", units).put("length", length)
+  if max_age is some(minutes) { asked.put("max_age", minutes).finish() } else { asked.finish() }
+}
+
 // The request with one more field, whose value is given as JSON.
 pub fn with_field(line: Str, name: Str, value: Str) -> Text {
   "{line.trim_suffix("}")},\"{name}\":{value}}"
@@ -64,6 +95,19 @@ pub fn file(
 ) -> Reply {
   line = with_temperature_first(request(report, name, units, length), temperature_first)
   json.decode_strict<Reply>(send(line, on))
+}
+
+// Asks for a roundup that should be given.
+pub fn round_up(
+  towns: [Str],
+  length: Int,
+  units: Str = "us",
+  max_age: Int? = none,
+  temperature_first: Bool? = none,
+  on: Str = "a",
+) -> Roundup {
+  line = with_temperature_first(roundup_request(towns, length, units, max_age), temperature_first)
+  json.decode_strict<Roundup>(send(line, on))
 }
 
 fn with_temperature_first(line: Str, choice: Bool?) -> Text {
