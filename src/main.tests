@@ -94,8 +94,6 @@ fn round_up(towns: [Str], length: Int, max_age: Int? = none) -> Text {
   send("a", roundup_request(towns, length, max_age))
 }
 
-fn roundup_caption(towns: [Str], length: Int) -> Text { field(round_up(towns, length), "caption") }
-
 // One field of each station's entry, as JSON.
 fn column(reply: Str, name: Str) -> List<Text> {
   json.parse(reply).at("stations").items().map(entry => entry.at(name).json())
@@ -117,85 +115,6 @@ fn with_region(scenario: fn()) {
     _ = file("feed", "KMSN 010850Z 00000KT 5SM +SN OVC010 M05/M06 A2990")
     _ = file("feed", "KGYY 010850Z NIL")
     scenario()
-  })
-}
-
-test "a roundup with room to spare has each station's whole caption" {
-  with_region(() => {
-    reply = round_up([rockford, chicago], 400)
-    expect field(reply, "caption")
-      == "Rockford: 77°F, partly cloudy, south wind at 12 mph, visibility 10 miles | Chicago: Thunderstorms, gusts to 40 mph, heavy rain, 70°F, west wind at 23 mph, visibility 2 miles, mostly cloudy"
-    expect statuses(reply) == "shown shown"
-    for list in ["omitted", "missing", "unread"] { expect column(reply, list) == ["[]", "[]"] }
-  })
-}
-
-test "every station's warnings come before any station's routine facts" {
-  with_region(() => {
-    towns = [rockford, milwaukee, chicago]
-    expect roundup_caption(towns, 55) == "Rockford: 77°F | Milwaukee: Icy rain | Chicago: Thunder"
-
-    both = round_up(towns, 38)
-    expect field(both, "caption") == "Milwaukee: Icy rain | Chicago: Thunder"
-    expect statuses(both) == "no_room shown shown"
-    expect column(both, "omitted")[0] == `["temperature","sky","wind","visibility"]`
-
-    one = round_up(towns, 37)
-    expect field(one, "caption") == "Chicago: Thunderstorms"
-    expect column(one, "omitted")[1].starts_with(`["freezing_rain",`)
-
-    neither = round_up(towns, 15)
-    expect (field(neither, "caption"), statuses(neither)) == ("", "no_room no_room no_room")
-  })
-}
-
-test "routine facts go in turns" {
-  with_region(() => {
-    expect roundup_caption([rockford, madison], 19) == "Madison: Heavy snow"
-    expect roundup_caption([rockford, madison], 36) == "Rockford: 77°F | Madison: Heavy snow"
-    expect roundup_caption([rockford, madison], 42) == "Rockford: 77°F | Madison: Heavy snow, 23°F"
-    expect roundup_caption([chicago, rockford], 33) == "Chicago: Thunder | Rockford: 77°F"
-  })
-}
-
-test "a stale storm takes no room" {
-  with_region(() => {
-    _ = file("feed", "KDPA 010720Z {storm}")
-    usual = round_up(["KDPA Wheaton", rockford], 16)
-    expect (field(usual, "caption"), statuses(usual)) == ("Rockford: 77°F", "stale shown")
-    expect column(usual, "observed")[0] == `"2027-03-01T07:20:00.000Z"`
-
-    patient = round_up(["KDPA Wheaton", rockford], 16, max_age: 120)
-    expect (field(patient, "caption"), statuses(patient)) == ("Wheaton: Thunder", "shown no_room")
-  })
-}
-
-test "asking about an unknown station doesn't file it" {
-  with_region(() => {
-    towns = ["KUGN", "KGYY Gary", "krfd"]
-    reply = round_up(towns, 10)
-    expect (field(reply, "caption"), statuses(reply)) == ("KRFD: 77°F", "unknown no_readings shown")
-    expect column(reply, "station") == [`"KUGN"`, `"KGYY"`, `"KRFD"`]
-    expect column(reply, "missing")[1] == `["wind","visibility","weather","sky","temperature"]`
-    expect round_up(towns, 10) == reply
-    expect field(file("a", "KUGN 010850Z {fine}"), "status") == "new"
-  })
-}
-
-test "a roundup compares with a report that's stale itself, even after a restart or a late report" {
-  with_region(() => {
-    _ = file("feed", "KPIA 010700Z {fine}")
-    _ = file("feed", "KPIA 010850Z /////KT 10SM -RA OVC040 XX9 24/18 A2990")
-    reply = round_up(["KPIA Peoria"], 100)
-    expect field(reply, "caption")
-      == "Peoria: Light rain starting, 75°F, overcast, visibility 10 miles"
-    expect (column(reply, "missing")[0], column(reply, "unread")[0]) == (`["wind"]`, `["XX9"]`)
-
-    power_loss()
-    start([])
-    expect send("b", roundup_request(["KPIA Peoria"], 100)) == reply
-    expect field(file("b", "KPIA 010630Z {storm}"), "status") == "older"
-    expect send("b", roundup_request(["KPIA Peoria"], 100)) == reply
   })
 }
 
@@ -234,59 +153,6 @@ test "a bad roundup is refused, and the stream goes on" {
 
     expect statuses(round_up(["KUGN", chicago], Int.max_value(), max_age: 1_440)) == "unknown shown"
     expect column(round_up(codes[..20].map(code => code[..]), 1, max_age: 1), "status").size == 20
-  })
-}
-
-test "a roundup takes in what was sent just before it on its connection, and nothing sent after" {
-  with_server(() => {
-    set_disk_fault(:slow(1s))
-    asked = roundup_request([chicago], 16)
-    lines = [asked, request("KORD 010850Z 22/10"), asked, request("KORD 010855Z {storm}"), asked]
-    replies = write_bytes_until("a", "{lines.join("\n")}\n", 20s, reply => {
-      reply.bytes().count(byte => byte == '\n') == 5
-    })
-
-    captions = replies.bytes().utf8_lossy().lines().map(reply => field(reply, "caption"))
-    expect [captions[0], captions[2], captions[4]] == ["", "Chicago: 72°F", "Chicago: Thunder"]
-  })
-}
-
-test "a roundup takes in a report that was answered as a repeat of one still being saved" {
-  with_server(() => {
-    set_disk_fault(:slow(2s))
-    captions = simulate(only: [], () => tasks.map_index(3, i => {
-      _ = file("feed-{i}", "KORD 010850Z {storm}")
-      field(send("air-{i}", roundup_request([chicago], 16)), "caption")
-    }))
-
-    expect captions.all(caption => caption == "Chicago: Thunder")
-  })
-}
-
-test "whatever fails, a roundup takes in a report that was answered" {
-  with_server(() => {
-    _ = file("a", "KORD 010840Z 22/10")
-    reply = simulate(() => file("a", "KORD 010850Z {storm}"))
-    caption = field(send("b", roundup_request([chicago], 16, max_age: 1_440)), "caption")
-    was_answered = reply.contains(`"status":"new"`)
-    expect caption == "Chicago: Thunder" or (caption == "Chicago: 72°F" and not was_answered)
-  })
-}
-
-test "a roundup is answered while the disk is full, and shows nothing that wasn't saved" {
-  with_region(() => {
-    set_disk_fault(:full)
-    expect field(file("a", "KRFD 010855Z {storm}"), "error") == "unavailable"
-    expect roundup_caption([rockford], 17) == "Rockford: 77°F"
-  })
-}
-
-test "a station goes stale as the clock runs" {
-  with_region(() => {
-    move_clock(79m)
-    expect statuses(round_up([chicago], 60)) == "shown"
-    move_clock(1m)
-    expect statuses(round_up([chicago], 60)) == "stale"
   })
 }
 

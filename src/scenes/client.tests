@@ -44,6 +44,23 @@ pub fn with_server(scene: fn()) {
   scenarios.run(main.main, settings: ["--listen", "127.0.0.1:8090"], scene)
 }
 
+pub const rockford = "KRFD Rockford"
+pub const chicago = "KORD Chicago"
+pub const milwaukee = "KMKE Milwaukee"
+pub const madison = "KMSN Madison"
+
+// A server that has a report for each of those towns, and a NIL for Gary.
+pub fn with_region(scene: fn()) {
+  with_server(() => {
+    _ = file("KRFD 010850Z {fine}", on: "feed")
+    _ = file("KORD 010850Z {gusty_storm}", on: "feed")
+    _ = file("KMKE 010850Z 04008KT 5SM FZRA OVC010 M01/M02 A2985", on: "feed")
+    _ = file("KMSN 010850Z 00000KT 5SM +SN OVC010 M05/M06 A2990", on: "feed")
+    _ = file("KGYY 010850Z NIL", on: "feed")
+    scene()
+  })
+}
+
 // Cuts the power, and starts the server again. Connections from before can't be used after this.
 pub fn restart() {
   power_loss()
