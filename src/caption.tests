@@ -1,20 +1,11 @@
 import ./fact { Topic }
-
-const thunder = Fact {
-  topic: :thunderstorm,
-  interest: 95,
-  wordings: ["thunderstorms", "T-storms", "thunder"],
-}
-
-const ice = Fact { topic: :freezing_rain, interest: 90, wordings: ["freezing rain", "icy rain"] }
+import ./helpers { cold, ice, thunder }
 
 const wind = Fact {
   topic: :wind,
   interest: 60,
   wordings: ["west wind at 30 mph", "wind W 30 mph", "wind 30 mph"],
 }
-
-const cold = Fact { topic: :temperature, interest: 50, wordings: ["31°F"] }
 
 test "wordings get shorter, and then facts are dropped" {
   (length, text) = each(

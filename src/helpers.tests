@@ -1,6 +1,10 @@
+// What the tests of single modules share. Those of the whole server use scenes/client.tests.
+import time
 import ./caption
 import ./describe
+import ./fact { Fact }
 import ./observation
+import ./report { Report }
 import ./units { Units }
 
 // The caption for a report's body.
@@ -21,6 +25,26 @@ pub fn said_after(
 
 pub fn unread(body: Str) -> List<Text> { observation.decode(body).unread }
 
+pub fn moment(text: Str) -> Moment { time.parse(text) else panic("not a time") }
+
+pub fn made(hour: Int, revision: Int = 0, body: Str = "") -> Report {
+  Report { observed: Moment.epoch() + 1h * hour, revision, body }
+}
+
+pub const thunder = Fact {
+  topic: :thunderstorm,
+  interest: 110,
+  wordings: ["thunderstorms", "T-storms", "thunder"],
+}
+
+pub const ice = Fact {
+  topic: :freezing_rain,
+  interest: 100,
+  wordings: ["freezing rain", "icy rain"],
+}
+
+pub const cold = Fact { topic: :temperature, interest: 50, wordings: ["31°F"] }
+
 pub const winds = ["", "/////KT", "00000KT", "27015KT", "27040G65KT"]
 pub const visibilities = ["", "////", "M1/4SM", "1 1/2SM", "0800", "9999"]
 const storms = ["", "TS", "VCTS", "+TSRAGR"]
@@ -31,7 +55,7 @@ pub const temperatures = ["", "/////", "M25/M30", "05/01", "41/20"]
 
 pub type Picks = [u8; 7]
 
-pub fn pick(groups: [Str], number: u8) -> Text { groups[Int(number) % groups.size] }
+pub fn pick<T: Copy>(choices: [T], number: u8) -> T { choices[Int(number) % choices.size] }
 
 pub fn body_of(picks: Picks) -> Text {
   [

@@ -1,10 +1,5 @@
-import time
-import ./helpers
+import ./helpers { made, moment, pick }
 import ./report
-
-fn made(hour: Int, revision: Int = 0, body: Str = "") -> Report {
-  Report { observed: Moment.epoch() + 1h * hour, revision, body }
-}
 
 test "a correction replaces the report that it corrects, and the original can't come back" {
   var history = History(made(1))
@@ -42,7 +37,7 @@ test "the two newest times are kept, in any order of arrival" (
 }
 
 fn sent(text: Str) -> Report {
-  report.parse("KORD 061751Z {text}", time.parse("2027-01-06T18:00:00Z") else panic("not a time")).1
+  report.parse("KORD 061751Z {text}", moment("2027-01-06T18:00:00Z")).1
 }
 
 test "of two reports for one time, one with groups beats one with none, whichever comes first" {
@@ -129,15 +124,14 @@ test "a late report takes the place of the hour before only if it's over 15 minu
 
 // A report may be cut anywhere, even in its heading. `number` says where, if at all.
 fn cut_short(mark: u8, number: u8) -> Text {
-  text = helpers.pick(["", "AUTO ", "COR ", "AUTO COR ", "CCB ", "NIL "], mark) + long
+  text = pick(["", "AUTO ", "COR ", "AUTO COR ", "CCB ", "NIL "], mark) + long
   text.first_bytes(Int(number) % 80)
 }
 
 // Nothing, or another station's report, with any heading that a report may have.
 fn second_report(parting: u8, marks: u8) -> Text {
-  start = helpers.pick(["", " ", "\n", "=", " = "], parting)
-  heading =
-    helpers.pick(["", "METAR", "SPECI", "COR", "METAR COR", "speci cor", "COR METAR"], marks)
+  start = pick(["", " ", "\n", "=", " = "], parting)
+  heading = pick(["", "METAR", "SPECI", "COR", "METAR COR", "speci cor", "COR METAR"], marks)
   if start.is_empty() { "" } else { "{start}{heading} KJFK 061751Z COR 18005KT 10SM CLR 10/05" }
 }
 

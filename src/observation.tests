@@ -1,3 +1,5 @@
+import ./helpers { pick }
+
 test "groups that are only for pilots aren't called unread" {
   expect decode("R28L/2400V4000FT 22/10 A2992 Q1013 Q//// $").unread == []
 }
@@ -77,8 +79,6 @@ const garbled: List<Text> = [
 
 // If the first is unread, so is the second, since the two would make one group.
 const split_groups: List<Text> = ["R28 ////", "R28 /////", "//// /////", "///// ////"]
-
-fn pick(groups: [Text], number: u8) -> Text { groups[Int(number) % groups.size] }
 
 test "in any mix of groups, just the garbled, split and repeated are unread, and the rest is used" (
   picks: [(Bool, u8)],

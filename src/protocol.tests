@@ -1,5 +1,4 @@
-import time
-import ./helpers { body_of, pick, temperatures, visibilities, winds, Picks }
+import ./helpers { body_of, moment, pick, temperatures, visibilities, winds, Picks }
 import ./report
 
 // The reply to the second report, which comes an hour after the first.
@@ -11,7 +10,7 @@ fn reply_after(
   length: Length,
   temperature_first: Bool = false,
 ) -> Reply {
-  now = time.parse("2027-01-06T18:00:00Z") else panic("not a time")
+  now = moment("2027-01-06T18:00:00Z")
   var history = History(report.parse("KORD 061651Z {before}", now).1)
   text = "KORD 061751Z {body}"
   (station, sent) = report.parse(text, now)

@@ -1,9 +1,9 @@
-fn at(text: Str) -> Moment { time.parse(text) else panic("not a time") }
+import ./helpers { moment }
 
-fn observed(group: Str, now: Str) -> Text { "{parse("KORD {group}", at(now)).1.observed}" }
+fn observed(group: Str, now: Str) -> Text { "{parse("KORD {group}", moment(now)).1.observed}" }
 
 test "the heading is taken off, whatever its case and spacing" {
-  now = at("2027-01-06T18:00:00Z")
+  now = moment("2027-01-06T18:00:00Z")
   text = each(
     "K1G4 061751Z 27015KT 10SM",
     "METAR K1G4 061751Z 27015KT\n 10SM ",
@@ -11,7 +11,7 @@ test "the heading is taken off, whatever its case and spacing" {
   )
   (station, report) = parse(text, now)
   expect station == "K1G4"
-  expect report.observed == at("2027-01-06T17:51:00Z")
+  expect report.observed == moment("2027-01-06T17:51:00Z")
   expect report.body == "27015KT 10SM"
 }
 
@@ -34,7 +34,10 @@ test "a report needs a station and a real time" {
     "KORD +61751Z",
     "TAF KORD 061751Z",
   )
-  expect parse(text, at("2027-01-06T18:00:00Z")) fails refusal.Refusal { error: :bad_report, .. }
+  expect parse(text, moment("2027-01-06T18:00:00Z")) fails refusal.Refusal {
+    error: :bad_report,
+    ..,
+  }
 }
 
 test "the month comes from the clock" {
@@ -59,7 +62,7 @@ test "a report from the last 26 days gets its true time" (
   clock: Minutes,
   age: Minutes,
 ) {
-  now = at("2027-01-01T00:00:00Z") + 24h * days + 1m * clock
+  now = moment("2027-01-01T00:00:00Z") + 24h * days + 1m * clock
   made = now - 1m * age
   (day, time_of_day) = (time.date(made).day, time.time_of_day(made))
   group = "{day.zero_pad(2)}{time_of_day.hour.zero_pad(2)}{time_of_day.minute.zero_pad(2)}Z"
@@ -76,7 +79,7 @@ test "corrections are numbered, and their marks aren't part of the body" {
     ("CYYZ 061800Z CC1 15SM", 0, "CC1 15SM"),
     ("KORD 061751Z 10SM RMK COR", 0, "10SM RMK COR"),
   )
-  (_, report) = parse(text, at("2027-01-06T18:00:00Z"))
+  (_, report) = parse(text, moment("2027-01-06T18:00:00Z"))
   expect (report.revision, report.body) == (revision, body)
 }
 
@@ -92,6 +95,6 @@ test "a report that was saved with the next one's METAR is split as it would be 
     ("COR TS RMK COR", 1, "TS RMK COR"),
     ("NIL", -1, ""),
   )
-  (_, report) = parse("KORD 061751Z {text}", at("2027-01-06T18:00:00Z"))
+  (_, report) = parse("KORD 061751Z {text}", moment("2027-01-06T18:00:00Z"))
   expect Report.upgrade(ReportV1 { observed: report.observed, revision, body }) == report
 }

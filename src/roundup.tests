@@ -1,14 +1,7 @@
 import ./fact { Topic }
+import ./helpers { cold, ice, thunder }
 
-const thunder = Fact {
-  topic: :thunderstorm,
-  interest: 110,
-  wordings: ["thunderstorms", "T-storms", "thunder"],
-}
-
-const ice = Fact { topic: :freezing_rain, interest: 100, wordings: ["freezing rain", "icy rain"] }
 const snow = Fact { topic: :snow, interest: 78, wordings: ["heavy snow"] }
-const cold = Fact { topic: :temperature, interest: 50, wordings: ["31°F"] }
 const cloud = Fact { topic: :sky, interest: 30, wordings: ["mostly cloudy", "cloudy"] }
 
 fn text_of(towns: [(Str, [Fact])], length: Length, temperature_first: Bool = false) -> Text {

@@ -1,9 +1,8 @@
-import time
-import ./helpers { body_of, Picks }
+import ./helpers { body_of, moment, Picks }
 import ./refusal { Refusal }
 import ./report
 
-fn noon() -> Moment { time.parse("2027-01-06T12:00:00Z") else panic("not a time") }
+fn noon() -> Moment { moment("2027-01-06T12:00:00Z") }
 
 fn state_with(reports: [Text]) -> State {
   var state = State()

@@ -1,8 +1,5 @@
+import ./helpers { made }
 import ./refusal { Refusal }
-
-fn made(hour: Int, revision: Int = 0, body: Str = "") -> Report {
-  Report { observed: Moment.epoch() + 1h * hour, revision, body }
-}
 
 // Whether the rules allow this edit, when KORD's newest report is a correction from hour 5.
 fn is_allowed(make_edit: fn(edit State)) -> Bool {
