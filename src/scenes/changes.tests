@@ -36,6 +36,25 @@ test "a storm isn't said to have passed because a report dated just after it was
   })
 }
 
+test "only one ending is said" {
+  with_server(() => {
+    _ = file("KORD 010750Z 00000KT 1/4SM TSRA FG OVC002 20/20 A2990")
+    reply = file("KORD 010850Z 00000KT 10SM OVC020 20/18 A2990")
+    expect reply.caption
+      == "68°F, storms have passed, overcast, calm winds, visibility improving to 10 miles"
+    expect reply.omitted == []
+  })
+}
+
+test "a later NIL replaces a storm, and the report after it has nothing to be compared with" {
+  with_server(() => {
+    _ = file("KORD 010650Z {storm}")
+    nil = file("KORD 010750Z NIL")
+    expect (nil.status, nil.caption) == ("new", "No readings available")
+    expect file("KORD 010850Z {fine}").caption == fine_caption
+  })
+}
+
 // The storm's readings, with the thunder gone and this weather in its place.
 fn after_storm(weather: Str) -> Text { "27020KT 5SM {weather} BKN020CB 21/19 A2980" }
 
@@ -60,6 +79,13 @@ test "storms aren't said to have ended beside a tornado or a funnel cloud" {
     expect round_up(["KICT Wichita"], 36).caption == "Wichita: Tornado, 70°F, wind 23 mph"
     expect file("KBEC 010850Z {after_storm("")}", "Wichita", length: 36).caption
       == "Wichita: 70°F, storms ended, cloudy"
+  })
+}
+
+test "weather may be changing to another kind beside a tornado" {
+  with_server(() => {
+    _ = file("KICT 010750Z -RA OVC010")
+    expect file("KICT 010850Z +FC GR OVC010").caption == "Tornado, changing to hail, overcast"
   })
 }
 

@@ -95,6 +95,7 @@ test "what follows a stray space in a group isn't a reading, unless it's a warni
   with_server(() => {
     cases: List<Decoded> = [
       (cold_day("FZ RA"), cold_day_caption, ["weather"], ["FZ", "RA"]),
+      (cold_day("FZ RA BR"), cold_day_caption, ["weather"], ["FZ", "RA", "BR"]),
       (cold_day("+ TSRA"), "Thunderstorms, rain, {cold_day_caption}", [], ["+"]),
       (
         cold_day(visibility: "1 0SM"),

@@ -1,7 +1,9 @@
 // Which of a station's reports is kept as the newest, and that it stays so whatever fails.
 import tasks
 import server/scenarios { set_disk_fault }
-import ./client { error_for, file, fine, gusty_storm, request, restart, send, storm, with_server }
+import ./client {
+  error_for, file, fine, fine_caption, gusty_storm, request, restart, send, storm, with_server,
+}
 
 with scenarios
 
@@ -21,6 +23,26 @@ test "an older report is answered with the newest one's caption, as this client 
     expect file("KORD 010851Z 22/10", "Chicago").caption == "Chicago: 72°F"
     reply = file("KORD 010451Z 05/01", " O'Hare ", "metric", on: "b")
     expect (reply.status, reply.caption) == ("older", "O'Hare: 22°C")
+  })
+}
+
+test "a second correction takes over only if it has a later mark" {
+  with_server(() => {
+    storm_caption =
+      "Thunderstorms, heavy rain, 70°F, west wind at 23 mph, visibility 2 miles, mostly cloudy"
+    for (body, status, caption) in [
+      ("{fine}", "new", fine_caption),
+      ("COR {fine}", "corrected", fine_caption),
+      ("COR {storm}", "conflict", fine_caption),
+      ("CCB {storm}", "corrected", storm_caption),
+    ] {
+      reply = file("KORD 010850Z {body}")
+      expect (reply.status, reply.caption) == (status, caption)
+    }
+
+    restart()
+    late = file("KORD 010850Z COR {fine}", on: "b")
+    expect (late.status, late.caption) == ("older", storm_caption)
   })
 }
 

@@ -50,6 +50,14 @@ test "routine facts go in turns" {
   })
 }
 
+test "names are shown as given, even if two are the same or one has a bar in it" {
+  with_region(() => {
+    expect round_up(["KRFD Portland", "KMKE Portland"], 35, "metric").caption
+      == "Portland: 25°C | Portland: Icy rain"
+    expect round_up(["KRFD A | B", "KMKE C"], 25, "metric").caption == "A | B: 25°C | C: Icy rain"
+  })
+}
+
 // Stale and unknown stations.
 
 test "a stale storm takes no room" {
