@@ -2,6 +2,7 @@
 import json { Json }
 import ./fact { Topic }
 import ./grammar
+import ./report
 import ./sky { Cover }
 import ./supplement
 import ./temperature { Temperature }
@@ -286,14 +287,10 @@ fn sections(body: Str) -> Sections {
   claim result.remarks == body.cut('=').0.words().list()[grammar.observed_words(body.bytes).size..]
   claim result.stray == (body.cut('=').1 else "")
 
-  (own, stray) = body.cut('=')
+  (own, stray) = report.split_body(body)
   words = own.words().list()
   observed = words[..words.find_where(word => ends_observation(word)) else words.size]
-  Sections {
-    groups: rejoined(observed),
-    remarks: copy words[observed.size..],
-    stray: stray else "",
-  }
+  Sections { groups: rejoined(observed), remarks: copy words[observed.size..], stray }
 }
 
 // Remarks and forecasts use the same codes, but not for the weather that's there now.

@@ -13,15 +13,34 @@ const lookahead = 24h
 // An ICAO code, such as KORD or K1G4.
 pub type Station = Text where is_station(it)
 
+// A revision orders the reports that have the same time. Corrections count up from the original. A
+// stand-in, such as NIL, only holds the place of a report that hasn't come, so any real one wins.
+const original = 0
+const stand_in = -1
+
 pub data Report {
   observed: Moment,
-  revision: Int,  // Orders the reports that have the same time. See `revision_of`.
-  body: Text,     // The groups after the heading, and then "=" and any other report's.
+  revision: Int,
+  body: Text,  // What follows the heading, with any second report. See `split_body`.
+}
+
+// A request may run on into a second report, which may be another station's. That one is kept in
+// the body, after an "=", only so that it can be listed as unread.
+pub fn split_body(body: Str) -> (Str, Str) {
+  (own, second) = body.cut('=')
+  (own, second else "")
+}
+
+fn join_body(own: [Str], second: [Str]) -> Text {
+  if second.is_empty() { own.join(" ") } else { (own + ["="] + second).join(" ") }
 }
 
 pub Report is store.Row {
   version = 2
 
+  // Version 1 began a second report at its station, and so left the METAR, SPECI or COR before that
+  // among the first report's own groups, where it could shut out the whole report. The request is
+  // gone, so `parse` can't be run again, and this moves the "=" to where `parse` now puts it.
   fn upgrade(take saved: ReportV1) -> Report {
     (observed, revision) = (saved.observed, saved.revision)
     groups = saved.body.words().list()
@@ -31,12 +50,11 @@ pub Report is store.Row {
       return Report { observed, revision, body: saved.body }
     }
 
-    body = (own + ["="] + groups[own.size..at] + groups[at + 1..]).join(" ")
-    Report { observed, revision: if is_stand_in(own) { -1 } else { revision }, body }
+    body = join_body(own, groups[own.size..at] + groups[at + 1..])
+    Report { observed, revision: if is_stand_in(own) { stand_in } else { revision }, body }
   }
 }
 
-// Its body may have a second report's METAR, SPECI or COR before the "=".
 data ReportV1 { observed: Moment, revision: Int, body: Text }
 
 pub ReportV1 is store.Row
@@ -61,46 +79,60 @@ fn Report.completes(self, other: Report) -> Bool {
   @own_text().strip_prefix(other.own_text()) is some(rest) and not rest.is_empty()
 }
 
-fn Report.own_text(self) -> Str { @body.cut('=').0.trim_end() }
+fn Report.own_text(self) -> Str { split_body(@body).0.trim_end() }
 
 fn is_station(code: Str) -> Bool {
   code.size == 4 and code[0] is 'A'..='Z' and code.bytes.all(c => c is 'A'..='Z' | '0'..='9')
 }
 
+// A report is any prefixes, a station, a time, any modifiers and then its own groups, as in
+// METAR KORD 061751Z AUTO 27015KT.
 pub fn parse(text: Str, now: Moment) -> (Station, Report) {
   capitals = text.upper_ascii()
-  (first, after) = capitals.trim().trim_suffix("=").cut('=')  // A bulletin ends each with "=".
+  (first, after_mark) = capitals.trim().trim_suffix("=").cut('=')  // A bulletin ends each with "=".
   groups = first.words().list()
-  start = groups.find_where(group => not is_prefix(group)) else groups.size
-  station = Station.of(groups.get(start) else "")
+  (prefixes, rest) = split_leading(groups, is_prefix)
+  station_and_time = rest.first_items(2)
+  (station, observed) = read_station_and_time(station_and_time, now)
+
+  (after_time, run_on) = split_at_second_report(rest[2..], station_and_time, now)
+  (modifiers, own) = split_leading(after_time, is_modifier)
+  revision = revision_of(prefixes + modifiers, own)
+  body = join_body(own, run_on + (after_mark else "").words().list())
+  (station, Report { observed, revision, body })
+}
+
+fn read_station_and_time(groups: [Str], now: Moment) -> (Station, Moment) {
+  station = Station.of(groups.get(0) else "")
     else fail refusal(:bad_report, "a report begins with a station's code, such as KORD")
-  observed = read_time(groups.get(start + 1) else "", now)
+  observed = read_time(groups.get(1) else "", now)
     else fail refusal(:bad_report, "a day and time, such as 061751Z, must follow the station")
   if observed > now + max_early {
     fail refusal(:future, "the report is dated {observed}, which hasn't come yet")
   }
 
-  rest = groups[start + 2..]
-  end = start + 2 + (rest.find_where(group => not is_modifier(group)) else rest.size)
-  modifiers = groups[..start] + groups[start + 2..end]
-  own_end = find_other_report(groups, end, groups[start..start + 2], now) else groups.size
-  own = groups[min(end, own_end)..own_end]  // The last modifier may be the other report's COR.
-  stray = groups[own_end..] + (after else "").words().list()
-  body = if stray.is_empty() { own.join(" ") } else { (own + ["="] + stray).join(" ") }
-  (station, Report { observed, revision: revision_of(modifiers, own), body })
+  (station, observed)
 }
 
-// Some feeds put no "=" between reports, so a different station and time also begin another. But
-// Canadian remarks say when the next one is due, as in NEXT 071200Z.
-fn find_other_report(groups: [Str], from: Int, heading: [Str], now: Moment) -> Int? {
-  for at in from..groups.size - 1 {
+// Some feeds put no "=" between reports, so a different station and time also begin another, along
+// with any prefixes. But Canadian remarks say when the next one is due, as in NEXT 071200Z.
+fn split_at_second_report(groups: [Str], station_and_time: [Str], now: Moment) -> ([Str], [Str]) {
+  (modifiers, _) = split_leading(groups, is_modifier)  // AUTO would pass for a station.
+  for at in modifiers.size..groups.size - 1 {
     is_heading = is_station(groups[at]) and read_time(groups[at + 1], now) is not none
-    if is_heading and groups[at..at + 2] != heading and groups[at] != "NEXT" {
-      return before_prefixes(groups[..at]).size
+    if is_heading and groups[at..at + 2] != station_and_time and groups[at] != "NEXT" {
+      first = before_prefixes(groups[..at])
+      return (first, groups[first.size..])
     }
   }
 
-  none
+  (groups, [])
+}
+
+// The run of groups at the start that are of this kind, and the rest.
+fn split_leading(groups: [Str], is_of_kind: fn(Str) -> Bool) -> ([Str], [Str]) {
+  end = groups.find_where(group => not is_of_kind(group)) else groups.size
+  (groups[..end], groups[end..])
 }
 
 // What may come before a report's station.
@@ -127,14 +159,13 @@ fn correction_number(group: Str) -> Int? {
   if letter is 'A'..='Z' { Int(letter - 'A') + 1 } else { none }
 }
 
-// An original is 0, and its corrections count up from there. NIL, or a heading with no groups after
-// it, only stands in for a report that hasn't come, so it's -1. So is a heading that was cut short.
 fn revision_of(modifiers: [Str], groups: [Str]) -> Int {
-  if is_stand_in(groups) { return -1 }
+  if is_stand_in(groups) { return stand_in }
   modifiers.filter_map(group => correction_number(group)).max()
-    else if modifiers.has("NIL") { -1 } else { 0 }
+    else if modifiers.has("NIL") { stand_in } else { original }
 }
 
+// Nothing follows the heading, or the heading itself was cut short.
 fn is_stand_in(groups: [Str]) -> Bool {
   groups.is_empty() or (groups is [only] and begins_modifier(only))
 }

@@ -78,6 +78,8 @@ test "corrections are numbered, and their marks aren't part of the body" {
     ("CYYZ 061800Z CCB 15SM", 2, "15SM"),
     ("CYYZ 061800Z CC1 15SM", 0, "CC1 15SM"),
     ("KORD 061751Z 10SM RMK COR", 0, "10SM RMK COR"),
+    ("KORD 061751Z AUTO 061651Z 10SM", 0, "061651Z 10SM"),  // AUTO isn't a second report's station.
+    ("KORD 061751Z AUTO COR KJFK 061751Z", -1, "= COR KJFK 061751Z"),
   )
   (_, report) = parse(text, moment("2027-01-06T18:00:00Z"))
   expect (report.revision, report.body) == (revision, body)
