@@ -2,9 +2,9 @@
 import json { Json }
 import ./fact { Topic }
 import ./grammar
-import ./report
+import ./sections { Sections }
 import ./sky { Cover }
-import ./supplement
+import ./pilots
 import ./temperature { Temperature }
 import ./visibility { Visibility }
 import ./weather { Condition }
@@ -79,7 +79,7 @@ spec fn is_visibility(group: Str) -> Bool { visibility.read(group) is not none o
 spec fn is_temperature(group: Str) -> Bool { temperature.read(group) is not none }
 
 pub spec fn observed_groups(body: Str) -> [Text] {
-  groups = sections(body).groups
+  groups = sections.of(body).groups
   groups[..observed_count(groups)]
 }
 
@@ -133,7 +133,7 @@ spec fn Observation.makes_use_of(self, group: Str) -> Bool {
 }
 
 pub fn decode(body: Str) -> Observation {
-  spec all = sections(body).groups
+  spec all = sections.of(body).groups
   spec observed = observed_groups(body)
   spec intact = intact_groups(all, observed.size)
 
@@ -190,7 +190,7 @@ pub fn decode(body: Str) -> Observation {
     }
   }
 
-  Sections { groups, remarks, stray } = sections(body)
+  Sections { groups, remarks, second_report } = sections.of(body)
   (readings, end) = read_groups(groups)
   var observation = readings
   spec words = grammar.observed_words(body.bytes)
@@ -220,7 +220,7 @@ pub fn decode(body: Str) -> Observation {
   if hides_a_layer and observation.sky?.is_total() == false { observation.sky = none }
 
   spec unread_before = observation.unread
-  observation.unread.append(unread_after_end(groups, end, stray))
+  observation.unread.append(unread_after_end(groups, end, second_report))
   prove every group in unread_before { observation.unread.has(group) }
 
   observation.temperature =
@@ -247,15 +247,15 @@ pub proof fn cut_wind_is_no_visibility(body: Str, left: [u8], whole: Str) {
   require is_wind(whole), left.is_prefix_of(whole.bytes)
   claim decode(body).visibility is none
 
-  groups = sections(body).groups
+  groups = sections.of(body).groups
   prove every group in groups { group.bytes == left }
   prove groups.size == 1
   if grammar.gives_visibility(left) { wind.cut_to_visibility(left, whole) }
 }
 
-fn unread_after_end(groups: [Text], end: Size, stray: Str) -> List<Text> {
+fn unread_after_end(groups: [Text], end: Size, second_report: Str) -> List<Text> {
   claim every at in end..groups.size { result.has(groups[at]) or is_passed_over(groups, at) }
-  claim every word in stray.bytes.word_list() {
+  claim every word in second_report.bytes.word_list() {
     any group in result { group.bytes == word }
   }
 
@@ -266,71 +266,13 @@ fn unread_after_end(groups: [Text], end: Size, stray: Str) -> List<Text> {
     if was_unread { unread.push(groups[at]) }
   }
 
-  for group in stray.words() { unread.push(group) }
+  for group in second_report.words() { unread.push(group) }
   unread
 }
 
 proof fn joining_adds_no_reading(observation: Observation, groups: [[u8]], words: [[u8]]) {
   require grammar.are_groups_of(groups, words), observation.is_given_by(groups)
   claim observation.is_given_by(words)
-}
-
-data Sections {
-  groups: List<Text>,  // The observation, and any forecast or remarks whose mark can't be read.
-  remarks: List<Str>,  // These include any marked forecast.
-  stray: Str,  // What follows an "=" belongs to another report, which may be another station's.
-}
-
-fn sections(body: Str) -> Sections {
-  claim grammar.are_groups_of(result.groups, grammar.observed_words(body.bytes))
-  claim grammar.spaced(result.groups) == grammar.spaced(grammar.observed_words(body.bytes))
-  claim result.remarks == body.cut('=').0.words().list()[grammar.observed_words(body.bytes).size..]
-  claim result.stray == (body.cut('=').1 else "")
-
-  (own, stray) = report.split_body(body)
-  words = own.words().list()
-  observed = words[..words.find_where(word => ends_observation(word)) else words.size]
-  Sections { groups: rejoined(observed), remarks: copy words[observed.size..], stray }
-}
-
-// Remarks and forecasts use the same codes, but not for the weather that's there now.
-fn ends_observation(group: Str) -> Bool {
-  claim result == grammar.begins_remarks_or_forecast(group.bytes)
-
-  group is "RMK" | "RMKS" | "NOSIG" | "TEMPO" | "BECMG" | "INTER" | "PROB30" | "PROB40"
-    or has_number_after("FM", group)
-}
-
-fn rejoined(words: [Str]) -> List<Text> {
-  claim grammar.are_groups_of(result, words)
-  claim grammar.spaced(result) == grammar.spaced(words)
-
-  var groups = List<Text>()
-  for at, word in words {
-    invariant every i in 0..at {
-      grammar.is_in_groups(groups, words, i)
-        or (i == at - 1 and at < words.size and visibility.is_split(words[i], words[at]))
-    }
-
-    invariant grammar.spaced(groups) + waiting(words, at) == grammar.spaced(words[..at])
-
-    if at > 0 and visibility.is_split(words[at - 1], word) {
-      groups.push("{words[at - 1]} {word}")
-    } else if not visibility.is_split(word, words.get(at + 1) else "") {
-      groups.push(word)
-    }
-  }
-
-  groups
-}
-
-// The whole miles just before this word, which aren't in a group until their fraction is.
-spec fn waiting(words: [Str], at: Int) -> [u8] {
-  if 0 < at < words.size and visibility.is_split(words[at - 1], words[at]) {
-    words[at - 1] + " "
-  } else {
-    ""
-  }
 }
 
 spec fn Observation.has_layer_of(self, group: Str) -> Bool {
@@ -410,7 +352,7 @@ fn read_groups(groups: [Text]) -> (Observation, Int) {
       observation.unread.push(group)
     }
 
-    if is_pressure(group) { is_after_pressure = true }
+    if pilots.is_pressure(group) { is_after_pressure = true }
   }
 
   (observation, groups.size)
@@ -494,7 +436,10 @@ fn is_rest_of(unread: Str, group: Str) -> Bool {
 
 fn is_readable(group: Str) -> Bool {
   var blank = Observation {}
-  blank.read(group) or is_placeholder(group) or is_only_for_pilots(group) or ends_observation(group)
+  blank.read(group)
+    or is_placeholder(group)
+    or pilots.is_for_pilots(group)
+    or sections.ends_observation(group)
 }
 
 // Whether the group at this position is of a kind that has no reading to take.
@@ -502,8 +447,8 @@ fn is_passed_over(groups: [Text], at: Int) -> Bool {
   require 0 <= at < groups.size
 
   is_placeholder(groups[at])
-    or is_only_for_pilots(groups[at])
-    or supplement.is_in_wind_shear(groups, at)
+    or pilots.is_for_pilots(groups[at])
+    or pilots.is_in_wind_shear(groups, at)
 }
 
 fn is_placeholder(group: Str) -> Bool {
@@ -512,44 +457,6 @@ fn is_placeholder(group: Str) -> Bool {
     or weather.is_placeholder(group)
     or sky.is_placeholder(group)
     or temperature.is_placeholder(group)
-}
-
-// Pressure, conditions on a runway or in one direction, shifts in the wind, recent weather, sea
-// state, rainfall and the maintenance mark.
-fn is_only_for_pilots(group: Str) -> Bool {
-  is_pressure(group)
-    or is_about_runway(group)
-    or visibility.is_directional(group)
-    or wind.is_variation(group)
-    or weather.is_recent(group)
-    or supplement.is_sea_state(group)
-    or supplement.is_rainfall(group)
-    or group == "$"
-}
-
-fn is_pressure(group: Str) -> Bool {
-  claim result == grammar.is_pressure(group.bytes)
-
-  group is "A////" | "Q////" or has_number_after("A", group) or has_number_after("Q", group)
-}
-
-const trend_marks = ascii_set("/UDN")
-
-// How far a runway can be seen, as in R06L/M0600V1000FT/U, or its surface, as in R24/290050. The
-// whole group is looked at, since a lost space may have joined the weather to it.
-fn is_about_runway(group: Str) -> Bool {
-  (runway, rest) = group.cut('/')
-  state = rest else return false
-  if runway.bytes is not ['R', '0'..='9', '0'..='9', ..] { return false }
-  figures = state.trim_prefix("CLRD").trim_end_chars(trend_marks).trim_suffix("FT")
-  runway.bytes[3..].all(c => c is 'L' | 'C' | 'R')
-    and (state == "SNOCLO" or figures.bytes.all(c => c is '0'..='9' | '/' | 'M' | 'P' | 'V'))
-}
-
-fn has_number_after(prefix: Str, group: Str) -> Bool {
-  group.strip_prefix(prefix) is some(digits)
-    and digits.size == 4
-    and digits.parse_digits(10) is not none
 }
 
 pub fn Observation.missing(self) -> List<Reading> {

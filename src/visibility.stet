@@ -38,11 +38,11 @@ pub fn is_directional(group: Str) -> Bool {
     and group[4..] is "N" | "NE" | "E" | "SE" | "S" | "SW" | "W" | "NW"
 }
 
-// Whether these two are one group that has a space in it, such as 1 1/2SM.
-pub fn is_split(first: Str, second: Str) -> Bool {
-  claim if result { grammar.are_miles(first.bytes, second.bytes) }
+// Whether these two words are whole miles and their fraction, as in 1 1/2SM.
+pub fn is_mixed_number(whole: Str, fraction: Str) -> Bool {
+  claim if result { grammar.are_miles(whole.bytes, fraction.bytes) }
 
-  first.bytes is ['1'..='9'] and second.has('/') and read(second) is not none
+  whole.bytes is ['1'..='9'] and fraction.has('/') and read(fraction) is not none
 }
 
 fn read_meters(digits: Str) -> Visibility? {
