@@ -4,6 +4,7 @@ import ./fact { Topic }
 import ./grammar
 import ./sections { Sections }
 import ./sky { Cover }
+import ./pieces
 import ./pilots
 import ./temperature { Temperature }
 import ./visibility { Visibility }
@@ -51,7 +52,7 @@ spec fn is_unread(groups: [Text], at: Int) -> Bool {
 spec fn is_piece(groups: [Text], at: Int) -> Bool {
   if not (0 <= at < groups.size) { return false }
   if at == 0 { return grammar.may_be_cut_wind(groups[0].bytes) }
-  is_unread(groups, at - 1) and is_rest_of(groups[at - 1], groups[at])
+  is_unread(groups, at - 1) and pieces.is_rest_of(groups[at - 1], groups[at])
 }
 
 // The groups before `end` that aren't pieces.
@@ -261,8 +262,7 @@ fn unread_after_end(groups: [Text], end: Size, second_report: Str) -> List<Text>
 
   var unread = List<Text>(), was_unread = false
   for at in end..groups.size {
-    was_unread =
-      not is_passed_over(groups, at) or (was_unread and is_rest_of(groups[at - 1], groups[at]))
+    was_unread = not is_passed_over(groups, at) or pieces.may_be_piece(groups, at, was_unread)
     if was_unread { unread.push(groups[at]) }
   }
 
@@ -332,12 +332,7 @@ fn read_groups(groups: [Text]) -> (Observation, Int) {
       if is_piece(groups, i) { observation.unread.has(groups[i]) }
     }
 
-    may_be_piece = if at == 0 {
-      wind.may_be_cut_short(group)
-    } else {
-      was_unread and is_rest_of(groups[at - 1], group)
-    }
-
+    may_be_piece = pieces.may_be_piece(groups, at, was_unread)
     prove may_be_piece == is_piece(groups, at)
     prove intact_groups(groups, at + 1)
       == if may_be_piece { intact_groups(groups, at) } else { intact_groups(groups, at) + [group] }
@@ -419,22 +414,8 @@ proof fn gives_one_kind(group: Str) {
   claim weather.read(group) is none or sky.read(group) is none
 }
 
-// Whether a stray space may have parted this group from the unread one before it, as in FZ RA. A
-// warning is still shown, since it would be worse to hide one.
-fn is_rest_of(unread: Str, group: Str) -> Bool {
-  claim every topic: Topic {
-    if grammar.is_warning_group(group.bytes, topic) { not result }
-  }
-
-  conditions = weather.read(group) else []
-  prove every condition in conditions {
-    if weather.warning_of(condition.kind) is not none { condition.kind.topic.is_warning }
-  }
-
-  is_readable(unread + group) and not conditions.any(condition => condition.kind.topic.is_warning)
-}
-
-fn is_readable(group: Str) -> Bool {
+// Whether it's a group of any known kind, even one that isn't captioned.
+pub fn is_readable(group: Str) -> Bool {
   var blank = Observation {}
   blank.read(group)
     or is_placeholder(group)
