@@ -7,6 +7,10 @@ pub const separator_width = 2
 
 pub type Length = Int where it >= 1
 
+// A station as viewers know it.
+pub type Name = Text
+  where not it.chars.any(c => c.is_unsafe_to_print()), "can't have control characters"
+
 // A fact, and the wording that was chosen for it.
 pub data Phrase { fact: Fact, text: Text }
 

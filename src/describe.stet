@@ -1,5 +1,6 @@
 // Turns an observation into a caption, by way of everything that could be said about it.
 import ./caption { warning_room, Caption, Length }
+import ./comparison { Comparison }
 import ./fact { Fact, Topic }
 import ./observation { Observation }
 import ./sky
@@ -17,36 +18,34 @@ const no_readings = Fact {
   wordings: ["no readings available", "no readings", "no data"],
 }
 
-// `before` is the observation from `gap` earlier. If there's none, pass one with no readings.
 pub fn write(
   name: Str,
-  now: Observation,
-  before: Observation,
-  gap: Duration,
+  compared: Comparison,
   units: Units,
   length: Length,
   temperature_first: Bool = false,
 ) -> Caption {
+  spec earlier = compared.earlier?.observation
   claim result.text.char_count() <= length
   claim result.is_spelled_out(name.bytes) and result.drops_only_what_it_must(length)
   claim if temperature_first { caption.leads_with_temperature(result.phrases) }
 
   // Every reading gets its chance.
   claim every topic: Topic {
-    if has_reading(now, topic) { result.shows_or_omits(topic) }
+    if has_reading(compared.newest, topic) { result.shows_or_omits(topic) }
   }
 
   // **Storms and ice.**
   claim every topic: Topic {
-    if weather.warns_of(now.weather, topic) { protects(result, topic, length) }
+    if weather.warns_of(compared.newest.weather, topic) { protects(result, topic, length) }
   }
 
   // **Whole words and missing readings.** It says nothing about a reading that the report lacks.
   claim every phrase in result.phrases {
-    has_grounds(phrase.text.bytes, phrase.fact.topic, now, before)
+    has_grounds(phrase.text.bytes, phrase.fact.topic, compared.newest, earlier)
   }
 
-  found = facts(now, before, gap, units)
+  found = facts(compared, units)
   caption.write(
     name,
     if found.is_empty() { [no_readings] } else { found },
@@ -64,47 +63,56 @@ pub spec fn protects(written: Caption, warning: Topic, length: Int) -> Bool {
 }
 
 // The text is whole words about the topic, and the reports have what it takes to say them.
-pub spec fn has_grounds(text: [u8], topic: Topic, now: Observation, before: Observation) -> Bool {
+pub spec fn has_grounds(
+  text: [u8],
+  topic: Topic,
+  newest: Observation,
+  earlier: Observation?,
+) -> Bool {
   match topic {
-    :temperature => now.temperature is not none
-      and is_made_of(text, vocabulary.of_temperature(before.temperature is not none))
-    :temperature_change => now.temperature is not none
-      and before.temperature is not none
+    :temperature => newest.temperature is not none
+      and is_made_of(text, vocabulary.of_temperature(earlier?.temperature is not none))
+    :temperature_change => newest.temperature is not none
+      and earlier?.temperature is not none
       and is_made_of(text, vocabulary.of_temperature(true))
-    :wind | :gusts => now.wind is some(reading)
+    :wind | :gusts => newest.wind is some(reading)
       and (topic is :wind or reading.gust is not none)
       and is_made_of(
         text,
-        vocabulary.of_wind(reading, vocabulary.can_compare(reading, before.wind)),
+        vocabulary.of_wind(reading, vocabulary.can_compare(reading, earlier?.wind)),
       )
-    :visibility => now.visibility is not none
-      and is_made_of(text, vocabulary.of_visibility(before.visibility is not none))
-    :sky => now.sky is some(cover) and is_made_of(text, vocabulary.of_sky(cover))
-    :weather_change => now.lists_all_weather
+    :visibility => newest.visibility is not none
+      and is_made_of(text, vocabulary.of_visibility(earlier?.visibility is not none))
+    :sky => newest.sky is some(cover) and is_made_of(text, vocabulary.of_sky(cover))
+    :weather_change => newest.lists_all_weather
+      and earlier is some(before)
       and not before.weather.is_empty()
-      and not weather.warns_of(now.weather, :tornado)
-      and is_made_of(text, vocabulary.of_endings(vocabulary.may_be_clearing(now, before)))
+      and not weather.warns_of(newest.weather, :tornado)
+      and is_made_of(text, vocabulary.of_endings(vocabulary.may_be_clearing(newest, before)))
     :no_readings => text is "no readings available" | "no readings" | "no data"
-    else => (any condition in now.weather { condition.kind.topic == topic })
+    else => (any condition in newest.weather { condition.kind.topic == topic })
       and vocabulary.is_weather_wording(
-        text, topic, before.lists_all_weather, now.lists_all_weather,
+        text,
+        topic,
+        earlier?.lists_all_weather == true,
+        newest.lists_all_weather,
       )
   }
 }
 
-pub spec fn has_reading(now: Observation, topic: Topic) -> Bool {
+pub spec fn has_reading(newest: Observation, topic: Topic) -> Bool {
   match topic {
-    :temperature => now.temperature is not none
-    :wind => now.wind is some(reading) and (reading.speed.rate > 0 or reading.gust is none)
-    :gusts => now.wind is some(reading) and reading.gust is not none
-    :visibility => now.visibility is not none
-    :sky => now.sky is not none
-    else => any condition in now.weather { condition.kind.topic == topic }
+    :temperature => newest.temperature is not none
+    :wind => newest.wind is some(reading) and (reading.speed.rate > 0 or reading.gust is none)
+    :gusts => newest.wind is some(reading) and reading.gust is not none
+    :visibility => newest.visibility is not none
+    :sky => newest.sky is not none
+    else => any condition in newest.weather { condition.kind.topic == topic }
   }
 }
 
-pub spec fn is_grounded(fact: Fact, now: Observation, before: Observation) -> Bool {
-  every wording in fact.wordings { has_grounds(wording.bytes, fact.topic, now, before) }
+pub spec fn is_grounded(fact: Fact, newest: Observation, earlier: Observation?) -> Bool {
+  every wording in fact.wordings { has_grounds(wording.bytes, fact.topic, newest, earlier) }
 }
 
 spec fn covers(found: [Fact], conditions: [weather.Condition]) -> Bool {
@@ -114,59 +122,76 @@ spec fn covers(found: [Fact], conditions: [weather.Condition]) -> Bool {
 }
 
 // Everything that could be said, which may be nothing.
-pub fn facts(now: Observation, before: Observation, gap: Duration, units: Units) -> List<Fact> {
+pub fn facts(compared: Comparison, units: Units) -> List<Fact> {
   claim every topic: Topic {
-    if has_reading(now, topic) {
+    if has_reading(compared.newest, topic) {
       any fact in result { fact.topic == topic }
     }
   }
 
   claim warning_room(result) - 2 <= 29
-  claim every fact in result { is_grounded(fact, now, before) }
+  claim every fact in result {
+    is_grounded(fact, compared.newest, compared.earlier?.observation)
+  }
 
-  weather_facts(now, before) + routine_facts(now, before, gap, units)
+  weather_facts(compared) + routine_facts(compared, units)
 }
 
-fn routine_facts(now: Observation, before: Observation, gap: Duration, units: Units) -> List<Fact> {
+fn routine_facts(compared: Comparison, units: Units) -> List<Fact> {
   claim every topic in [Topic.temperature, :wind, :gusts, :visibility, :sky] {
-    if has_reading(now, topic) {
+    if has_reading(compared.newest, topic) {
       any fact in result { fact.topic == topic }
     }
   }
 
   claim every fact in result { not fact.topic.is_warning }
-  claim every fact in result { is_grounded(fact, now, before) }
+  claim every fact in result {
+    is_grounded(fact, compared.newest, compared.earlier?.observation)
+  }
 
+  Comparison { newest, earlier } = compared
   var found = List<Fact>()
-  if now.temperature is some(reading) {
-    found.append(temperature.facts(reading, before.temperature, gap, units))
+  if newest.temperature is some(reading) {
+    found.append(temperature.facts(reading, compared.earlier_temperature(), units))
   }
 
-  if now.wind is some(reading) { found.append(wind.facts(reading, before.wind, units)) }
-  if now.visibility is some(reading) {
-    found.append(visibility.facts(reading, before.visibility, units))
+  if newest.wind is some(reading) {
+    found.append(wind.facts(reading, earlier?.observation.wind, units))
   }
 
-  if now.sky is some(cover) { found.append(sky.facts(cover)) }
+  if newest.visibility is some(reading) {
+    found.append(visibility.facts(reading, earlier?.observation.visibility, units))
+  }
+
+  if newest.sky is some(cover) { found.append(sky.facts(cover)) }
   found
 }
 
-fn weather_facts(now: Observation, before: Observation) -> List<Fact> {
-  claim covers(result, now.weather)
+fn weather_facts(compared: Comparison) -> List<Fact> {
+  claim covers(result, compared.newest.weather)
   claim warning_room(result) - 2 <= 29
-  claim every fact in result { is_grounded(fact, now, before) }
+  claim every fact in result {
+    is_grounded(fact, compared.newest, compared.earlier?.observation)
+  }
 
-  var found = weather.facts(now.weather)
-  if before.lists_all_weather {
+  newest = compared.newest
+  var found = weather.facts(newest.weather)
+  earlier = compared.earlier?.observation else return found
+  if earlier.lists_all_weather {
     // Saying it of the leading fact is enough.
     for edit fact in found {
-      if weather_changes.note_start(edit fact, now.weather, now.lists_all_weather, before.weather) {
+      if weather_changes.note_start(
+        edit fact,
+        newest.weather,
+        newest.lists_all_weather,
+        earlier.weather,
+      ) {
         break
       }
     }
   }
 
-  if now.lists_all_weather and weather_changes.ending(now, before) is some(fact) {
+  if newest.lists_all_weather and weather_changes.ending(newest, earlier) is some(fact) {
     found.push(fact)
   }
 

@@ -1,6 +1,7 @@
 // What the tests of single modules share. Those of the whole server use scenes/client.tests.
 import time
 import ./caption
+import ./comparison { Comparison, Earlier }
 import ./describe
 import ./fact { Fact }
 import ./observation
@@ -9,7 +10,8 @@ import ./units { Units }
 
 // The caption for a report's body.
 pub fn said(body: Str, units: Units = :us, length: caption.Length = 500) -> Text {
-  said_after("", body, units, length)
+  alone = Comparison { newest: observation.decode(body), earlier: none }
+  describe.write("", alone, units, length).text
 }
 
 // The same, when the station's previous report had the body `before`.
@@ -20,7 +22,8 @@ pub fn said_after(
   length: caption.Length = 500,
   gap: Duration = 1h,
 ) -> Text {
-  describe.write("", observation.decode(body), observation.decode(before), gap, units, length).text
+  earlier = Earlier { observation: observation.decode(before), gap }
+  describe.write("", Comparison { newest: observation.decode(body), earlier }, units, length).text
 }
 
 pub fn unread(body: Str) -> List<Text> { observation.decode(body).unread }

@@ -1,18 +1,16 @@
 // Requests and replies, each of which is one line of JSON.
 import json { Json }
 import unicode
-import ./caption { leads_with_temperature, Caption, Length }
+import ./caption { leads_with_temperature, Caption, Length, Name }
+import ./comparison
 import ./describe
 import ./fact { Topic }
 import ./grammar
 import ./history { Filing, History }
-import ./observation { Observation, Reading }
+import ./observation { Reading }
 import ./refusal { refusal }
 import ./report { Station }
 import ./units { Units }
-
-pub type Name = Text
-  where not it.chars.any(c => c.is_unsafe_to_print()), "can't have control characters"
 
 pub data Request is Json {
   report: Text,
@@ -41,31 +39,19 @@ pub fn parse_request(line: [u8]) -> Request {
   json.decode_strict<Request>(line) catch e { fail refusal(:bad_request, "{e}") }
 }
 
-// The previous report's body, unless it's more than three hours older than the newest.
-pub spec fn body_to_compare(history: History) -> Str {
-  previous = history.previous else return ""
-  if history.latest.observed - previous.observed <= 3h { previous.body } else { "" }
-}
-
-// What the newest report is compared with, and how much older that is. It may have no readings.
-pub fn earlier_observation(history: History) -> (Observation, Duration) {
-  claim result.0 == observation.decode(body_to_compare(history))
-
-  previous = history.recent_previous() else return (observation.decode(""), 0s)
-  (observation.decode(previous.body), history.latest.observed - previous.observed)
-}
-
 pub fn reply(request: Request, station: Station, status: Filing, history: History) -> Reply {
   spec body = history.latest.body
   spec newest = observation.decode(body)
-  spec earlier = observation.decode(body_to_compare(history))
+  spec earlier = comparison.earlier_of(history)
 
   // **The newest report.** All but the status comes from that, and none from `request.report`.
   claim result.station == station and result.status == status
   claim result.observed == history.latest.observed
   claim result.unread == newest.unread and result.missing == newest.missing()
   claim newest.is_given_by(grammar.observed_words(body.bytes))
-  claim earlier.is_given_by(grammar.observed_words(body_to_compare(history).bytes))
+  claim if comparison.body_to_compare(history) is some(previous) {
+    observation.decode(previous).is_given_by(grammar.observed_words(previous.bytes))
+  }
 
   // **The caption.** It fits, and keeps the rules.
   claim result.caption.char_count() <= request.length
@@ -88,18 +74,16 @@ pub fn reply(request: Request, station: Station, status: Filing, history: Histor
       }
   }
 
-  now = observation.decode(history.latest.body)
-  (before, gap) = earlier_observation(history)
+  compared = comparison.of(history)
   name = unicode.trim(request.name)
-  written =
-    describe.write(name, now, before, gap, request.units, request.length, request.temperature_first)
+  written = describe.write(name, compared, request.units, request.length, request.temperature_first)
   Reply {
     station,
     status,
     observed: history.latest.observed,
     caption: written.text,
     omitted: written.omitted.map(fact => fact.topic),
-    missing: now.missing(),
-    unread: now.unread,
+    missing: compared.newest.missing(),
+    unread: compared.newest.unread,
   }
 }

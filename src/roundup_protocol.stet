@@ -3,13 +3,13 @@ part proofs/roundup_protocol
 
 import json { Json }
 import unicode
-import ./caption { Length }
+import ./caption { Length, Name }
+import ./comparison { earlier_of, newest_of }
 import ./describe
 import ./fact { Topic }
 import ./grammar
 import ./history { History }
-import ./observation { Observation, Reading }
-import ./protocol { Name }
+import ./observation { Reading }
 import ./refusal { refusal }
 import ./report { Station }
 import ./roundup { Part, Roundup, Town }
@@ -182,12 +182,6 @@ spec fn fresh_history(listed: Listed, state: State, now: Moment, max_age: Int) -
   if (now - history.latest.observed).micros() <= max_age * 60_000_000 { history } else { none }
 }
 
-spec fn newest_of(history: History) -> Observation { observation.decode(history.latest.body) }
-
-spec fn earlier_of(history: History) -> Observation {
-  observation.decode(protocol.body_to_compare(history))
-}
-
 // Each phrase has grounds in these reports, and each reading and warning is shown or omitted.
 spec fn is_true_to(part: Part, history: History) -> Bool {
   (every phrase in part.phrases {
@@ -222,11 +216,11 @@ fn look_up(listed: Listed, request: Request, state: State, now: Moment) -> (Town
     return (silent, Entry { station, status: :stale, observed })
   }
 
-  newest = observation.decode(history.latest.body)
-  (before, gap) = protocol.earlier_observation(history)
-  facts = describe.facts(newest, before, gap, request.units)
+  compared = comparison.of(history)
+  facts = describe.facts(compared, request.units)
   status: Status = if facts.is_empty() { :no_readings } else { :no_room }
-  entry = Entry { station, status, observed, missing: newest.missing(), unread: newest.unread }
+  (missing, unread) = (compared.newest.missing(), compared.newest.unread)
+  entry = Entry { station, status, observed, missing, unread }
   (Town { ..silent, facts }, entry)
 }
 

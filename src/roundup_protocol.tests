@@ -1,4 +1,5 @@
 import ./helpers { body_of, moment, Picks }
+import ./protocol
 import ./refusal { Refusal }
 import ./report
 

@@ -68,8 +68,8 @@ fn degrees(temperature: Temperature, units: Units) -> Int {
   if units.uses_fahrenheit { 32 + nearest(temperature * 9, 50) } else { nearest(temperature, 10) }
 }
 
-// `before` is the reading from `gap` earlier.
-pub fn facts(now: Temperature, before: Temperature?, gap: Duration, units: Units) -> List<Fact> {
+// `before` is an earlier reading, and how much earlier it was.
+pub fn facts(newest: Temperature, before: (Temperature, Duration)?, units: Units) -> List<Fact> {
   claim not result.is_empty() and result[0].topic is :temperature
   claim every fact in result {
     fact.topic is :temperature or (fact.topic is :temperature_change and before is not none)
@@ -79,20 +79,20 @@ pub fn facts(now: Temperature, before: Temperature?, gap: Duration, units: Units
     is_worded_from(fact, vocabulary.of_temperature(before is not none))
   }
 
-  is_sharp = before is some(earlier) and (now - earlier).abs() >= sharp_change
-  interest = if is_sharp or now <= bitter_cold or now >= extreme_heat { 72 } else { 50 }
+  is_sharp = before is some((earlier, _)) and (newest - earlier).abs() >= sharp_change
+  interest = if is_sharp or newest <= bitter_cold or newest >= extreme_heat { 72 } else { 50 }
   scale = if units.uses_fahrenheit { "F" } else { "C" }
-  reading = Fact { topic: :temperature, interest, wordings: ["{degrees(now, units)}°{scale}"] }
+  reading = Fact { topic: :temperature, interest, wordings: ["{degrees(newest, units)}°{scale}"] }
 
   spec words = vocabulary.of_temperature(before is not none)
-  proof vocabulary.degrees(degrees(now, units), "°" + scale, words)
+  proof vocabulary.degrees(degrees(newest, units), "°" + scale, words)
   prove is_worded_from(reading, words)
 
-  earlier = before else return [reading]
-  if (now - earlier).abs() < notable_change { return [reading] }
+  (earlier, gap) = before else return [reading]
+  if (newest - earlier).abs() < notable_change { return [reading] }
 
   // This subtracts the rounded figures, so it agrees with what viewers saw last time.
-  rise = degrees(now, units) - degrees(earlier, units)
+  rise = degrees(newest, units) - degrees(earlier, units)
   change = "{if rise > 0 { "up" } else { "down" }} {rise.abs()}°"
   proof vocabulary.degrees(rise.abs(), "°", words)
   proof vocabulary.joined(

@@ -136,10 +136,10 @@ spec fn names_of(topic: Topic) -> [[u8]] {
 }
 
 // It's known how far one can see, that's no less than before, and the sky isn't hidden.
-pub spec fn may_be_clearing(now: Observation, before: Observation) -> Bool {
-  now.visibility is some(seen)
-    and (if before.visibility is some(earlier) { seen.distance >= earlier.distance })
-    and now.sky is not some(:obscured)
+pub spec fn may_be_clearing(newest: Observation, earlier: Observation) -> Bool {
+  newest.visibility is some(seen)
+    and (if earlier.visibility is some(before) { seen.distance >= before.distance })
+    and newest.sky is not some(:obscured)
 }
 
 pub spec fn of_endings(may_fog_lift: Bool) -> [[u8]] {
