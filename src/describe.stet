@@ -175,25 +175,16 @@ fn weather_facts(compared: Comparison) -> List<Fact> {
   }
 
   newest = compared.newest
-  var found = weather.facts(newest.weather)
+  named = weather.to_name(newest.weather)
+  var found = weather.facts(named)
   earlier = compared.earlier?.observation else return found
-  if earlier.lists_all_weather {
-    // Saying it of the leading fact is enough.
-    for edit fact in found {
-      if weather_changes.note_start(
-        edit fact,
-        newest.weather,
-        newest.lists_all_weather,
-        earlier.weather,
-      ) {
-        break
-      }
+  for at, condition in named {
+    if weather_changes.start_of(condition, newest, earlier) is some(start) {
+      weather_changes.note_start(edit found[at], start)
+      break  // Saying it of the leading fact is enough.
     }
   }
 
-  if newest.lists_all_weather and weather_changes.ending(newest, earlier) is some(fact) {
-    found.push(fact)
-  }
-
+  if weather_changes.ending(newest, earlier) is some(fact) { found.push(fact) }
   found
 }

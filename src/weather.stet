@@ -314,57 +314,70 @@ spec fn understates(condition: Condition, other: Condition) -> Bool {
     }
 }
 
-// There's one fact for each topic, so rain with drizzle is just rain.
-pub fn facts(conditions: [Condition]) -> List<Fact> {
+// The one condition that a caption names for each topic, so rain with drizzle is just rain. The
+// most interesting comes first.
+pub fn to_name(conditions: [Condition]) -> List<Condition> {
+  claim has_each_topic_once(result)
   claim every condition in conditions {
-    any fact in result { fact.topic == condition.kind.topic }
-  }
-
-  claim every fact in result {
-    any condition in conditions { fact.topic == condition.kind.topic }
+    any named in result { named.kind.topic == condition.kind.topic }
   }
 
   // A kind of weather is worded from its strongest group, so never as nearby if it's also here.
   // Nor is what freezes called nearby if any is here, or light if any is heavy.
-  claim every fact in result {
-    any condition in conditions {
-      fact.wordings == condition.wordings()
-        and is_strongest_of_its_kind(condition, conditions)
-        and every other in conditions { not understates(condition, other) }
+  claim every named in result {
+    conditions.has(named)
+      and is_strongest_of_its_kind(named, conditions)
+      and every other in conditions { not understates(named, other) }
+  }
+
+  var chosen = List<Condition>()
+  ranked = candidates(conditions)
+  for at, condition in ranked {
+    invariant every done in ranked[..at] {
+      any named in chosen { named.kind.topic == done.kind.topic }
     }
+
+    if chosen.any(named => named.kind.topic == condition.kind.topic) { continue }
+    prove every other in ranked {
+      if other.kind == condition.kind { other.interest() <= condition.interest() }
+    }
+
+    prove is_strongest_of_its_kind(condition, conditions)
+    chosen.push(condition)
+  }
+
+  chosen
+}
+
+pub spec fn has_each_topic_once(conditions: [Condition]) -> Bool {
+  every at in 0..conditions.size {
+    every earlier in 0..at { conditions[earlier].kind.topic != conditions[at].kind.topic }
+  }
+}
+
+// A fact for each of the conditions that `to_name` chose, in the same order.
+pub fn facts(named: [Condition]) -> List<Fact> {
+  proved require has_each_topic_once(named)
+  claim result.size == named.size
+  claim every at in 0..named.size {
+    result[at].topic == named[at].kind.topic and result[at].wordings == named[at].wordings()
   }
 
   claim warning_room(result) - 2 <= 29
   claim every fact in result { is_about_weather(fact, false, false) }
 
   var found = List<Fact>()
-  ranked = candidates(conditions)
-  for at, condition in ranked {
-    invariant every done in ranked[..at] {
-      any fact in found { fact.topic == done.kind.topic }
-    }
-
+  for condition in named {
     invariant warning_room(found)
       <= room_kept_for(:tornado, found)
         + room_kept_for(:thunderstorm, found)
         + room_kept_for(:freezing_rain, found)
 
     topic = condition.kind.topic
-    if found.any(fact => fact.topic == topic) { continue }
-    prove every other in ranked {
-      if other.kind == condition.kind { other.interest() <= condition.interest() }
-    }
-
-    prove is_strongest_of_its_kind(condition, conditions)
     found.push(Fact { topic, interest: condition.interest(), wordings: condition.wordings() })
   }
 
   found
-}
-
-// The condition that `facts` words this topic from.
-pub fn named_for(topic: Topic, conditions: [Condition]) -> Condition? {
-  candidates(conditions).first_where(condition => condition.kind.topic == topic)
 }
 
 // The conditions that may be named, with the most interesting first. All that freezes shares a

@@ -136,3 +136,9 @@ test "what's nearby is never starting or changed to, and leaves that to what's a
   expect said_after("OVC010", "VCSN -SG -DZ OVC010")
     == "Light drizzle starting, snow nearby, overcast"
 }
+
+test "only storms, fog and what falls have an ending" {
+  kind = each(Kind.all)
+  expect (ending_of(kind) is not none)
+    == (is_falling(kind) or kind is :thunderstorm | :fog | :freezing_fog | :patchy_fog)
+}
