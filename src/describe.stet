@@ -1,8 +1,9 @@
 // Turns an observation into a caption, by way of everything that could be said about it.
-import ./caption { warning_room, Caption, Length }
+import ./caption { Caption, Length }
 import ./comparison { Comparison }
 import ./fact { Fact, Topic }
 import ./observation { Observation }
+import ./room
 import ./sky
 import ./temperature
 import ./units { Units }
@@ -129,7 +130,7 @@ pub fn facts(compared: Comparison, units: Units) -> List<Fact> {
     }
   }
 
-  claim warning_room(result) - 2 <= 29
+  claim room.for_warnings(result) <= 29
   claim every fact in result {
     is_grounded(fact, compared.newest, compared.earlier?.observation)
   }
@@ -169,7 +170,7 @@ fn routine_facts(compared: Comparison, units: Units) -> List<Fact> {
 
 fn weather_facts(compared: Comparison) -> List<Fact> {
   claim covers(result, compared.newest.weather)
-  claim warning_room(result) - 2 <= 29
+  claim room.for_warnings(result) <= 29
   claim every fact in result {
     is_grounded(fact, compared.newest, compared.earlier?.observation)
   }

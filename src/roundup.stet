@@ -1,9 +1,10 @@
 // Fits several stations' facts into one caption. As for one station, it chooses the facts by their
 // shortest wordings, and only then spends what's left on fuller ones. But a name never gives way.
-part proofs/roundup
+part specs/roundup, proofs/roundup
 
-import ./caption { is_promoted, is_shown, taken, tightest, Length, Phrase }
+import ./caption { is_promoted, is_shown, Length, Phrase }
 import ./fact { Fact, Topic }
+import ./room
 
 const divider = " | "
 
@@ -26,7 +27,7 @@ data Choice {
   phrases: List<Phrase> = [],
   owners: List<Size> = [],  // The town of each phrase.
   omitted: List<Offer> = [],
-  name_room: Int = 0,  // What the caption needs beyond its phrases and a comma between them.
+  spare: Int,  // The characters that are left.
 }
 
 pub fn write(towns: [Town], length: Length, temperature_first: Bool = false) -> Roundup {
@@ -46,89 +47,22 @@ pub fn write(towns: [Town], length: Length, temperature_first: Bool = false) -> 
   claim if temperature_first { lead_with_temperatures(result.parts) }
 
   (warnings, routine) = offers_in_order(towns, temperature_first)
-  var choice = Choice {}
-  choice.add_what_fits(towns, warnings, length)
+  var choice = Choice { spare: length }
+  choice.add_what_fits(towns, warnings)
   if choice.omitted.is_empty() {
-    choice.add_what_fits(towns, routine, length)
+    choice.add_what_fits(towns, routine)
   } else {
     prove choice.omitted[0].fact.topic.is_warning  // This is what shuts out the routine facts.
     choice.omitted.extend(routine)
   }
 
-  caption.lengthen("", edit choice.phrases, length - choice.name_room)
+  caption.lengthen(edit choice.phrases, choice.spare)
   var parts = choice.parts(towns)
   prove every at in 0..towns.size { parts[at].accounts_for(towns[at]) }
   prove Roundup { parts, text: "" }.puts_warnings_first()
   if temperature_first { put_temperatures_first(edit parts) }
   text = join(parts)
   Roundup { parts, text }
-}
-
-// Each part that has a phrase is its whole name and then its phrases. The others aren't there.
-pub spec fn spelled(parts: [Part]) -> [u8] {
-  last = parts.last() else return []
-  earlier = spelled(parts[..parts.size - 1])
-  if last.phrases.is_empty() { return earlier }
-  own = last.name.bytes + ": ".bytes + caption.spelled("", last.phrases)
-  if earlier.is_empty() { own } else { earlier + " | ".bytes + own }
-}
-
-// It shows or omits each of this town's facts, and no other.
-pub spec fn Part.accounts_for(self, town: Town) -> Bool {
-  @name == town.name
-    and (every phrase in @phrases {
-      town.facts.has(phrase.fact) and phrase.fact.wordings.has(phrase.text)
-    })
-    and (every fact in @omitted { town.facts.has(fact) })
-    and every fact in town.facts { is_shown(@phrases, fact) or @omitted.has(fact) }
-}
-
-pub spec fn Part.shows(self, topic: Topic) -> Bool {
-  any phrase in @phrases { phrase.fact.topic == topic }
-}
-
-pub spec fn lead_with_temperatures(parts: [Part]) -> Bool {
-  every part in parts { caption.leads_with_temperature(part.phrases) }
-}
-
-// If any town's warning is left out, no town has a routine fact.
-pub spec fn Roundup.puts_warnings_first(self) -> Bool {
-  if @omits_warning() {
-    every part in @parts {
-      every phrase in part.phrases { is_protected(phrase.fact) }
-    }
-  }
-}
-
-// This doesn't use the table of topics, so a slip there is caught.
-spec fn is_protected(fact: Fact) -> Bool { fact.topic is :tornado | :thunderstorm | :freezing_rain }
-
-// What's left out wouldn't fit with everything at its shortest, or is routine and a warning didn't.
-pub spec fn Roundup.drops_only_what_it_must(self, length: Int) -> Bool {
-  every part in @parts {
-    every fact in part.omitted {
-      if is_protected(fact) or not @omits_warning() {
-        lead_in = if part.phrases.is_empty() { part.name.char_count() + 2 } else { -1 }
-        least_room(@parts) + lead_in + fact.shortest().char_count() > length
-      }
-    }
-  }
-}
-
-spec fn Roundup.omits_warning(self) -> Bool {
-  any part in @parts {
-    any fact in part.omitted { is_protected(fact) }
-  }
-}
-
-// The room that the shown parts take at their shortest, with a divider after each.
-spec fn least_room(parts: [Part]) -> Int {
-  parts.sum(part => part.name_room() + tightest("", part.phrases))
-}
-
-// The name, its colon and a divider, less the comma that's counted after the last phrase.
-spec fn Part.name_room(self) -> Int {
-  if @phrases.is_empty() { 0 } else { @name.char_count() + 3 }
 }
 
 // The warnings, and then the routine facts in turns, after any temperatures that go first. The
@@ -190,14 +124,14 @@ fn offers_of(towns: [Town], temperature_first: Bool) -> List<Offer> {
 }
 
 // Takes each fact that still fits in its shortest wording, with the name that it brings.
-fn Choice.add_what_fits(edit self, towns: [Town], offers: [Offer], length: Length) {
+fn Choice.add_what_fits(edit self, towns: [Town], offers: [Offer]) {
   proved require @is_of(towns)
   proved require every offer in offers { is_from(towns, offer.town, offer.fact) }
   proved require every phrase in @phrases { phrase.text == phrase.fact.shortest() }
-  proved require @omitted.is_empty() and @name_room + taken("", @phrases) - 2 <= length
+  proved require @omitted.is_empty() and @spare >= 0
   claim @is_of(towns)
   claim every phrase in @phrases { phrase.text == phrase.fact.shortest() }
-  claim @name_room + taken("", @phrases) - 2 <= length
+  claim @spare >= 0 and @spare + @length(towns) == old @spare + (old self).length(towns)
   claim every town: Int, fact: Fact {
     if (old self).shows(town, fact) { @shows(town, fact) }
   }
@@ -207,34 +141,36 @@ fn Choice.add_what_fits(edit self, towns: [Town], offers: [Offer], length: Lengt
   }
 
   claim every offer in offers { @shows(offer.town, offer.fact) or @omitted.has(offer) }
-  claim every offer in @omitted { offers.has(offer) and @length_with(towns, offer) > length }
+  claim every offer in @omitted {
+    offers.has(offer) and @lead_in(towns, offer.town) + offer.fact.shortest().char_count() > @spare
+  }
 
   for offer in offers {
     text = offer.fact.shortest()
-    name_room = @name_room + @room_for_name(towns, offer.town)
-    if name_room + caption.room_taken("", @phrases) + text.char_count() <= length {
+    needed = @lead_in(towns, offer.town) + text.char_count()
+    if needed <= @spare {
       @phrases.push(Phrase { fact: offer.fact, text })
       @owners.push(offer.town)
-      @name_room = name_room
+      @spare -= needed
     } else {
       @omitted.push(offer)
     }
   }
 }
 
-// A town's first fact brings its heading, and follows a divider where others follow a comma.
-fn Choice.room_for_name(self, towns: [Town], town: Size) -> Int {
-  if @owners.has(town) { return 0 }
-  heading(towns[town].name).char_count()
-    + if @owners.is_empty() { 0 } else { divider.char_count() - caption.separator_width }
+// How many characters one more phrase for this town brings with it. A town's first phrase brings
+// its heading, and a divider unless it's the caption's first. The others bring a separator.
+fn Choice.lead_in(self, towns: [Town], town: Size) -> Int {
+  if @owners.has(town) { return caption.separator.char_count() }
+  heading(towns[town].name).char_count() + if @owners.is_empty() { 0 } else { divider.char_count() }
 }
 
 // A town's facts were offered as they're ranked for its own caption, so they stay in that order.
 fn Choice.parts(self, towns: [Town]) -> List<Part> {
   proved require @is_of(towns)
   claim result.size == towns.size
-  claim room_taken(result) == names_room(towns, @owners) + taken("", @phrases)
-  claim least_room(result) == names_room(towns, @owners) + tightest("", @phrases)
+  claim parts_as_worded(result) == frames(towns, @owners) + room.as_worded(@phrases)
+  claim parts_at_shortest(result) == frames(towns, @owners) + room.at_shortest(@phrases)
   claim every town in 0..towns.size {
     result[town].name == towns[town].name
       and result[town].phrases.is_empty() == not @owners.has(town)
@@ -260,8 +196,10 @@ fn Choice.parts(self, towns: [Town]) -> List<Part> {
         and parts[town].phrases.is_empty() == not @owners[..at].has(town)
     }
 
-    invariant room_taken(parts) == names_room(towns, @owners[..at]) + taken("", @phrases[..at])
-    invariant least_room(parts) == names_room(towns, @owners[..at]) + tightest("", @phrases[..at])
+    invariant parts_as_worded(parts)
+      == frames(towns, @owners[..at]) + room.as_worded(@phrases[..at])
+    invariant parts_at_shortest(parts)
+      == frames(towns, @owners[..at]) + room.at_shortest(@phrases[..at])
 
     parts[@owners[at]].phrases.push(phrase)
   }
@@ -273,7 +211,8 @@ fn Choice.parts(self, towns: [Town]) -> List<Part> {
 fn put_temperatures_first(edit parts: List<Part>) {
   claim lead_with_temperatures(parts)
   claim parts.size == old parts.size
-  claim room_taken(parts) == room_taken(old parts) and least_room(parts) == least_room(old parts)
+  claim parts_as_worded(parts) == parts_as_worded(old parts)
+  claim parts_at_shortest(parts) == parts_at_shortest(old parts)
   claim every at in 0..parts.size {
     parts[at].name == (old parts)[at].name
       and parts[at].omitted == (old parts)[at].omitted
@@ -287,11 +226,12 @@ fn heading(name: Str) -> Text { name + ": " }
 
 fn join(parts: [Part]) -> Text {
   claim result.bytes == spelled(parts)
-  claim result.char_count() == max(room_taken(parts) - 3, 0)
+  claim result.char_count() == max(parts_as_worded(parts), 0)
 
   var text = ""
   for at, part in parts {
-    invariant room_taken(parts[..at]) == if text.is_empty() { 0 } else { text.char_count() + 3 }
+    invariant parts_as_worded(parts[..at])
+      == if text.is_empty() { -room.divider() } else { text.char_count() }
 
     if part.phrases.is_empty() { continue }
     proof heading_comes_first(heading(part.name), part.phrases)

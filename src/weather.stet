@@ -1,7 +1,7 @@
 // Present weather, such as +TSRA or -FZRASN: a strength, and then a run of two-letter codes.
-import ./caption { warning_room }
 import ./fact { Fact, Topic, Wordings }
 import ./grammar
+import ./room
 import ./vocabulary { is_about_weather, is_weather_wording }
 
 pub table Kind     | topic: Topic   | interest: Int | full: Str                | short: Str {
@@ -246,7 +246,7 @@ spec fn longest_short(topic: Topic) -> Int {
 }
 
 spec fn room_kept_for(topic: Topic, found: [Fact]) -> Int {
-  if any fact in found { fact.topic == topic } { longest_short(topic) + 2 } else { 0 }
+  if any fact in found { fact.topic == topic } { longest_short(topic) + room.comma() } else { 0 }
 }
 
 fn Condition.wordings(self) -> Wordings {
@@ -363,12 +363,12 @@ pub fn facts(named: [Condition]) -> List<Fact> {
     result[at].topic == named[at].kind.topic and result[at].wordings == named[at].wordings()
   }
 
-  claim warning_room(result) - 2 <= 29
+  claim room.for_warnings(result) <= 29
   claim every fact in result { is_about_weather(fact, false, false) }
 
   var found = List<Fact>()
   for condition in named {
-    invariant warning_room(found)
+    invariant room.for_warnings(found) + room.comma()
       <= room_kept_for(:tornado, found)
         + room_kept_for(:thunderstorm, found)
         + room_kept_for(:freezing_rain, found)

@@ -1,20 +1,27 @@
 // The terms that only the proof of `write` uses.
 part of roundup
 
-// The room that the shown parts take as they're worded, with a divider after each.
-spec fn room_taken(parts: [Part]) -> Int {
-  parts.sum(part => part.name_room() + taken("", part.phrases))
+// The shown parts in a row, as they're worded. The last has no divider after it.
+spec fn parts_as_worded(parts: [Part]) -> Int {
+  parts.sum(part => part.frame() + room.as_worded(part.phrases)) - room.divider()
 }
 
-// The total `name_room` of the towns that own these phrases.
-spec fn names_room(towns: [Town], owners: [Size]) -> Int {
-  last = owners.last() else return 0
+// The frames of the parts whose phrases have these owners, without the last part's divider.
+spec fn frames(towns: [Town], owners: [Size]) -> Int {
+  last = owners.last() else return -room.divider()
   earlier = owners[..owners.size - 1]
-  names_room(towns, earlier) + room_brought(towns, earlier, last)
+  frames(towns, earlier) + joint_for(towns, earlier, last)
 }
 
-spec fn room_brought(towns: [Town], owners: [Size], town: Size) -> Int {
-  if town < towns.size and not owners.has(town) { towns[town].name.char_count() + 3 } else { 0 }
+// What one more phrase for this town adds to the frames.
+spec fn joint_for(towns: [Town], owners: [Size], town: Size) -> Int {
+  if town >= towns.size or owners.has(town) { return room.comma() }
+  towns[town].name.char_count() + room.colon() + room.divider()
+}
+
+// How long the caption is so far.
+spec fn Choice.length(self, towns: [Town]) -> Int {
+  if @owners.is_empty() { 0 } else { frames(towns, @owners) + room.as_worded(@phrases) }
 }
 
 spec fn is_from(towns: [Town], town: Size, fact: Fact) -> Bool {
@@ -31,7 +38,7 @@ spec fn Choice.shows(self, town: Int, fact: Fact) -> Bool {
   }
 }
 
-// All that it holds is from these towns, and it has counted their names.
+// All that it holds is from these towns.
 spec fn Choice.is_of(self, towns: [Town]) -> Bool {
   @owners.size == @phrases.size
     and (every at in 0..@phrases.size {
@@ -39,16 +46,6 @@ spec fn Choice.is_of(self, towns: [Town]) -> Bool {
         and @phrases[at].fact.wordings.has(@phrases[at].text)
     })
     and (every offer in @omitted { is_from(towns, offer.town, offer.fact) })
-    and @name_room == names_room(towns, @owners) - if @owners.is_empty() { 0 } else { 1 }
-}
-
-// How long the caption would be with this fact too, and everything at its shortest.
-spec fn Choice.length_with(self, towns: [Town], offer: Offer) -> Int {
-  names_room(towns, @owners)
-    + room_brought(towns, @owners, offer.town)
-    + tightest("", @phrases)
-    + offer.fact.shortest().char_count()
-    - 1
 }
 
 proof fn heading_comes_first(heading: Str, phrases: [Phrase]) {
