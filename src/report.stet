@@ -117,13 +117,13 @@ fn read_station_and_time(groups: [Str], now: Moment) -> (Station, Moment) {
 // Some feeds put no "=" between reports, so a different station and time also begin another, along
 // with any prefixes. But Canadian remarks say when the next one is due, as in NEXT 071200Z.
 fn split_at_second_report(groups: [Str], station_and_time: [Str], now: Moment) -> ([Str], [Str]) {
-  (modifiers, _) = split_leading(groups, is_modifier)  // AUTO would pass for a station.
-  for at in modifiers.size..groups.size - 1 {
+  for at in 0..groups.size - 1 {
     is_heading = is_station(groups[at]) and read_time(groups[at + 1], now) is not none
-    if is_heading and groups[at..at + 2] != station_and_time and groups[at] != "NEXT" {
-      first = before_prefixes(groups[..at])
-      return (first, groups[first.size..])
-    }
+    if not is_heading or groups[at..at + 2] == station_and_time or groups[at] == "NEXT" { continue }
+    if groups[..=at].all(group => is_modifier(group)) { continue }  // AUTO looks like a station.
+
+    first = before_prefixes(groups[..at])
+    return (first, groups[first.size..])
   }
 
   (groups, [])

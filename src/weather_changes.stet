@@ -75,7 +75,8 @@ fn may_be_the_same(one: Kind, other: Kind) -> Bool {
 fn has_given_way(was_here: [Kind], newest: Observation) -> Bool {
   was_falling = was_here.filter(kind => is_falling(kind))
   if was_falling.is_empty() or not newest.lists_all_weather { return false }
-  not overhead(newest.weather).any(kind => was_falling.any(fell => may_be_the_same(fell, kind)))
+  here = overhead(newest.weather)
+  not here.has(:unknown) and not was_falling.any(fell => here.any(kind => kind.topic == fell.topic))
 }
 
 pub fn note_start(edit fact: Fact, start: Start) {
