@@ -178,7 +178,11 @@ pub fn lengthen(edit phrases: List<Phrase>, spare: Int) {
   most_wordings = phrases.map(phrase => phrase.fact.wordings.size).max() else return
   var spent = 0
   for level in reverse 0..most_wordings {
+    invariant spent <= spare and room.as_worded(phrases) == room.as_worded(old phrases) + spent
+
     for at in 0..phrases.size {
+      invariant spent <= spare and room.as_worded(phrases) == room.as_worded(old phrases) + spent
+
       fuller = phrases[at].fact.wordings.get(level) else continue
       growth = fuller.char_count() - phrases[at].text.char_count()
       if spent + growth <= spare {

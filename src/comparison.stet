@@ -1,8 +1,11 @@
 // A station's newest report and the one that it's compared with, decoded. A report's caption and a
 // roundup both start from this.
+import ./fact { Topic }
+import ./grammar
 import ./history { History }
 import ./observation { Observation }
 import ./temperature { Temperature }
+import ./weather
 
 pub data Comparison { newest: Observation, earlier: Earlier? }
 
@@ -12,6 +15,13 @@ pub data Earlier { observation: Observation, gap: Duration }
 pub fn of(history: History) -> Comparison {
   claim result.newest == newest_of(history)
   claim result.earlier?.observation == earlier_of(history)
+
+  // No warning in the newest report's text is lost on the way.
+  claim every topic: Topic {
+    if grammar.reports(observation.observed_groups(history.latest.body), topic) {
+      weather.warns_of(result.newest.weather, topic)
+    }
+  }
 
   earlier = history.recent_previous().map(previous => Earlier {
     observation: observation.decode(previous.body),

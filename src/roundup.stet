@@ -142,7 +142,7 @@ fn Choice.add_what_fits(edit self, towns: [Town], offers: [Offer]) {
 
   claim every offer in offers { @shows(offer.town, offer.fact) or @omitted.has(offer) }
   claim every offer in @omitted {
-    offers.has(offer) and @lead_in(towns, offer.town) + offer.fact.shortest().char_count() > @spare
+    offers.has(offer) and @length_with(towns, offer) > @length(towns) + @spare
   }
 
   for offer in offers {

@@ -116,11 +116,21 @@ pub fn ending(newest: Observation, earlier: Observation) -> Fact? {
   here = overhead(newest.weather)
   for kind in overhead(earlier.weather) {
     if ending_of(kind) is some(over) and is_over(over, here, newest, earlier) {
+      proof is_in_vocabulary(over, vocabulary.may_be_clearing(newest, earlier))
       return Fact { topic: :weather_change, interest: 48, wordings: [over.full, over.short] }
     }
   }
 
   none
+}
+
+proof fn is_in_vocabulary(over: Ending, may_fog_lift: Bool) {
+  spec words = vocabulary.of_endings(may_fog_lift)
+
+  require may_fog_lift or over is not :fog
+
+  claim vocabulary.is_made_of(over.full.bytes, words) by { cases over }
+  claim vocabulary.is_made_of(over.short.bytes, words) by { cases over }
 }
 
 // A storm lasts while it's nearby, and precipitation while anything falls at the station.

@@ -24,6 +24,14 @@ spec fn Choice.length(self, towns: [Town]) -> Int {
   if @owners.is_empty() { 0 } else { frames(towns, @owners) + room.as_worded(@phrases) }
 }
 
+// How long it would be with this fact too, in its shortest wording.
+spec fn Choice.length_with(self, towns: [Town], offer: Offer) -> Int {
+  frames(towns, @owners)
+    + joint_for(towns, @owners, offer.town)
+    + room.as_worded(@phrases)
+    + offer.fact.shortest().char_count()
+}
+
 spec fn is_from(towns: [Town], town: Size, fact: Fact) -> Bool {
   town < towns.size and towns[town].facts.has(fact)
 }
