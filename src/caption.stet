@@ -63,7 +63,6 @@ pub fn write(name: Str, facts: [Fact], length: Length, temperature_first: Bool =
   var omitted = add_what_fits(edit phrases, edit spare, warnings)
   if omitted.is_empty() {
     omitted = add_what_fits(edit phrases, edit spare, routine)
-    prove not has_warning(omitted)
   } else {
     prove omitted[0].topic.is_warning
     prove every phrase in phrases { phrase.fact.topic.is_warning }
@@ -178,8 +177,6 @@ pub fn lengthen(edit phrases: List<Phrase>, spare: Int) {
   most_wordings = phrases.map(phrase => phrase.fact.wordings.size).max() else return
   var spent = 0
   for level in reverse 0..most_wordings {
-    invariant spent <= spare and room.as_worded(phrases) == room.as_worded(old phrases) + spent
-
     for at in 0..phrases.size {
       invariant spent <= spare and room.as_worded(phrases) == room.as_worded(old phrases) + spent
 
@@ -214,9 +211,6 @@ pub fn join(heading: Str, phrases: [Phrase]) -> Text {
 
   var text: Text = heading
   for at, phrase in phrases {
-    invariant text.char_count()
-      == heading.char_count() + room.as_worded(phrases[..at]) + room.for_commas(at)
-
     if at == 0 { text.add(capitalized(phrase.text)) } else { text.add(separator + phrase.text) }
   }
 

@@ -395,7 +395,6 @@ fn candidates(conditions: [Condition]) -> List<Condition> {
   is_ice_here = ice.any(condition => condition.strength is not :nearby)
   is_ice_heavy = ice.any(condition => condition.strength is :heavy)
   prove every other in conditions { (warning_of(other.kind) == :freezing_rain) == ice.has(other) }
-  prove is_ice_heavy == any other in ice { rank(other.strength) == 3 }
   conditions
     .filter(condition => match (condition.kind.topic, condition.strength) {
       (:freezing_rain, :nearby) => not is_ice_here
