@@ -4,10 +4,10 @@ part specs/observation, proofs/observation
 import json { Json }
 import ./fact { Topic }
 import ./grammar
-import ./sections { Sections }
-import ./sky { Cover }
 import ./pieces
 import ./pilots
+import ./sections { Sections }
+import ./sky { Cover }
 import ./temperature { Temperature }
 import ./visibility { Visibility }
 import ./weather { Condition }

@@ -57,6 +57,14 @@ pub fn write(towns: [Town], length: Length, temperature_first: Bool = false) -> 
   }
 
   caption.lengthen(edit choice.phrases, choice.spare)
+
+  // Without this step, the search for the next one is long.
+  prove every town in 0..towns.size {
+    every fact in towns[town].facts {
+      choice.shows(town, fact) or has_offer(choice.omitted, town, fact)
+    }
+  }
+
   var parts = choice.parts(towns)
   prove every at in 0..towns.size { parts[at].accounts_for(towns[at]) }
   prove Roundup { parts, text: "" }.puts_warnings_first()
